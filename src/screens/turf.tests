@@ -1,0 +1,28 @@
+fn picture(columns: Int, rows: Int, decorate: fn(edit Turf)) -> List<Text> {
+  var frame = Frame.new((columns, rows))
+  var turf = Turf.new(paint.whole(frame))
+  decorate(edit turf)
+  turf.draw(edit frame)
+  frame.text().lines().map(line => "{line}")
+}
+
+test "the pitch fills its area, whatever the size" {
+  (columns, rows) = each((50, 19), (80, 21), (200, 57))
+  lines = picture(columns, rows, (edit _turf) => {})
+  expect lines[0].starts_with(" ┌─") and lines[0].char_count() == columns - 1
+  expect lines[rows - 1].ends_with("─┘")
+}
+
+test "two players on one spot can both be seen" {
+  lines = picture(80, 21, (edit turf) => {
+    turf.label(point(20.0, 0.0), "10", paint.plain)
+    turf.label(point(20.0, 0.0), "17", paint.plain)
+  })
+
+  expect lines[10].contains("1017")
+}
+
+test "a ball that has left the pitch is drawn at its edge" {
+  lines = picture(80, 21, (edit turf) => turf.mark(point(70.0, -50.0), "●", paint.white))
+  expect lines[0].ends_with("┐●")
+}
