@@ -1,0 +1,86 @@
+// Who is on the pitch, and the laws on substitutions.
+import ./squad { PlayerId }
+import ./tactics { Slot, side_size }
+
+pub const max_substitutions = 5
+
+// The player in each slot.
+pub type Eleven { pub readonly players: [PlayerId; side_size] }
+  // Nobody plays in two places.
+  claim every a in 0..side_size, b in 0..a { @players[a] != @players[b] }
+
+pub fn Eleven.new() -> Eleven { Eleven { players: [0, 1, 2, 3, 4, 5, 6, 7, 8, 9, 10] } }
+
+pub fn Eleven.slot_of(self, player: PlayerId) -> Slot? {
+  claim if result is some(slot) { @players[slot] == player } else { not @players.has(player) }
+
+  @players.find(player)
+}
+
+// Puts a player in a slot. If he already has one, the two players change places.
+pub fn Eleven.pick(edit self, slot: Slot, player: PlayerId) {
+  claim @players[slot] == player
+  claim every other in 0..side_size {
+    if other != slot {
+      @players[other]
+        == if (old @players)[other] == player {
+          (old @players)[slot]
+        } else {
+          (old @players)[other]
+        }
+    }
+  }
+
+  if @slot_of(player) is some(current) { @players[current] = @players[slot] }
+  @players[slot] = player
+}
+
+pub table Refusal | message: Str {
+  already_off     | "He has come off, and can't go back on."
+  none_left       | "You've used all five substitutions."
+}
+
+// A team's players once the match has begun.
+pub type TeamSheet { pub readonly eleven: Eleven, pub readonly withdrawn: List<PlayerId> = [] }
+  claim @withdrawn.size <= max_substitutions
+  claim every player in @withdrawn { not @eleven.players.has(player) }
+
+pub fn TeamSheet.new(eleven: Eleven) -> TeamSheet { TeamSheet { eleven } }
+
+pub fn TeamSheet.substitutions_left(self) -> Int { max_substitutions - @withdrawn.size }
+
+pub fn TeamSheet.is_on_bench(self, player: PlayerId) -> Bool {
+  not @eleven.players.has(player) and not @withdrawn.has(player)
+}
+
+// Puts a player in a slot. That's a substitution if he's on the bench, and is free otherwise.
+pub fn TeamSheet.put(edit self, slot: Slot, player: PlayerId) {
+  spec was_playing = (old @eleven.players).has(player)
+  claim succeeds == (was_playing or (not (old @withdrawn).has(player) and old @withdrawn.size < 5))
+  claim if fails { identical(self, old self) } else { @eleven.players[slot] == player }
+
+  // Whoever leaves the pitch is counted, and nobody who was counted is forgotten.
+  claim every before in old @eleven.players {
+    @eleven.players.has(before) or @withdrawn.has(before)
+  }
+
+  claim every before in old @withdrawn { @withdrawn.has(before) }
+
+  if @withdrawn.has(player) { fail Refusal.already_off }
+  if not @eleven.players.has(player) {
+    if @substitutions_left() == 0 { fail Refusal.none_left }
+    @withdrawn.push(@eleven.players[slot])
+  }
+
+  @eleven.pick(slot, player)
+}
+
+test "there are five substitutions, no way back on, and any number of swaps" {
+  var sheet = TeamSheet.new(Eleven.new())
+  for slot in 1..=5 { sheet.put(slot, 10 + slot) }
+  expect sheet.put(6, 16) fails :none_left
+  expect sheet.put(6, 1) fails :already_off
+
+  sheet.put(1, 10)
+  expect sheet.eleven.players == [0, 10, 12, 13, 14, 15, 6, 7, 8, 9, 11]
+}

@@ -1,0 +1,48 @@
+// How a coach who isn't the user picks a team. The user can ask for the same advice.
+import ./lineup { Eleven }
+import ./squad { Percent, Player, PlayerId, Position, Squad, squad_size }
+import ./tactics { Slot, Tactic, side_size }
+
+// The kind of player that a slot's two zones call for.
+pub fn position_for(tactic: Tactic, slot: Slot) -> Position {
+  if slot == tactics.keeper { return :keeper }
+  if tactic.zone(:without_ball, slot).column == tactic.back_line() { return :defender }
+  if tactic.zone(:with_ball, slot).column >= 8 { :forward } else { :midfielder }
+}
+
+pub fn suitability(player: Player, fitness: Percent, position: Position) -> F64 {
+  natural = if player.position == position { 1.0 } else { 0.0 }
+  (player.quality_as(position) + natural) * (0.2 + 0.8 * F64(fitness) / 100.0)
+}
+
+// Returns the best of the players that `is_available` allows, or none if it allows nobody.
+pub fn best_for(
+  players: Squad,
+  position: Position,
+  is_available: fn(PlayerId) -> Bool,
+) -> PlayerId? {
+  var best: (PlayerId, F64)? = none
+  for id in 0..squad_size {
+    if not is_available(id) { continue }
+    score = suitability(players[id], players[id].fitness, position)
+    if best is some((_, top)) and top >= score { continue }
+    best = (id, score)
+  }
+
+  (try best).0
+}
+
+pub fn best_eleven(players: Squad, tactic: Tactic) -> Eleven {
+  var eleven = Eleven.new(), picked = List<PlayerId>()
+  for position in [Position.keeper, :forward, :defender, :midfielder] {
+    for slot in 0..side_size {
+      if position_for(tactic, slot) != position { continue }
+      player = best_for(players, position, id => not picked.has(id))
+        else panic("a squad has more than eleven players")
+      eleven.pick(slot, player)
+      picked.push(player)
+    }
+  }
+
+  eleven
+}
