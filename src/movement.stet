@@ -1,6 +1,5 @@
 // Where the players without the ball go. Each reads the space inside his own zone, and the zones
 // slide with the ball.
-import arrays
 import ./danger
 import ./pitch { Point, distance, half_length, own_goal, point, toward }
 import ./reach { Picture, ramp }
@@ -111,12 +110,14 @@ fn nearest_free(bodies: [reach.Body; side_size], taken: Taken, spot: Point, rang
 }
 
 // Each player picks up an opponent in his zone, or else holds its middle.
-fn hold_shape(picture: Picture, tactic: Tactic, take marked: Taken) -> [Run; side_size] {
+fn hold_shape(picture: Picture, tactic: Tactic, carrier: Slot) -> [Run; side_size] {
   back_line = tactic.back_line()
-  arrays.filled_by(slot => {
+  var runs =
+    [Run { target: anchor(tactic, :without_ball, keeper, picture.ball), effort: stride }; side_size]
+  var marked: Taken = [false; side_size]
+  marked[carrier] = true
+  for slot in 1..side_size {
     var middle = anchor(tactic, :without_ball, slot, picture.ball)
-    if slot == keeper { return Run { target: middle, effort: stride } }
-
     zone = tactic.zone(:without_ball, slot)
     is_last_line = zone.column == back_line
     if is_last_line {
@@ -136,8 +137,10 @@ fn hold_shape(picture: Picture, tactic: Tactic, take marked: Taken) -> [Run; sid
     }
 
     is_caught_upfield = picture.us[slot].position.x > target.x + 5.0
-    Run { target, effort: if is_caught_upfield { stride } else { jog } }
-  })
+    runs[slot] = Run { target, effort: if is_caught_upfield { stride } else { jog } }
+  }
+
+  runs
 }
 
 // Where a side's players go while the other side has the ball, which is with `carrier` or on its
@@ -150,7 +153,7 @@ pub fn defend(
 ) -> [Run; side_size] {
   var marked: Taken = [false; side_size], busy: Taken = [false; side_size]
   marked[carrier] = true
-  var runs = hold_shape(picture, tactic, marked)
+  var runs = hold_shape(picture, tactic, carrier)
 
   in_his_way = toward(picture.ball + picture.them[carrier].velocity * 0.4, own_goal, 1.0)
   first = nearest_free(picture.us, busy, toward(picture.ball, own_goal, 3.0), F64.infinity())

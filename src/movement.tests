@@ -1,3 +1,4 @@
+import arrays
 import ./reach { Body }
 import ./styles { Style }
 

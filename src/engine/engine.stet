@@ -1,0 +1,214 @@
+// The match simulation. `Match.step` is the only thing that plays soccer: a watched match calls it
+// on a timer, and a skipped one in a loop. It uses no clock, and no dice but the match's own.
+//
+// Positions are stored as the home side sees them.
+part ball, restarts, shots
+
+import arrays
+import random { Rng }
+import /src/decision { Decision, Option }
+import /src/movement { Run }
+import /src/options { Allowance, Situation }
+import /src/pitch { Point, distance, point, toward }
+import /src/reach { Body, Picture, ramp, tick_seconds }
+import /src/squad { PlayerId }
+import /src/tactics { Slot, Trigger, keeper, side_size }
+import /src/tally { Mistake }
+import /src/team { Team, Tick }
+
+// The match clock runs five times as fast as the players do.
+pub const ticks_per_minute = 60
+const half_ticks = 45 * ticks_per_minute
+
+pub type Side = home | away
+
+pub fn Side.other(self) -> Side {
+  if self is :home { :away } else { :home }
+}
+
+// Converts a point between the home side's view and this side's, in either direction.
+pub fn Side.view(self, spot: Point) -> Point {
+  if self is :home { spot } else { -spot }
+}
+
+// What the ball is doing. Each slot is in the side that has possession.
+pub type Play =
+  | set_piece(SetPiece)
+  | at_feet(Dribble)
+  | loose(Flight)
+  | shot(Shot)
+  | celebration(until: Tick)
+  | full_time
+
+pub type Happening =
+  | goal(PlayerId)
+  | saved(PlayerId)
+  | missed(PlayerId)
+  | blocked(PlayerId)
+  | tackle(PlayerId)
+  | interception(PlayerId)
+  | poor_touch(PlayerId)
+  | offside(PlayerId)
+  | awarded(Restart)
+  | press(Trigger)
+
+pub data Incident { tick: Tick, side: Side, what: Happening }
+
+// A decision, and who made it. Its targets are as his side sees them, and so is `from`.
+pub data Thought { tick: Tick, side: Side, player: PlayerId, from: Point, decision: Decision }
+
+pub type Match {
+  pub readonly teams: [Team; 2],
+  pub readonly tick: Tick = 0,
+  pub readonly is_second_half: Bool = false,
+  pub readonly possession: Side = :home,
+  pub readonly play: Play = :celebration(0),
+  pub readonly ball: Point = pitch.center,
+  pub readonly thought: Thought? = none,
+  pub readonly incidents: List<Incident> = [],
+  ball_velocity: Point = pitch.center,
+  rng: Rng,
+}
+
+pub fn Match.new(home: Team, away: Team, rng: Rng) -> Match {
+  var game = Match { teams: [home, away], rng }
+  game.kick_off(:home)
+  game
+}
+
+pub fn Match.team(self, side: Side) -> read Team { @teams[Int(side)] }
+
+pub fn Match.goals(self, side: Side) -> Size { @team(side).tally.goals.size }
+
+pub fn Match.is_over(self) -> Bool { @play is :full_time }
+
+// The minute that's being played. Added time counts as the last minute of its half.
+pub fn Match.minute(self) -> u8 {
+  u8(min(@tick / ticks_per_minute + 1, if @is_second_half { 90 } else { 45 }))
+}
+
+pub fn Match.picture(self, side: Side) -> Picture {
+  Picture { us: @bodies(side, side), them: @bodies(side.other(), side), ball: side.view(@ball) }
+}
+
+fn Match.bodies(self, side: Side, seen_by: Side) -> [Body; side_size] {
+  arrays.map(@team(side).runners, runner => if seen_by is :home {
+    runner.body
+  } else {
+    runner.body.flipped()
+  })
+}
+
+fn Match.runner(self, side: Side, slot: Slot) -> edit team.Runner {
+  @teams[Int(side)].runners[slot]
+}
+
+// Gives a player a run whose target is as his side sees it.
+fn Match.send(edit self, side: Side, slot: Slot, run: Run) {
+  @runner(side, slot).run = Run { ..run, target: side.view(run.target) }
+}
+
+fn Match.report(edit self, side: Side, what: Happening) {
+  @incidents.push(Incident { tick: @tick, side, what })
+}
+
+// Tells the side without the ball about something that it might press on.
+fn Match.cue(edit self, trigger: Trigger, delay: Tick = 0) {
+  side = @possession.other()
+  if @teams[Int(side)].notice(trigger, @tick, delay) { @report(side, :press(trigger)) }
+}
+
+// Plays one tick, unless the match is over.
+pub fn Match.step(edit self) {
+  if @is_over() { return }
+  @tick += 1
+  @plan_runs()
+  for edit side in @teams { side.run(@tick) }
+  @teams[Int(@possession)].tally.ticks_in_possession += 1
+
+  match @play {
+    :set_piece(set_piece) => if @tick >= set_piece.due { @take_set_piece(set_piece) }
+    :at_feet(dribble) => @dribble(dribble)
+    :loose(flight) => @roll(flight)
+    :shot(shot) => @fly(shot)
+    :celebration(until) => if @tick >= until { @kick_off(@possession.other()) }
+    :full_time => {}
+  }
+
+  @check_watch()
+}
+
+pub fn Match.play_to_end(edit self) {
+  claim @is_over()
+
+  while not @is_over() { @step() }
+}
+
+// The referee lets a shot or a penalty finish before he ends a half.
+fn Match.check_watch(edit self) {
+  if @play is :shot(_) | :celebration(_) | :set_piece(SetPiece { kind: :penalty, .. }) { return }
+  if @is_second_half {
+    if @tick >= 2 * half_ticks { @play = :full_time }
+  } else if @tick >= half_ticks {
+    @is_second_half = true
+    @kick_off(:away)
+  }
+}
+
+// Decides where everybody runs. Those near the ball are then given more urgent things to do.
+fn Match.plan_runs(edit self) {
+  (attack, defense) = (@possession, @possession.other())
+  (carrier, focus) = match @play {
+    :set_piece(set_piece) => (set_piece.taker, @ball)
+    :at_feet(dribble) => (dribble.slot, @ball)
+    :loose(flight) => (flight.meant_for, flight.target)
+    :shot(_) | :celebration(_) | :full_time => return
+  }
+
+  // Attackers look around about once a second, each in his turn, and dart now and then.
+  ahead = Picture { ..@picture(attack), ball: attack.view(focus) }
+  for slot in 0..side_size {
+    if (@tick + slot) % 4 != 0 { continue }
+    is_darting = @play is :at_feet(_) and (@tick + 7 * slot) % 20 < 10
+    @send(attack, slot, movement.support(ahead, @team(attack).tactic, slot, is_darting))
+  }
+
+  // Defenders are a step behind a pass, since they have to see it first.
+  has_just_been_kicked = @play is :loose(flight) and @tick <= flight.kicked_at + 1
+  if not has_just_been_kicked and @tick % 2 == 0 {
+    behind = Picture { ..@picture(defense), ball: defense.view(focus) }
+    runs =
+      movement.defend(behind, @team(defense).tactic, carrier, @team(defense).is_pressing(@tick))
+    for slot, run in runs { @send(defense, slot, run) }
+  }
+
+  match @play {
+    :set_piece(set_piece) => @line_up(set_piece)
+    :at_feet(dribble) => @runner(attack, dribble.slot).run = Run {
+      target: dribble.target,
+      effort: dribble_effort,
+    }
+    :loose(flight) => {
+      @chase(attack, flight)
+      if not has_just_been_kicked { @chase(defense, flight) }
+    }
+    :shot(_) | :celebration(_) | :full_time => {}
+  }
+}
+
+// Hands the ball to a side. If the other had it, that's marked on its map of losses.
+fn Match.turn_over(edit self, winner: Side, mistake: Mistake?) {
+  if winner == @possession { return }
+  loser = @possession
+  if mistake is some(cause) {
+    @teams[Int(loser)].tally.losses.push(tally.loss_at(loser.view(@ball), cause))
+  }
+
+  @teams[Int(winner)].end_press(@tick)
+  @possession = winner
+}
+
+// A small random step, usually shorter than `spread`.
+fn Match.scatter(edit self, spread: F64) -> Point {
+  point(@rng.float() - @rng.float(), @rng.float() - @rng.float()) * (1.7 * spread)
+}

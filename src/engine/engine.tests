@@ -1,0 +1,90 @@
+import /src/samples { new_match }
+import /src/styles { Style }
+import /src/tactics { Tactic }
+
+// Generated tactics include absurd ones, such as ten players in one corner.
+test "any two tactics play a whole match, and the ball is never lost or stuck" (
+  seed: Int,
+  home: Tactic,
+  away: Tactic,
+) {
+  set_time_limit(120s)
+  var game = new_match(seed, home, away), last_decision = 0
+  while not game.is_over() {
+    game.step()
+    if game.thought is some(thought) { last_decision = thought.tick }
+    expect game.tick - last_decision < 150 and game.tick < 2 * half_ticks + 60
+    expect game.ball.x.abs() < 60.0 and game.ball.y.abs() < 40.0
+  }
+
+  for side in Side.all {
+    expect game.goals(side)
+      == game.incidents.count(incident => incident.side == side and incident.what is :goal(_))
+    expect game.team(side).runners
+      .all(runner => runner.body.position.x.abs() < 60.0 and runner.body.position.y.abs() < 40.0)
+  }
+}
+
+test "the player on the ball does what his decision says" {
+  var game = new_match(each(1, 2), Style.possession.tactic(), Style.long_ball.tactic())
+  var decisions = 0
+  while game.tick < half_ticks - 1 {
+    game.step()
+    thought = game.thought else continue
+    if thought.tick != game.tick { continue }
+
+    decisions += 1
+    choice = thought.decision.choice()
+    target = thought.side.view(choice.target)
+    expect thought.side == game.possession and thought.side.view(thought.from) == game.ball
+    match choice.action {
+      :carry => expect game.play is :at_feet(dribble) and distance(dribble.target, target) < 3.1
+      :shoot => expect game.play is :shot(_)
+      else => {
+        expect game.play is :loose(flight) and flight.target == target
+        expect choice.action is :clear
+          or (game.play is :loose(pass) and choice.action.receiver() == pass.meant_for)
+        expect pitch.direction(pitch.center, game.ball_velocity)
+            .dot(pitch.direction(game.ball, target))
+          > 0.9
+      }
+    }
+  }
+
+  expect decisions > 100
+}
+
+test "only the trigger that the coach chose sets off his press" {
+  chosen = each(Trigger.all)
+  var tactic = Tactic { ..Style.high_press.tactic(), triggers: [false; 5] }
+  tactic.toggle(chosen)
+  var game = new_match(3, tactic, Style.low_block.tactic())
+  game.play_to_end()
+
+  expect Trigger.all.all(
+    trigger => (game.team(:home).tally.presses[Int(trigger)] > 0) == (trigger == chosen)
+  )
+  expect game.team(:away).tally.presses == [0; 5]
+}
+
+test "a ball that goes out is given to the other side, at the right restart" {
+  (ball, kind, spot) = each(
+    (point(10.0, 35.0), Restart.throw_in, point(10.0, 34.0)),
+    (point(53.0, 10.0), Restart.goal_kick, point(47.0, 0.0)),
+    (point(-53.0, -10.0), Restart.corner, point(-52.5, -34.0)),
+  )
+  var game = new_match(1, Style.two_banks.tactic(), Style.two_banks.tactic())
+  game.ball = ball
+  game.put_out(:home, :bad_pass)
+  expect game.possession is :away and game.ball == spot
+  expect game.play is :set_piece(set_piece) and set_piece.kind == kind
+  expect game.team(:home).tally.losses.size == 1
+}
+
+test "a loss is mapped as the side that lost the ball sees the pitch" {
+  var game = new_match(1, Style.two_banks.tactic(), Style.two_banks.tactic())
+  game.award(:away, :free_kick, point(30.0, 10.0))
+  game.gain_ball(:home, 9, :tackled)
+  expect game.team(:away).tally.losses == [tally.Loss { x: -30, y: -10, mistake: :tackled }]
+  expect game.team(:home).tally.losses.is_empty()
+}

@@ -1,0 +1,72 @@
+// Shots. The dice are thrown as the ball is struck, and it then flies to where they say.
+part of engine
+
+const shot_speed = 26.0
+const celebration_ticks = 20
+
+pub type Outcome = scored | held | tipped_wide | off_target | blocked
+
+pub data Shot { shooter: Slot, target: Point, outcome: Outcome }
+
+// `chance` is the chance of scoring past an average keeper.
+fn Match.shoot(edit self, slot: Slot, chance: F64) {
+  (attack, defense) = (@possession, @possession.other())
+  @teams[Int(attack)].tally.shots += 1
+  @teams[Int(attack)].tally.expected_goals += chance
+
+  keeping = @team(defense).player_at(keeper).edge(:keeping)
+  is_goal = @rng.chance(chance - chance * (1.0 - chance) * 0.35 * keeping)
+  goal = attack.view(pitch.target_goal)
+  blocker = @team(defense).runners[1..]
+    .map(runner => runner.body.position)
+    .first_where(position => {
+      distance(position, pitch.nearest_on_path(@ball, goal, position)) < 1.5
+    })
+
+  post = point(0.0, if @rng.chance(0.5) { pitch.half_goal_width } else { -pitch.half_goal_width })
+  behind = goal * 1.02
+  (outcome, target): (Outcome, Point) = if is_goal {
+    (:scored, behind + post * 0.7)
+  } else if blocker is some(position) and @rng.chance(0.5) {
+    (:blocked, pitch.inside(position, 0.5))
+  } else if @rng.chance(0.45) {
+    (:off_target, behind + post * 1.8)
+  } else {
+    (if @rng.chance(0.6) { :held } else { :tipped_wide }, goal * 0.98 + post * 0.5)
+  }
+
+  @runner(attack, slot).recovers_at = @tick + 4
+  @runner(defense, keeper).run = Run { target: goal * 0.98 + post * 0.5, effort: movement.sprint }
+  @play = :shot(Shot { shooter: slot, target, outcome })
+}
+
+fn Match.fly(edit self, shot: Shot) {
+  @ball = toward(@ball, shot.target, shot_speed * tick_seconds)
+  if distance(@ball, shot.target) > 0.0 { return }
+
+  (attack, defense) = (@possession, @possession.other())
+  shooter = @team(attack).id_at(shot.shooter)
+  match shot.outcome {
+    :scored => {
+      @teams[Int(attack)].tally.goals.push(tally.Goal { minute: @minute(), scorer: shooter })
+      @report(attack, :goal(shooter))
+      @play = :celebration(@tick + celebration_ticks)
+    }
+    :held => {
+      @report(attack, :saved(shooter))
+      @award(defense, :keepers_ball, @ball)
+    }
+    :tipped_wide => {
+      @report(attack, :saved(shooter))
+      @award_corner(attack)
+    }
+    :off_target => {
+      @report(attack, :missed(shooter))
+      @put_out(attack, none)
+    }
+    :blocked => {
+      @report(attack, :blocked(shooter))
+      @spill(shot.shooter, attack.view(point(-7.0, 0.0)) + @scatter(6.0), none)
+    }
+  }
+}
