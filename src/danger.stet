@@ -1,14 +1,13 @@
 // What it's worth to have the ball in a place, in goals.
 import ./pitch { Point, distance, target_goal }
 import ./reach { Body, Picture, ramp }
-import ./tactics { Passing }
 
 // The chance that an average player scores from here, with only the keeper to beat.
 pub fn open_shot(spot: Point) -> F64 {
   to_goal = target_goal - spot
   width_seen = 2.0 * pitch.half_goal_width * (to_goal.x + 1.0) / (to_goal.length_squared() + 12.0)
   cube = width_seen * width_seen * width_seen
-  cube / (cube + 0.3)
+  0.65 * cube / (cube + 0.18)
 }
 
 // The same, allowing for the defenders in the way and for where the keeper is.
@@ -19,22 +18,24 @@ pub fn shot(them: [Body], spot: Point) -> F64 {
     9.0,
   )
   var chance = max(open_shot(spot), 0.4 * stranded * ramp(distance(spot, target_goal), 45.0, 10.0))
+  chance *= 1.0 - 0.4 * (1.0 - stranded) * ramp(distance(them[0].position, spot), 8.0, 2.0)
   for body in them[1..] {
     blocking_point = pitch.nearest_on_path(spot, target_goal, body.position)
-    chance *= 1.0 - 0.35 * ramp(distance(body.position, blocking_point), 3.0, 0.5)
+    chance *= 1.0 - 0.4 * ramp(distance(body.position, blocking_point), 3.5, 0.5)
   }
 
   chance
 }
 
-// The part of a place's worth that doesn't depend on where anybody is.
-pub fn territory(spot: Point, passing: Passing) -> F64 {
+// The part of a place's worth that doesn't depend on where anybody is. `keeping` is what the
+// team would give just to have the ball.
+pub fn territory(spot: Point, keeping: F64) -> F64 {
   progress = (spot.x + pitch.half_length) / (2.0 * pitch.half_length)
-  passing.keeping + passing.ground * progress * progress
+  keeping + 0.08 * progress * progress
 }
 
 // What we'd have if one of us got the ball here, `spare` seconds before any of them could.
-pub fn gain(picture: Picture, spot: Point, spare: F64, passing: Passing) -> F64 {
+pub fn gain(picture: Picture, spot: Point, spare: F64, keeping: F64) -> F64 {
   range = distance(spot, target_goal)
   var covering = 0.0
   for body in picture.them[1..] {
@@ -42,13 +43,15 @@ pub fn gain(picture: Picture, spot: Point, spare: F64, passing: Passing) -> F64 
   }
 
   room = ramp(spare, -0.5, 1.5)
-  breakaway = 0.3 * ramp(range, 90.0, 10.0) * room / ((1.0 + covering) * (1.0 + covering))
+  facing_goal = (target_goal.x - spot.x) / (range + 1.0)
+  breakaway =
+    0.24 * ramp(range, 90.0, 10.0) * facing_goal * room / ((1.0 + covering) * (1.0 + covering))
   shooting = if range < 32.0 { shot(picture.them, spot) } else { 0.0 }
-  territory(spot, passing) * (0.75 + 0.25 * room) + max(breakaway, shooting * (0.6 + 0.3 * room))
+  territory(spot, keeping) * (0.85 + 0.15 * room) + max(breakaway, shooting * (0.5 + 0.3 * room))
 }
 
 // What they'd have if we lost the ball here.
-pub fn risk(spot: Point) -> F64 { 0.8 * territory(-spot, :mixed) + 0.5 * open_shot(-spot) }
+pub fn risk(spot: Point) -> F64 { 0.6 * territory(-spot, 0.0) + 0.5 * open_shot(-spot) }
 
 test "a shot is better from near, from the middle and with nobody in the way" {
   spot = pitch.penalty_spot

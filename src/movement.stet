@@ -15,6 +15,8 @@ pub const sprint = 1.0
 // Within this many meters of his goal, the nearest player goes to the ball whatever his zone.
 pub const last_ditch = 28.0
 
+const keeper_range = 18.0
+
 // How many players leave their zones when a press is set off, and how far they'll go to join it.
 const press_size = 4
 const press_range = 22.0
@@ -164,6 +166,12 @@ pub fn defend(
     middle = anchor(tactic, :without_ball, first, picture.ball)
     radius = tactic.zone(:without_ball, first).freedom.radius
     runs[first] = Run { target: toward(middle, in_his_way, radius), effort: stride }
+  }
+
+  // The keeper comes out to a man who's through on goal.
+  range = distance(picture.ball, own_goal)
+  if range < keeper_range and reach.clearance(picture.us[1..], own_goal) > range - 2.0 {
+    runs[keeper] = Run { target: toward(picture.ball, own_goal, 1.0), effort: sprint }
   }
 
   if not is_pressing { return runs }

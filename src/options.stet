@@ -40,6 +40,14 @@ pub data Situation {
   player: read Player,
   passing: Passing,
   allowance: Allowance = :open_play,
+
+  // How many seconds his side has had the ball, and how many he has.
+  spell: F64 = 0.0,
+  held_for: F64 = 0.0,
+}
+
+fn Situation.keeping(self) -> F64 {
+  @passing.keeping * max(1.0 - @spell / @passing.patience, 0.0)
 }
 
 // How the ball is struck for an action that sends it somewhere.
@@ -58,7 +66,7 @@ pub fn pressure(picture: Picture) -> F64 {
 
 // How far a kick typically lands from its target, in meters.
 pub fn spray(kick: Kick, player: Player, pressed: F64) -> F64 {
-  per_meter = if kick.is_lofted { 0.06 } else { 0.035 }
+  per_meter = if kick.is_lofted { 0.07 } else { 0.035 }
   kick.length * per_meter * (1.0 - 0.3 * player.edge(:passing)) * (1.0 + pressed)
 }
 
@@ -93,19 +101,21 @@ fn Situation.pass(self, action: Action, receiver: Body, target: Point) -> Prospe
 
   // If both sides are waiting under a high ball, it's a duel.
   reaches_him = if not kick.is_lofted {
-    chance_of_getting_through(@picture.them, kick) * ramp(theirs - ours, -0.4, 0.5)
+    chance_of_getting_through(@picture.them, kick)
+      * ramp(theirs - max(ours, arrival - 0.3), -0.4, 0.6)
   } else {
-    max(ramp(spare, -0.4, 0.6), 0.4 * ramp(arrival - ours, -0.4, 0.2))
+    0.95 * max(ramp(spare, -0.3, 1.0), 0.3 * ramp(arrival - ours, -0.4, 0.2))
   }
 
+  keeps_it = 1.0 - 0.2 * ramp(spare, 0.9, -0.2)
   missed_by = spray(kick, @player, pressure(@picture))
   room_for_error = 2.0 + pitch.half_width - target.y.abs()
   accuracy = (1.0 - 0.03 * missed_by) * (1.0 - 0.5 * ramp(missed_by / room_for_error, 0.2, 1.0))
   Prospect {
     action,
     target,
-    chance: reaches_him * accuracy * ramp(ours - arrival, 1.2, 0.2),
-    gain: danger.gain(@picture, target, spare, @passing),
+    chance: reaches_him * accuracy * keeps_it * ramp(ours - arrival, 0.8, -0.1),
+    gain: danger.gain(@picture, target, spare, @keeping()),
     risk: danger.risk(if kick.is_lofted { target } else { kick.from.mix(target, 0.6) }),
   }
 }
@@ -145,7 +155,9 @@ fn Situation.carry(self, target: Point) -> Prospect {
   }
 
   spare = reach.soonest(@picture.them, target) - me.time_to_reach(target)
-  gain = danger.gain(@picture, target, spare, @passing)
+
+  // Running with the ball gives the defense time to settle, and the more so the longer he does it.
+  gain = danger.gain(@picture, target, spare, @keeping()) * (0.95 - 0.3 * ramp(@held_for, 0.0, 6.0))
   Prospect { action: :carry, target, chance, gain, risk: danger.risk(halfway) }
 }
 
@@ -154,7 +166,7 @@ fn Situation.clearance(self) -> Prospect {
   ahead = @picture.ball + point(min(@allowance.range, 42.0), 0.0)
   target = pitch.inside(ahead, 8.0)
   chance = 0.05 + 0.4 * ramp(@picture.head_start(target), -1.5, 1.0)
-  gain = danger.territory(target, @passing) * 0.75
+  gain = danger.territory(target, @keeping()) * 0.75
   Prospect { action: :clear, target, chance, gain, risk: danger.risk(target) }
 }
 

@@ -37,12 +37,12 @@ pub table Trigger | title: Str {
 
 pub const trigger_count = 5
 
-// `keeping` is what a team thinks the ball is worth anywhere, and `ground` what it adds to carry it
-// the length of the pitch. Both are in goals.
-pub table Passing | keeping: F64 | ground: F64 {
-  patient         | 0.035        | 0.06
-  mixed           | 0.015        | 0.07
-  direct          | 0.002        | 0.09
+// `keeping` is what a team thinks the ball is worth wherever it is, in goals. That fades to nothing
+// over `patience` seconds of possession, so that every team has a go in the end.
+pub table Passing | keeping: F64 | patience: F64 {
+  patient         | 0.04         | 40.0
+  mixed           | 0.02         | 25.0
+  direct          | 0.0          | 10.0
 }
 
 pub data Tactic {

@@ -6,7 +6,7 @@ const dribble_ticks = 4
 const tackle_range = 1.7
 
 // `target` is where he's taking the ball, and `think_at` is when he next weighs his options.
-pub data Dribble { slot: Slot, target: Point, think_at: Tick }
+pub data Dribble { slot: Slot, target: Point, received_at: Tick, think_at: Tick }
 
 pub data Flight {
   kicked_at: Tick,
@@ -22,7 +22,7 @@ pub data Flight {
 pub fn Match.is_ball_in_air(self) -> Bool { @play is :loose(flight) and @tick < flight.lands_at }
 
 // The player on the ball weighs his options, and does what he decided.
-fn Match.think(edit self, slot: Slot, allowance: Allowance) {
+fn Match.think(edit self, slot: Slot, allowance: Allowance, received_at: Tick) {
   side = @possession
   picture = @picture(side)
   passing = @team(side).tactic.passing
@@ -32,6 +32,8 @@ fn Match.think(edit self, slot: Slot, allowance: Allowance) {
     player: @teams[Int(side)].player_at(slot),
     passing,
     allowance,
+    spell: F64(@tick - @spell_began) * tick_seconds,
+    held_for: F64(@tick - received_at) * tick_seconds,
   }
 
   decision = situation.weigh(edit @rng)
@@ -50,6 +52,7 @@ fn Match.think(edit self, slot: Slot, allowance: Allowance) {
       @play = :at_feet(Dribble {
         slot,
         target: side.view(pitch.inside(onward, 1.0)),
+        received_at,
         think_at: @tick + dribble_ticks,
       })
     }
@@ -103,7 +106,7 @@ fn Match.dribble(edit self, dribble: Dribble) {
     }
   }
 
-  if @tick >= dribble.think_at { @think(dribble.slot, :open_play) }
+  if @tick >= dribble.think_at { @think(dribble.slot, :open_play, dribble.received_at) }
 }
 
 // A defender goes in for the ball. Returns false if he's beaten, and the dribble goes on.
@@ -141,7 +144,7 @@ fn Match.gain_ball(edit self, side: Side, slot: Slot, mistake: Mistake?) {
   }
 
   heading = pitch.inside(@runner(side, slot).body.heading_for(), 1.0)
-  @play = :at_feet(Dribble { slot, target: heading, think_at: @tick + 2 })
+  @play = :at_feet(Dribble { slot, target: heading, received_at: @tick, think_at: @tick + 2 })
   if is_turnover { @cue(:lost_ball) }
 }
 

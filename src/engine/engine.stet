@@ -66,6 +66,7 @@ pub type Match {
   pub readonly ball: Point = pitch.center,
   pub readonly thought: Thought? = none,
   pub readonly incidents: List<Incident> = [],
+  spell_began: Tick = 0,
   ball_velocity: Point = pitch.center,
   rng: Rng,
 }
@@ -206,6 +207,7 @@ fn Match.turn_over(edit self, winner: Side, mistake: Mistake?) {
 
   @teams[Int(winner)].end_press(@tick)
   @possession = winner
+  @spell_began = @tick
 }
 
 // A small random step, usually shorter than `spread`.

@@ -88,3 +88,22 @@ test "a loss is mapped as the side that lost the ball sees the pitch" {
   expect game.team(:away).tally.losses == [tally.Loss { x: -30, y: -10, mistake: :tackled }]
   expect game.team(:home).tally.losses.is_empty()
 }
+
+test "matches look like soccer, in goals, shots and passing" {
+  set_time_limit(120s)
+  var goals = 0, shots = 0, passes = 0, completed = 0
+  for seed in 0..12 {
+    var game = new_match(seed, Style.all[seed % 6].tactic(), Style.all[seed / 2].tactic())
+    game.play_to_end()
+    for side in game.teams {
+      goals += side.tally.goals.size
+      shots += side.tally.shots
+      passes += side.tally.passes
+      completed += side.tally.passes_completed
+    }
+  }
+
+  expect 12 * 2 <= goals <= 12 * 4
+  expect 12 * 12 <= shots <= 12 * 30
+  expect passes * 75 / 100 <= completed <= passes * 92 / 100
+}

@@ -103,6 +103,6 @@ fn Match.take_set_piece(edit self, set_piece: SetPiece) {
     @thought = none
     @shoot(set_piece.taker, penalty_chance)
   } else {
-    @think(set_piece.taker, set_piece.kind.allowance)
+    @think(set_piece.taker, set_piece.kind.allowance, @tick)
   }
 }
