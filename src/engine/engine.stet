@@ -2,16 +2,18 @@
 // on a timer, and a skipped one in a loop. It uses no clock, and no dice but the match's own.
 //
 // Positions are stored as the home side sees them.
-part ball, restarts, shots
+part ball, bench, restarts, shots
 
 import arrays
 import random { Rng }
+import /src/coach
 import /src/decision { Decision, Option }
 import /src/movement { Run }
 import /src/options { Allowance, Situation }
 import /src/pitch { Point, distance, point, toward }
 import /src/reach { Body, Picture, ramp, tick_seconds }
 import /src/squad { PlayerId }
+import /src/styles { Style }
 import /src/tactics { Slot, Trigger, keeper, side_size }
 import /src/tally { Mistake }
 import /src/team { Team, Tick }
@@ -51,6 +53,8 @@ pub type Happening =
   | offside(PlayerId)
   | awarded(Restart)
   | press(Trigger)
+  | substitution(on: PlayerId, off: PlayerId)
+  | new_style(Style)
 
 pub data Incident { tick: Tick, side: Side, what: Happening }
 
@@ -59,6 +63,7 @@ pub data Thought { tick: Tick, side: Side, player: PlayerId, from: Point, decisi
 
 pub type Match {
   pub readonly teams: [Team; 2],
+  pub readonly benches: [Bench; 2] = [:user, :user],
   pub readonly tick: Tick = 0,
   pub readonly is_second_half: Bool = false,
   pub readonly possession: Side = :home,
@@ -137,6 +142,7 @@ pub fn Match.step(edit self) {
   }
 
   @check_watch()
+  @review()
 }
 
 pub fn Match.play_to_end(edit self) {

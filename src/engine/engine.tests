@@ -1,5 +1,4 @@
 import /src/samples { new_match }
-import /src/styles { Style }
 import /src/tactics { Tactic }
 
 // Generated tactics include absurd ones, such as ten players in one corner.
@@ -106,4 +105,40 @@ test "matches look like soccer, in goals, shots and passing" {
   expect 12 * 2 <= goals <= 12 * 4
   expect 12 * 12 <= shots <= 12 * 30
   expect passes * 75 / 100 <= completed <= passes * 92 / 100
+}
+
+test "a coach replaces tired players, and nobody does that for the user" {
+  var game = new_match(4, Style.high_press.tactic(), Style.high_press.tactic())
+  game.set_bench(:away, each(Bench.assistant, Bench.coach(:stubborn)))
+  game.play_to_end()
+  expect game.team(:home).sheet.withdrawn.is_empty() and game.team(:away).sheet.withdrawn.size >= 3
+  expect game.team(:away).tactic == Style.high_press.tactic()
+}
+
+test "a restless coach who's losing changes his shape" {
+  var game = new_match(4, Style.two_banks.tactic(), Style.low_block.tactic())
+  game.set_bench(:away, :coach(:restless))
+  for _ in 0..9 {
+    game.teams[0].tally.goals.push(tally.Goal { minute: 1, scorer: 9 })
+  }
+
+  while game.minute() < 62 { game.step() }
+  expect game.team(:away).tactic == Style.high_press.tactic()
+}
+
+test "a zone that's moved in the middle of a match moves its player" {
+  var game = new_match(5, Style.two_banks.tactic(), Style.two_banks.tactic())
+  var average_y = [0.0, 0.0]
+  for period in 0..2 {
+    for _ in 0..1000 {
+      game.step()
+      average_y[period] += game.runner(:home, 5).body.position.y / 1000.0
+    }
+
+    var tactic = copy game.team(:home).tactic
+    for phase in tactics.Phase.all { tactic.move_zone(phase, 5, 0, 6) }
+    game.set_tactic(:home, tactic)
+  }
+
+  expect average_y[0] < -12.0 and average_y[1] > 12.0
 }
