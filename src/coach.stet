@@ -11,8 +11,6 @@ pub table Temperament | habit: Str {
   studious            | "studies your last match, and sets up to beat that"
 }
 
-pub data Coach { name: Text, favorite: Style, temperament: Temperament }
-
 // The style that a coach switches to at this point of a match, if any. `lead` is in goals.
 pub fn reaction(temperament: Temperament, minute: Int, lead: Int) -> Style? {
   if temperament is :stubborn { return none }

@@ -1,0 +1,206 @@
+// A league season: the clubs as they stand, the matches so far, and the one that's under way.
+import arrays
+import random
+import ./clubs
+import ./engine/engine { Bench, Match, Side }
+import ./league {
+  ClubId, Fixture, Game, Round, Score, Standing, club_count, games_per_round, round_count,
+}
+import ./lineup { Eleven }
+import ./selection
+import ./squad { Percent, PlayerId, Squad }
+import ./tactics { Slot, Tactic }
+import ./tally { Tally }
+import ./team { Team }
+
+// A club between matches.
+pub data Camp { players: Squad, eleven: Eleven, tactic: Tactic }
+
+// A finished match. Each pair has the home side first.
+pub data Report { fixture: Fixture, tallies: [Tally; 2], tactics: [Tactic; 2] }
+
+pub fn Report.score(self) -> Score {
+  Score {
+    fixture: @fixture,
+    home_goals: u16(@tallies[0].goals.size),
+    away_goals: u16(@tallies[1].goals.size),
+  }
+}
+
+pub fn side_of(fixture: Fixture, club: ClubId) -> Side {
+  if fixture.home == club { :home } else { :away }
+}
+
+pub type Season {
+  seed: u64,
+  pub readonly user: ClubId,
+  pub readonly camps: [Camp; club_count],
+  pub readonly rounds: List<[Report; games_per_round]> = [],
+
+  // The user's match, from kick-off until the round is finished.
+  pub readonly live: Match? = none,
+  pub readonly has_assistant: Bool = false,
+}
+  claim @rounds.size <= round_count
+  claim @live is none or @rounds.size < round_count
+
+pub fn Season.new(seed: u64, user: ClubId) -> Season {
+  var rng = random.new(seed)
+  camps = arrays.map(clubs.all, club => {
+    var players = squad.invent(edit rng, club.level)
+    for edit player in players {
+      player.ratings[Int(club.forte)] = min(player.rating(club.forte) + 2, 20)
+    }
+
+    tactic = club.favorite.tactic()
+    Camp { players, eleven: selection.best_eleven(players, tactic), tactic }
+  })
+
+  Season { seed, user, camps }
+}
+
+// The round that's under way or comes next, or none once the season is over.
+pub fn Season.round(self) -> Round? { Round.of(@rounds.size) }
+
+pub fn Season.next_fixture(self) -> Fixture? {
+  round = try @round()
+  league.fixture(round, league.game_of(round, @user))
+}
+
+// The user's side in the current or next match.
+pub fn Season.user_side(self) -> Side {
+  if @next_fixture() is some(fixture) { side_of(fixture, @user) } else { :home }
+}
+
+pub fn Season.standings(self) -> List<Standing> {
+  league.standings(@rounds.flat_map(reports => reports.map(report => report.score())))
+}
+
+pub fn Season.place_of(self, club: ClubId) -> Int {
+  1 + (@standings().find_where(row => row.club == club) else panic("every club is in the table"))
+}
+
+// A club's matches, from the first to the latest.
+pub fn Season.reports_of(self, club: ClubId) -> List<Report> {
+  @rounds.flat_map(reports => reports.filter(report => report.fixture.involves(club)))
+}
+
+fn Season.bench_of(self, club: ClubId) -> Bench {
+  if club != @user { return :coach(clubs.all[club].temperament) }
+  if @has_assistant { :assistant } else { :user }
+}
+
+// Every match of the league starts here. Its dice depend only on the seed and on which match it is,
+// so nothing that the user looks at, and no other match, can change them.
+fn Season.new_match(self, round: Round, game: Game) -> Match {
+  fixture = league.fixture(round, game)
+  (home, away) = (@camps[fixture.home], @camps[fixture.away])
+  var started = Match.new(
+    Team.new(home.players, home.eleven, home.tactic),
+    Team.new(away.players, away.eleven, away.tactic),
+    random.stream(@seed, 1 + round * games_per_round + game),
+  )
+  started.set_bench(:home, @bench_of(fixture.home))
+  started.set_bench(:away, @bench_of(fixture.away))
+  started
+}
+
+// Starts the user's next match, unless it has started or the season is over.
+pub fn Season.kick_off(edit self) {
+  round = @round() else return
+  if @live is none { @live = @new_match(round, league.game_of(round, @user)) }
+}
+
+// Plays one tick of the user's match.
+pub fn Season.step(edit self) {
+  if edit @live is some(game) { game.step() }
+}
+
+// Plays whatever is left of the user's match, and the round's other matches, and lets a week pass.
+pub fn Season.finish_round(edit self) {
+  round = @round() else return
+  games: [Match; games_per_round] = arrays.filled_by(game => {
+    is_users = game == league.game_of(round, @user)
+    var played = if is_users and @live is some(live) { copy live } else { @new_match(round, game) }
+    played.play_to_end()
+    played
+  })
+
+  reports: [Report; games_per_round] = arrays.filled_by(game => {
+    fixture = league.fixture(round, game)
+    Report {
+      fixture,
+      tallies: arrays.map(games[game].teams, side => side.tally),
+      tactics: [@camps[fixture.home].tactic, @camps[fixture.away].tactic],
+    }
+  })
+
+  for game, report in reports {
+    rest(edit @camps[report.fixture.home], games[game].team(:home))
+    rest(edit @camps[report.fixture.away], games[game].team(:away))
+  }
+
+  @live = none
+  @rounds.push(reports)
+  @prepare_rivals()
+}
+
+fn rest(edit camp: Camp, side: Team) {
+  for id in 0..squad.squad_size {
+    edit player = camp.players[id]
+    player.fitness = squad.fitness_after_rest(side.fitness(id), player.rating(:stamina))
+  }
+}
+
+// Each rival coach picks his team for the next round.
+fn Season.prepare_rivals(edit self) {
+  for club in 0..club_count {
+    if club == @user { continue }
+    edit camp = @camps[club]
+    camp.eleven = selection.best_eleven(camp.players, camp.tactic)
+  }
+}
+
+// The user's orders. These apply at once during a match, and otherwise to the next one.
+
+pub fn Season.tactic(self) -> read Tactic { @camps[@user].tactic }
+
+// A tactic outlasts the match that it was set in.
+pub fn Season.set_tactic(edit self, tactic: Tactic) {
+  side = @user_side()
+  @camps[@user].tactic = tactic
+  if edit @live is some(game) { game.set_tactic(side, tactic) }
+}
+
+pub fn Season.eleven(self) -> Eleven {
+  if @live is some(game) { game.team(@user_side()).sheet.eleven } else { @camps[@user].eleven }
+}
+
+pub fn Season.fitness(self, player: PlayerId) -> Percent {
+  if @live is some(game) {
+    game.team(@user_side()).fitness(player)
+  } else {
+    @camps[@user].players[player].fitness
+  }
+}
+
+// A substitution doesn't change who starts the next match.
+pub fn Season.put_player(edit self, slot: Slot, player: PlayerId) {
+  side = @user_side()
+  if edit @live is some(game) {
+    game.put_player(side, slot, player)
+  } else {
+    @camps[@user].eleven.pick(slot, player)
+  }
+}
+
+pub fn Season.pick_best_eleven(edit self) {
+  edit camp = @camps[@user]
+  camp.eleven = selection.best_eleven(camp.players, camp.tactic)
+}
+
+pub fn Season.toggle_assistant(edit self) {
+  @has_assistant = not @has_assistant
+  (side, bench) = (@user_side(), @bench_of(@user))
+  if edit @live is some(game) { game.set_bench(side, bench) }
+}

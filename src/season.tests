@@ -1,0 +1,76 @@
+import ./styles { Style }
+
+test "a match ends the same whether it's skipped, watched in part or watched to the end" (
+  seed: u64,
+  user: ClubId,
+  ticks: u16,
+) {
+  set_time_limit(120s)
+  var skipped = Season.new(seed, user)
+  var watched = copy skipped
+  skipped.finish_round()
+
+  watched.kick_off()
+  for _ in 0..ticks { watched.step() }
+  watched.finish_round()
+  expect watched.rounds == skipped.rounds and watched.camps == skipped.camps
+}
+
+test "the score that I watched is the one in the table" {
+  var season = Season.new(7, each(0, 5))
+  us = season.user_side()
+  season.kick_off()
+  for _ in 0..6000 { season.step() }
+  game = season.live else panic("the match is still on the screen")
+  season.finish_round()
+
+  row = season.standings()[season.place_of(season.user) - 1]
+  expect game.is_over() and (row.scored, row.conceded) == (game.goals(us), game.goals(us.other()))
+}
+
+test "a match between two rivals doesn't depend on which other club I coach" {
+  var first = Season.new(3, league.fixture(0, 0).home)
+  var second = Season.new(3, league.fixture(0, 1).away)
+  first.finish_round()
+  second.finish_round()
+  expect first.rounds[0][2] == second.rounds[0][2] and first.rounds[0][3] == second.rounds[0][3]
+}
+
+test "a whole season is played, and players who never rest get tired" {
+  set_time_limit(120s)
+  var season = Season.new(11, 1)
+  for _ in 0..round_count + 2 { season.finish_round() }
+  season.kick_off()
+  expect season.round() is none and season.live is none
+  expect season.standings().all(row => row.played() == round_count)
+
+  starters = season.eleven().players[1..]
+  expect starters.sum(id => season.fitness(id)) < 10 * 80
+  for id in 0..squad.squad_size {
+    expect season.eleven().slot_of(id) is not none or season.fitness(id) == 100
+  }
+}
+
+test "a tactic that's set during a match is kept, and a substitution isn't" {
+  var season = Season.new(1, 0)
+  starters = season.eleven()
+  reserve = List
+      .filled_by(squad.squad_size, id => id)
+      .first_where(id => starters.slot_of(id) is none)
+    else panic("there's a bench")
+  season.kick_off()
+  season.set_tactic(Style.low_block.tactic())
+  season.put_player(4, reserve)
+  expect season.live is some(game)
+    and game.team(season.user_side()).tactic == Style.low_block.tactic()
+  expect season.eleven().players[4] == reserve
+
+  for _ in 0..6000 { season.step() }
+  at_full_time = season.fitness(reserve)
+  expect at_full_time < 90 and season.fitness(starters.players[4]) == 100
+
+  season.finish_round()
+  expect season.tactic() == Style.low_block.tactic() and season.eleven() == starters
+  expect season.fitness(reserve)
+    == squad.fitness_after_rest(at_full_time, season.camps[0].players[reserve].rating(:stamina))
+}
