@@ -59,6 +59,12 @@ pub fn Season.new(seed: u64, user: ClubId) -> Season {
   Season { seed, user, camps }
 }
 
+// A seed for the season after this one.
+pub fn Season.next_seed(self) -> u64 {
+  var rng = random.stream(@seed, 1 + round_count * games_per_round)
+  rng.next()
+}
+
 // The round that's under way or comes next, or none once the season is over.
 pub fn Season.round(self) -> Round? { Round.of(@rounds.size) }
 

@@ -1,24 +1,96 @@
-// What the screen shows, and what each key does.
+// Connects the keyboard to the App, and lays out the screen.
 import extra/term_ui as ui
 import extra/tui { Frame }
-import ./screens/paint
-import ./screens/turf { Turf }
+import ./app { App, Career, Page }
+import ./clubs
+import ./screens/paint { Area, ink }
+import ./screens/table_page
+import ./screens/welcome
 
 const min_columns = 80
 const min_rows = 24
+const bar_color = paint.rgb(38, 46, 58)
+const bar = ink(paint.white, bar_color)
 
-fn draw(edit frame: Frame) {
+// This runs again after every key or timer, so it changes the state only inside a handler.
+pub fn show(edit app: App) {
+  ui.intercept_keys(event => {
+    :key(key, :plain) = event else return false
+    if key == :char('q') { ui.quit() } else { app.press(key) }
+    true
+  })
+
+  ui.canvas((edit frame) => draw(edit frame, app))
+}
+
+fn draw(edit frame: Frame, app: App) {
+  whole = paint.whole(frame)
+  whole.fill(edit frame, paint.plain)
   if frame.columns < min_columns or frame.rows < min_rows {
     frame.put(0, 0, "Touchline needs {min_columns} by {min_rows}.", paint.plain)
     frame.put(0, 1, "Enlarge it, or press q.", paint.plain)
     return
   }
 
-  Turf.new(paint.whole(frame)).draw(edit frame)
+  (above, footer) = whole.split_at_row(whole.rows - 1)
+  match app {
+    :choosing(_, club) => {
+      welcome.draw(edit frame, above, club)
+      draw_keys(edit frame, footer, welcome.keys)
+    }
+    :coaching(career) => {
+      keys = draw_page(edit frame, above, career)
+      if career.question is some(question) {
+        footer.fill(edit frame, paint.selected)
+        frame.put(1, footer.top, "{question.prompt} (y/n)", paint.selected)
+      } else {
+        draw_keys(edit frame, footer, "{keys}  q quit")
+      }
+    }
+  }
 }
 
-// This runs again after every key or timer, so it changes the state only inside a handler.
-pub fn show() {
-  if ui.is_pressed(:char('q')) { ui.quit() }
-  ui.canvas((edit frame) => draw(edit frame))
+// Draws the page that's open, and returns its keys.
+fn draw_page(edit frame: Frame, area: Area, career: Career) -> Text {
+  (header, body) = area.split_at_row(1)
+  draw_tabs(edit frame, header, career)
+  match career.page {
+    :league => {
+      table_page.draw(edit frame, body, career.season, career.round_shown)
+      table_page.keys(career.season)
+    }
+  }
+}
+
+fn draw_tabs(edit frame: Frame, area: Area, career: Career) {
+  area.fill(edit frame, bar)
+  name = clubs.all[career.season.user].short
+  frame.put(area.right() - name.size - 1, area.top, name, ink(paint.sky, bar_color, bold: true))
+
+  var column = area.left
+  for page in Page.all {
+    is_open = page == career.page
+    frame.put(
+      column,
+      area.top,
+      " {page.key} {page.title} ",
+      if is_open { paint.selected } else { bar },
+    )
+    if not is_open {
+      frame.put(column + 1, area.top, "{page.key}", ink(paint.gold, bar_color, bold: true))
+    }
+
+    column += page.title.size + 4
+  }
+}
+
+// Two spaces separate the hints, and the first word of each is its key.
+fn draw_keys(edit frame: Frame, area: Area, hints: Str) {
+  area.fill(edit frame, bar)
+  var column = area.left + 1
+  for hint in hints.split_text("  ") {
+    frame.put(column, area.top, hint, bar)
+    frame.put(column, area.top, hint.cut(' ').0, ink(paint.gold, bar_color, bold: true))
+    column += hint.char_count() + 2
+  }
 }

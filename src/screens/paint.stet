@@ -24,6 +24,9 @@ pub const night = rgb(16, 20, 26)
 pub const white = rgb(240, 240, 240)
 pub const gray = rgb(145, 155, 165)
 pub const gold = rgb(255, 214, 80)
+pub const mint = rgb(120, 220, 130)
+pub const pink = rgb(255, 125, 115)
+pub const sky = rgb(130, 190, 255)
 
 pub fn ink(color: Rgb, background: Rgb = night, bold: Bool = false) -> Style {
   Style { color: color.color(), background: background.color(), bold }
@@ -31,6 +34,7 @@ pub fn ink(color: Rgb, background: Rgb = night, bold: Bool = false) -> Style {
 
 pub const plain = ink(white)
 pub const faint = ink(gray)
+pub const selected = Style { ..ink(gold, bold: true), reverse: true }
 pub const heading = ink(gold, bold: true)
 
 pub data Area { left: Int, top: Int, columns: Int, rows: Int }
@@ -42,6 +46,57 @@ pub fn whole(frame: Frame) -> Area {
 pub fn Area.fill(self, edit frame: Frame, style: Style) {
   blanks = " ".repeat(max(@columns, 0))
   for row in @top..@top + @rows { frame.put(@left, row, blanks, style) }
+}
+
+pub fn Area.right(self) -> Int { @left + @columns }
+
+pub fn Area.bottom(self) -> Int { @top + @rows }
+
+// Returns the first `columns` columns, and the rest.
+pub fn Area.split_at_column(self, columns: Int) -> (Area, Area) {
+  (Area { ..self, columns }, Area { ..self, left: @left + columns, columns: @columns - columns })
+}
+
+// Returns the first `rows` rows, and the rest.
+pub fn Area.split_at_row(self, rows: Int) -> (Area, Area) {
+  (Area { ..self, rows }, Area { ..self, top: @top + rows, rows: @rows - rows })
+}
+
+// The middle of the area, at most this wide, for text that shouldn't spread out on a large screen.
+pub fn Area.centered(self, max_columns: Int) -> Area {
+  columns = min(@columns, max_columns)
+  Area { ..self, left: @left + (@columns - columns) / 2, columns }
+}
+
+pub fn Area.padded(self) -> Area { Area { ..self, left: @left + 1, columns: @columns - 2 } }
+
+// Writes on the area's first row, and then leaves that row out of the area. What doesn't fit is
+// cut.
+pub fn Area.write(edit self, edit frame: Frame, text: Str, style: Style = plain) {
+  if @rows <= 0 { return }
+  frame.put(@left, @top, tui.truncate(text, max(@columns, 0)), style)
+  @skip_row()
+}
+
+pub fn Area.skip_row(edit self) { (@top, @rows) = (@top + 1, @rows - 1) }
+
+// Like `write`, but wraps the text over as many rows as it needs.
+pub fn Area.paragraph(edit self, edit frame: Frame, text: Str, style: Style = plain) {
+  for row in tui.wrap([tui.Run { text }], max(@columns, 1)) {
+    @write(edit frame, row.map(run => run.text).join("").trim_end(), style)
+  }
+}
+
+// Right-aligns a number in a column of a table.
+pub fn figure(number: Int, width: Size) -> Text { "{number}".pad_start(width) }
+
+pub fn ordinal(place: Int) -> Text {
+  match place {
+    1 => "1st"
+    2 => "2nd"
+    3 => "3rd"
+    else => "{place}th"
+  }
 }
 
 expect rgb(0, 100, 200).mix(rgb(100, 100, 100), 0.25) == rgb(25, 100, 175)

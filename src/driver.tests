@@ -1,0 +1,39 @@
+// Runs the real view with no terminal, for the tests of each page.
+import extra/term_ui as ui
+import extra/tui { Frame }
+import ./app { App, Career }
+import ./view
+
+pub const up = "\x1b[A"
+pub const down = "\x1b[B"
+pub const right = "\x1b[C"
+pub const left = "\x1b[D"
+
+pub data Driver { app: App, session: ui.Session }
+
+pub fn start(size: (Int, Int) = (80, 24), seed: u64 = 1) -> Driver {
+  Driver { app: App.new(seed), session: ui.Session.new(size) }
+}
+
+// Starts as the coach of the first club.
+pub fn coaching(size: (Int, Int) = (80, 24), seed: u64 = 1) -> Driver {
+  var driver = start(size, seed)
+  driver.press("\r")
+  driver
+}
+
+pub fn Driver.frame(edit self) -> Frame {
+  @session.render((edit provider) => with ui.View = edit provider { view.show(edit @app) })
+}
+
+pub fn Driver.screen(edit self) -> Text { @frame().text() }
+
+pub fn Driver.press(edit self, keys: Str) {
+  @session.send_keys(keys)
+  _ = @frame()
+}
+
+pub fn Driver.career(self) -> Career {
+  :coaching(career) = @app else panic("no club has been chosen")
+  career
+}
