@@ -6,6 +6,7 @@ import ./season { Season }
 // The pages that have a tab, and the key that opens each.
 pub table Page | key: Char | title: Str {
   league       | 'l'       | "League"
+  live         | 'k'       | "Kick off"
 }
 
 // Something that can't be undone, and waits for a yes.
@@ -14,11 +15,31 @@ pub table Question | prompt: Str {
   new_season       | "Throw this season away and start another?"
 }
 
+// How often a watched match moves on, and by how many ticks.
+pub table Speed | title: Str  | period: Duration | ticks: Int {
+  real_time     | "Speed 1x"  | 200ms            | 1
+  steady        | "Speed 2x"  | 100ms            | 1
+  brisk         | "Speed 4x"  | 50ms             | 1
+  fast          | "Speed 12x" | 50ms             | 3
+  blur          | "Speed 48x" | 50ms             | 12
+}
+
+// How the user is watching. None of this reaches the match.
+pub data Playback {
+  is_paused: Bool = true,
+  speed: Speed = :steady,
+  is_shaded: Bool = false,
+
+  // The rank of the option that's highlighted during a pause.
+  option: u8 = 0,
+}
+
 // A season, and where the user is in it.
 pub data Career {
   season: Season,
   page: Page = :league,
   question: Question? = none,
+  playback: Playback = Playback {},
 
   // The round whose fixtures the league page lists.
   round_shown: Round = 0,
@@ -71,8 +92,70 @@ fn Career.press(edit self, key: Key) {
   match key {
     :char('x') => if @season.round() is not none { @question = :skip }
     :char('N') => @question = :new_season
+    :escape => @open(if @season.live is none { :league } else { :live })
+    :char(letter) if Page.all.first_where(page => page.key == letter) is some(page) => @open(page)
     else => match @page {
-      :league => @round_shown = cycle(@round_shown, horizontal(key), round_count)
+      :league => @press_on_league(key)
+      :live => @press_on_match(key)
+    }
+  }
+}
+
+// The match waits while the user is on another page, and until they start it again.
+fn Career.open(edit self, page: Page) {
+  if page == @page or (page is :live and @season.round() is none) { return }
+  @playback.is_paused = not (page is :live and @season.live is none)
+  if page is :live { @season.kick_off() }
+  @page = page
+}
+
+fn Career.press_on_league(edit self, key: Key) {
+  if key is :enter { @open(:live) }
+  @round_shown = cycle(@round_shown, horizontal(key), round_count)
+}
+
+fn Career.press_on_match(edit self, key: Key) {
+  match key {
+    :char(' ') => @playback.is_paused = not @playback.is_paused
+    :char('+' | '=') =>
+      @playback.speed = Speed.all[min(Int(@playback.speed) + 1, Speed.all.size - 1)]
+    :char('-') => @playback.speed = Speed.all[max(Int(@playback.speed) - 1, 0)]
+    :char('n') => @play_to_next_decision()
+    :up | :down => if @playback.is_paused and @season.live?.thought is some(thought) {
+      @playback.option = u8(cycle(@playback.option, vertical(key), thought.decision.options.size))
+    }
+    :char('c') => @playback.is_shaded = not @playback.is_shaded
+    :enter => if @season.live is some(game) and game.is_over() { @finish_round() }
+    else => {}
+  }
+}
+
+fn Career.play_to_next_decision(edit self) {
+  (@playback.is_paused, @playback.option) = (true, 0)
+  loop {
+    @season.step()
+    game = @season.live else return
+    if game.is_over() or game.thought?.tick == game.tick { return }
+  }
+}
+
+pub fn Career.is_playing(self) -> Bool {
+  @page is :live
+    and not @playback.is_paused
+    and @question is none
+    and @season.live is some(game)
+    and not game.is_over()
+}
+
+// Moves the match on by one beat. It stops for half time, and doesn't hurry past a goal.
+pub fn Career.advance(edit self) {
+  @playback.option = 0
+  for _ in 0..@playback.speed.ticks {
+    was_second_half = @season.live?.is_second_half
+    @season.step()
+    if @season.live?.is_second_half != was_second_half { @playback.is_paused = true }
+    if @playback.is_paused or (@season.live is some(game) and game.play is :celebration(_)) {
+      return
     }
   }
 }
@@ -80,4 +163,5 @@ fn Career.press(edit self, key: Key) {
 fn Career.finish_round(edit self) {
   @round_shown = @season.round() else return
   @season.finish_round()
+  @open(:league)
 }

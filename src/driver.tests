@@ -2,6 +2,7 @@
 import extra/term_ui as ui
 import extra/tui { Frame }
 import ./app { App, Career }
+import ./engine/engine { Match }
 import ./view
 
 pub const up = "\x1b[A"
@@ -37,3 +38,13 @@ pub fn Driver.career(self) -> Career {
   :coaching(career) = @app else panic("no club has been chosen")
   career
 }
+
+// Lets time pass, a beat at a time, as it would on a terminal.
+pub fn Driver.wait(edit self, time: Duration) {
+  for _ in 0..time.ms() / 50 {
+    @session.advance(50ms)
+    _ = @frame()
+  }
+}
+
+pub fn Driver.game(self) -> Match { @career().season.live else panic("no match is on") }

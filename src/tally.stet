@@ -39,4 +39,10 @@ pub data Tally {
   presses_won: [u16; trigger_count] = [0; trigger_count],
 }
 
+// This side's percentage of the possession so far.
+pub fn Tally.share_of_ball(self, other: Tally) -> Int {
+  total = Int(@ticks_in_possession) + other.ticks_in_possession
+  if total == 0 { 50 } else { (Int(@ticks_in_possession) * 100 + total / 2) / total }
+}
+
 expect loss_at(pitch.point(55.0, -3.4), :bad_pass).spot() == pitch.point(52.0, -3.0)

@@ -3,6 +3,7 @@ import extra/term_ui as ui
 import extra/tui { Frame }
 import ./app { App, Career, Page }
 import ./clubs
+import ./screens/match_page
 import ./screens/paint { Area, ink }
 import ./screens/table_page
 import ./screens/welcome
@@ -19,6 +20,10 @@ pub fn show(edit app: App) {
     if key == :char('q') { ui.quit() } else { app.press(key) }
     true
   })
+
+  if edit app is :coaching(career) and career.is_playing() {
+    if ui.every("play", career.playback.speed.period) { career.advance() }
+  }
 
   ui.canvas((edit frame) => draw(edit frame, app))
 }
@@ -53,8 +58,15 @@ fn draw(edit frame: Frame, app: App) {
 // Draws the page that's open, and returns its keys.
 fn draw_page(edit frame: Frame, area: Area, career: Career) -> Text {
   (header, body) = area.split_at_row(1)
-  draw_tabs(edit frame, header, career)
+  if career.page is not :live { draw_tabs(edit frame, header, career) }
+  season = career.season
   match career.page {
+    :live => {
+      (some(game), some(fixture)) = (season.live, season.next_fixture())
+        else panic("the match page is open only during a match")
+      match_page.draw(edit frame, area, game, fixture, season.user_side(), career.playback)
+      match_page.keys(game, career.playback)
+    }
     :league => {
       table_page.draw(edit frame, body, career.season, career.round_shown)
       table_page.keys(career.season)
@@ -70,17 +82,14 @@ fn draw_tabs(edit frame: Frame, area: Area, career: Career) {
   var column = area.left
   for page in Page.all {
     is_open = page == career.page
-    frame.put(
-      column,
-      area.top,
-      " {page.key} {page.title} ",
-      if is_open { paint.selected } else { bar },
-    )
+    if page is :live and career.season.round() is none { continue }
+    title = if page is :live and career.season.live is not none { "Match" } else { page.title }
+    frame.put(column, area.top, " {page.key} {title} ", if is_open { paint.selected } else { bar })
     if not is_open {
       frame.put(column + 1, area.top, "{page.key}", ink(paint.gold, bar_color, bold: true))
     }
 
-    column += page.title.size + 4
+    column += title.size + 4
   }
 }
 

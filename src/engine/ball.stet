@@ -42,6 +42,7 @@ fn Match.think(edit self, slot: Slot, allowance: Allowance, received_at: Tick) {
     tick: @tick,
     side,
     player: @team(side).id_at(slot),
+    team_mates: @team(side).sheet.eleven.players,
     from: picture.ball,
     decision,
   }

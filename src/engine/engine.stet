@@ -59,7 +59,14 @@ pub type Happening =
 pub data Incident { tick: Tick, side: Side, what: Happening }
 
 // A decision, and who made it. Its targets are as his side sees them, and so is `from`.
-pub data Thought { tick: Tick, side: Side, player: PlayerId, from: Point, decision: Decision }
+pub data Thought {
+  tick: Tick,
+  side: Side,
+  player: PlayerId,
+  team_mates: [PlayerId; side_size],
+  from: Point,
+  decision: Decision,
+}
 
 pub type Match {
   pub readonly teams: [Team; 2],

@@ -31,6 +31,7 @@ fn Match.kick_off(edit self, kicking: Side) {
     }
   }
 
+  @thought = none
   @award(kicking, :kick_off, pitch.center)
 }
 

@@ -24,7 +24,7 @@ pub const night = rgb(16, 20, 26)
 pub const white = rgb(240, 240, 240)
 pub const gray = rgb(145, 155, 165)
 pub const gold = rgb(255, 214, 80)
-pub const mint = rgb(120, 220, 130)
+pub const mint = rgb(110, 240, 190)
 pub const pink = rgb(255, 125, 115)
 pub const sky = rgb(130, 190, 255)
 

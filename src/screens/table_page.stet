@@ -9,7 +9,11 @@ import ./welcome
 const ours = ink(paint.sky, bold: true)
 
 pub fn keys(season: Season) -> Str {
-  if season.round() is none { "←→ round  N new season" } else { "←→ round  x skip the match" }
+  if season.round() is none {
+    "←→ round  N new season"
+  } else {
+    "Enter watch the match  x skip it  ←→ round"
+  }
 }
 
 // A club's last five results, with the latest at the end.

@@ -9,7 +9,7 @@ import ./paint { Area, Rgb, ink, rgb }
 
 const light_grass = rgb(32, 104, 48)
 const dark_grass = rgb(27, 94, 42)
-const chalk = rgb(150, 196, 156)
+const chalk = rgb(118, 168, 126)
 const stripe_count = 12
 
 // A chalk line can leave a cell in four directions, whose bits index `chalk_glyphs`.

@@ -1,0 +1,63 @@
+// The pitch during a match, with the user's side attacking to the right.
+import extra/tui { Style }
+import /src/engine/engine { Match, Side }
+import /src/pitch
+import /src/reach { Picture, ramp }
+import /src/squad
+import /src/tactics
+import ./paint { Rgb, ink, rgb }
+import ./turf { Turf }
+
+// The user always plays in blue, and the opponents in red, so that they never clash.
+pub const our_color = rgb(40, 110, 235)
+pub const their_color = rgb(215, 50, 50)
+const contested = rgb(60, 80, 62)
+
+// Ours are in reverse video, which tells the sides apart on a terminal with no colors too.
+pub fn our_shirt(color: Rgb = our_color, number: Rgb = paint.white) -> Style {
+  Style { ..ink(color, number, bold: true), reverse: true }
+}
+
+pub const their_shirt = ink(paint.white, their_color, bold: true)
+
+pub fn shirt_number(player: squad.PlayerId) -> Text { "{squad.shirt(player)}".pad_start(2) }
+
+// The color of a spot that one of us would reach this many seconds before any of them.
+pub fn control_color(head_start: F64) -> Rgb {
+  owner = if head_start > 0.0 { our_color } else { their_color }
+  contested.mix(owner.mix(paint.night, 0.5), 0.3 + 0.7 * ramp(head_start.abs(), 0.0, 1.5))
+}
+
+pub fn shade_by_control(edit turf: Turf, picture: Picture) {
+  turf.shade((spot, _) => control_color(picture.head_start(spot)))
+}
+
+// The numbers of a side that's pressing light up.
+pub fn draw_players(edit turf: Turf, game: Match, us: Side) {
+  picture = game.picture(us)
+  turf.mark(picture.ball, if game.is_ball_in_air() { "○" } else { "●" }, paint.white)
+  for side in [game.possession, game.possession.other()] {
+    team = game.team(side)
+    number = if team.is_pressing(game.tick) { paint.gold } else { paint.white }
+    style = if side == us {
+      our_shirt(our_color, number)
+    } else {
+      ink(number, their_color, bold: true)
+    }
+
+    for slot in 0..tactics.side_size {
+      body = if side == us { picture.us[slot] } else { picture.them[slot] }
+      turf.label(body.position, shirt_number(team.id_at(slot)), style)
+    }
+  }
+}
+
+// A short trail shows which way a loose ball is going.
+pub fn draw_trail(edit turf: Turf, game: Match, us: Side) {
+  if game.play is :loose(_) | :shot(_)
+      and game.thought is some(thought)
+      and thought.side == game.possession {
+    ball = us.view(game.ball)
+    turf.line(pitch.toward(ball, us.view(thought.side.view(thought.from)), 9.0), ball, paint.white)
+  }
+}

@@ -1,0 +1,53 @@
+// Words for what happens in a match.
+import /src/clubs
+import /src/engine/engine { Incident, Match, Restart, Side }
+import /src/league { Fixture }
+
+pub fn club_name(fixture: Fixture, side: Side) -> Text {
+  clubs.all[if side is :home { fixture.home } else { fixture.away }].name
+}
+
+fn restart_name(kind: Restart) -> Text {
+  if kind is :penalty { "PENALTY" } else { kind.name.replace("_", " ") }
+}
+
+pub fn describe(game: Match, fixture: Fixture, incident: Incident) -> Text {
+  club = club_name(fixture, incident.side)
+  players = game.team(incident.side).players
+  match incident.what {
+    :goal(id) => "GOAL! {players[id].name} scores for {club}!"
+    :saved(id) => "{players[id].name} shoots, and the keeper saves."
+    :missed(id) => "{players[id].name} shoots wide."
+    :blocked(id) => "{players[id].name}'s shot is blocked."
+    :tackle(id) => "{players[id].name} wins the ball with a tackle."
+    :interception(id) => "{players[id].name} gets there first."
+    :poor_touch(id) => "A poor touch from {players[id].name}."
+    :offside(id) => "{players[id].name} is offside."
+    :awarded(kind) => "It's a {restart_name(kind)} to {club}."
+    :press(trigger) => "{trigger.title}, and {club} press!"
+    :substitution(on, off) => "{club} bring on {players[on].name} for {players[off].name}."
+    :new_style(style) => "{club} switch to a {style.title}."
+  }
+}
+
+// How many ticks an incident stays on the screen, whatever lesser ones follow it.
+fn staying_power(incident: Incident) -> Int {
+  match incident.what {
+    :goal(_) | :new_style(_) => 60
+    :substitution(_, _) => 30
+    :saved(_) | :missed(_) | :blocked(_) | :offside(_) | :awarded(_) => 20
+    :press(_) => 12
+    :tackle(_) | :interception(_) | :poor_touch(_) => 8
+  }
+}
+
+// The incident to be talking about now, if any is recent enough.
+pub fn latest(game: Match) -> Incident? {
+  recent = game.incidents.last_items(12)
+  if recent.last() is some(last) and last.what is :goal(_) and game.play is :celebration(_) {
+    return last
+  }
+
+  incident = try recent.max_by(each => each.tick + staying_power(each))
+  if game.tick < incident.tick + staying_power(incident) + 12 { incident } else { none }
+}

@@ -1,0 +1,106 @@
+// The user's match: the scoreboard, the pitch and a line of commentary.
+import extra/tui { Frame }
+import /src/app { Playback }
+import /src/engine/engine { Match, Side }
+import /src/league { Fixture }
+import /src/pitch
+import ./arena
+import ./commentary { club_name }
+import ./options_panel
+import ./paint { Area, ink }
+import ./turf { Turf }
+
+pub fn keys(game: Match, playback: Playback) -> Str {
+  if game.is_over() { return "Enter results  c shade" }
+  if playback.is_paused {
+    return "Space play  n next choice  ↑↓ option  c shade  t tactics  s subs"
+  }
+
+  "Space pause  +/- speed  c shade  t tactics  s subs  x skip"
+}
+
+pub fn draw(
+  edit frame: Frame,
+  area: Area,
+  game: Match,
+  fixture: Fixture,
+  us: Side,
+  playback: Playback,
+) {
+  (header, rest) = area.split_at_row(1)
+  (field, ticker) = rest.split_at_row(rest.rows - 1)
+  draw_scoreboard(edit frame, header, game, fixture, us, playback)
+  draw_ticker(edit frame, ticker.padded(), game, fixture, us)
+
+  shows_options = playback.is_paused and not game.is_over()
+  (grass, panel) =
+    field.split_at_column(field.columns - if shows_options { options_panel.columns } else { 0 })
+  var turf = Turf.new(grass)
+  if playback.is_shaded { arena.shade_by_control(edit turf, game.picture(us)) }
+  if game.play is :celebration(_) { turf.label(pitch.center, "  G O A L !  ", paint.selected) }
+  arena.draw_players(edit turf, game, us)
+  if shows_options {
+    options_panel.draw(edit frame, panel, game, us, playback.option)
+    if game.thought is some(thought) {
+      options_panel.draw_lines(edit turf, thought, us, playback.option)
+    }
+  } else {
+    arena.draw_trail(edit turf, game, us)
+  }
+
+  turf.draw(edit frame)
+}
+
+// The user's club is always on the left, where its goal is.
+fn draw_scoreboard(
+  edit frame: Frame,
+  area: Area,
+  game: Match,
+  fixture: Fixture,
+  us: Side,
+  playback: Playback,
+) {
+  middle = area.left + area.columns / 2
+  ours = " {club_name(fixture, us)} "
+  frame.put(middle - 5 - ours.size, area.top, ours, arena.our_shirt())
+  frame.put(
+    middle - 4,
+    area.top,
+    "{paint.figure(game.goals(us), 2)} - {game.goals(us.other())}",
+    paint.heading,
+  )
+  frame.put(middle + 4, area.top, " {club_name(fixture, us.other())} ", arena.their_shirt)
+
+  frame.put(
+    area.left + 1,
+    area.top,
+    if game.is_over() { "Full time" } else { "{game.minute()}'" },
+    paint.heading,
+  )
+  if not game.is_over() {
+    pace = if playback.is_paused { "Paused" } else { playback.speed.title }
+    frame.put(
+      area.right() - pace.size - 1,
+      area.top,
+      pace,
+      if playback.is_paused { paint.heading } else { paint.faint },
+    )
+  }
+}
+
+fn draw_ticker(edit frame: Frame, area: Area, game: Match, fixture: Fixture, us: Side) {
+  (ours, theirs) = (game.team(us).tally, game.team(us.other()).tally)
+  figures = "Shots {ours.shots}-{theirs.shots}  Ball {ours.share_of_ball(theirs)}%"
+  frame.put(area.right() - figures.size, area.top, figures, paint.faint)
+
+  var line = Area { ..area, columns: area.columns - figures.size - 1 }
+  if game.play is :set_piece(set_piece) and set_piece.kind is :kick_off and game.minute() == 46 {
+    line.write(edit frame, "That's half time.", paint.heading)
+  } else if commentary.latest(game) is some(incident) {
+    style =
+      ink(if incident.side == us { paint.sky } else { paint.pink }, bold: incident.what is :goal(_))
+    line.write(edit frame, commentary.describe(game, fixture, incident), style)
+  } else if game.tick < 60 {
+    line.write(edit frame, "You're in blue, attacking to the right.")
+  }
+}
