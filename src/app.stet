@@ -1,11 +1,14 @@
 // The state of the interface, and what each key does to it. Nothing here draws or uses a port.
 import extra/tui { Key }
+import ./board { Board }
+import ./keys { cycle, horizontal, vertical }
 import ./league { ClubId, Round, club_count, round_count }
 import ./season { Season }
 
 // The pages that have a tab, and the key that opens each.
 pub table Page | key: Char | title: Str {
   league       | 'l'       | "League"
+  tactics      | 't'       | "Tactics"
   live         | 'k'       | "Kick off"
 }
 
@@ -40,6 +43,7 @@ pub data Career {
   page: Page = :league,
   question: Question? = none,
   playback: Playback = Playback {},
+  board: Board = Board {},
 
   // The round whose fixtures the league page lists.
   round_shown: Round = 0,
@@ -48,25 +52,6 @@ pub data Career {
 pub type App = choosing(seed: u64, club: ClubId) | coaching(Career)
 
 pub fn App.new(seed: u64) -> App { :choosing(seed, 0) }
-
-// Moves through a list that wraps around.
-fn cycle(at: Int, step: Int, count: Int) -> Int { (at + step).floor_mod(count) }
-
-fn vertical(key: Key) -> i8 {
-  match key {
-    :up => -1
-    :down => 1
-    else => 0
-  }
-}
-
-fn horizontal(key: Key) -> i8 {
-  match key {
-    :left => -1
-    :right => 1
-    else => 0
-  }
-}
 
 pub fn App.press(edit self, key: Key) {
   match edit self {
@@ -96,6 +81,7 @@ fn Career.press(edit self, key: Key) {
     :char(letter) if Page.all.first_where(page => page.key == letter) is some(page) => @open(page)
     else => match @page {
       :league => @press_on_league(key)
+      :tactics => @season.set_tactic(@board.press(key, @season.tactic()))
       :live => @press_on_match(key)
     }
   }
@@ -163,5 +149,6 @@ pub fn Career.advance(edit self) {
 fn Career.finish_round(edit self) {
   @round_shown = @season.round() else return
   @season.finish_round()
+  @board.history.clear()
   @open(:league)
 }

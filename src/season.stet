@@ -171,6 +171,14 @@ fn Season.prepare_rivals(edit self) {
 
 pub fn Season.tactic(self) -> read Tactic { @camps[@user].tactic }
 
+// The user's figures for the match in progress, or else for the last one.
+pub fn Season.latest_tally(self) -> Tally? {
+  if @live is some(game) { return game.team(@user_side()).tally }
+  reports = @reports_of(@user)
+  report = try reports.last()
+  report.tallies[Int(side_of(report.fixture, @user))]
+}
+
 // A tactic outlasts the match that it was set in.
 pub fn Season.set_tactic(edit self, tactic: Tactic) {
   side = @user_side()

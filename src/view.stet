@@ -6,6 +6,7 @@ import ./clubs
 import ./screens/match_page
 import ./screens/paint { Area, ink }
 import ./screens/table_page
+import ./screens/tactics_page
 import ./screens/welcome
 
 const min_columns = 80
@@ -16,7 +17,12 @@ const bar = ink(paint.white, bar_color)
 // This runs again after every key or timer, so it changes the state only inside a handler.
 pub fn show(edit app: App) {
   ui.intercept_keys(event => {
-    :key(key, :plain) = event else return false
+    key: tui.Key = match event {
+      :key(plain_key, :plain) => plain_key
+      :key(:tab, :shift) => :char(',')  // Both go back a player.
+      else => return false
+    }
+
     if key == :char('q') { ui.quit() } else { app.press(key) }
     true
   })
@@ -66,6 +72,10 @@ fn draw_page(edit frame: Frame, area: Area, career: Career) -> Text {
         else panic("the match page is open only during a match")
       match_page.draw(edit frame, area, game, fixture, season.user_side(), career.playback)
       match_page.keys(game, career.playback)
+    }
+    :tactics => {
+      tactics_page.draw(edit frame, body, season, career.board)
+      tactics_page.keys
     }
     :league => {
       table_page.draw(edit frame, body, career.season, career.round_shown)

@@ -1,0 +1,53 @@
+// The tactics board: which zone the user is holding, and what each key does to the tactic.
+import extra/tui { Key }
+import ./keys { cycle, horizontal, vertical }
+import ./styles { Style }
+import ./tactics { Phase, Slot, Tactic, Trigger, side_size }
+
+pub data Board {
+  slot: Slot = 9,
+  phase: Phase = :with_ball,
+  moves_whole_team: Bool = false,
+
+  // The tactic before each change since the last match, for undo.
+  history: List<Tactic> = [],
+}
+
+// The ready-made style that a tactic is, if it hasn't been changed.
+pub fn style_of(tactic: Tactic) -> Style? {
+  Style.all.first_where(style => style.tactic() == tactic)
+}
+
+pub fn Board.holds(self, slot: Slot) -> Bool {
+  if @moves_whole_team { slot != tactics.keeper } else { slot == @slot }
+}
+
+// Returns the tactic as it is after the key.
+pub fn Board.press(edit self, key: Key, before: Tactic) -> Tactic {
+  var tactic = copy before
+  match key {
+    :char('u') => return @history.pop() else before
+    :tab | :char('.') => @select(1)
+    :char(',') => @select(-1)
+    :char('a') => @moves_whole_team = not @moves_whole_team
+    :char('b') => @phase = @phase.other()
+    :up | :down | :left | :right => if @moves_whole_team {
+      tactic.move_team(@phase, horizontal(key), vertical(key))
+    } else {
+      tactic.move_zone(@phase, @slot, horizontal(key), vertical(key))
+    }
+    :char('z') => tactic.cycle_freedom(@phase, @slot)
+    :char('p') => tactic.cycle_passing()
+    :char('f') => tactic = (style_of(before)?.next() else Style.all[0]).tactic()
+    :char(digit) if digit is '1'..='5' => tactic.toggle(Trigger.all[Int(digit) - Int('1')])
+    else => {}
+  }
+
+  if tactic != before { @history.push(before) }
+  tactic
+}
+
+fn Board.select(edit self, step: Int) {
+  @slot = cycle(@slot, step, side_size)
+  @moves_whole_team = false
+}

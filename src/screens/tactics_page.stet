@@ -1,0 +1,127 @@
+// The tactics board: the zones on a pitch, and the team's other orders beside it.
+import extra/tui { Frame }
+import /src/board { Board, style_of }
+import /src/pitch
+import /src/season { Season }
+import /src/squad { Ability }
+import /src/tactics { Trigger, side_size }
+import ./arena
+import ./paint { Area, faint, heading, ink, plain }
+import ./turf { Turf }
+
+pub const keys = "←↑↓→ move zone  Tab player  a all  b with/without ball  u undo"
+
+const panel_columns = 28
+
+pub fn draw(edit frame: Frame, area: Area, season: Season, board: Board) {
+  (field, panel) = area.split_at_column(area.columns - panel_columns)
+  draw_zones(edit frame, field, season, board)
+  draw_orders(edit frame, panel, season, board)
+}
+
+fn draw_zones(edit frame: Frame, area: Area, season: Season, board: Board) {
+  tactic = season.tactic()
+  var turf = Turf.new(area)
+
+  // Grass that no zone covers stays dark, which shows up the gaps.
+  turf.shade((spot, grass) => {
+    var color = grass.mix(paint.night, 0.25)
+    for slot in 0..side_size {
+      zone = tactic.zone(board.phase, slot)
+      if pitch.distance(spot, zone.middle()) > zone.freedom.radius { continue }
+      is_held = board.holds(slot)
+      color =
+        color.mix(if is_held { paint.gold } else { paint.sky }, if is_held { 0.3 } else { 0.18 })
+    }
+
+    color
+  })
+
+  for slot, player in season.eleven().players {
+    is_held = board.holds(slot)
+    turf.label(
+      tactic.zone(board.phase, slot).middle(),
+      arena.shirt_number(player),
+      if is_held { paint.selected } else { arena.our_shirt() },
+    )
+  }
+
+  if not board.moves_whole_team {
+    here = tactic.zone(board.phase, board.slot).middle()
+    there = tactic.zone(board.phase.other(), board.slot).middle()
+    turf.line(here, there, paint.gold)
+    turf.mark(there, "×", paint.gold)
+  }
+
+  turf.draw(edit frame)
+}
+
+// A row that starts with the key that changes it.
+fn setting(edit frame: Frame, edit area: Area, key: Str, text: Str, is_on: Bool = true) {
+  row = area.top
+  area.write(edit frame, "  {text}", if is_on { plain } else { faint })
+  frame.put(area.left, row, key, heading)
+}
+
+fn draw_orders(edit frame: Frame, whole: Area, season: Season, board: Board) {
+  var area = whole.padded()
+  tactic = season.tactic()
+  id = season.eleven().players[board.slot]
+  player = season.camps[season.user].players[id]
+  area.write(
+    edit frame,
+    board.phase.title.upper_ascii(),
+    ink(if board.phase is :with_ball { paint.mint } else { paint.pink }, bold: true),
+  )
+  area.write(
+    edit frame,
+    "× is his zone {if board.phase is :with_ball { "without it" } else { "with it" }}",
+    faint,
+  )
+  area.skip_row()
+  area.write(
+    edit frame,
+    "{squad.shirt(id)} {player.name}, {player.position.short}, legs {season.fitness(id)}%",
+    heading,
+  )
+  for abilities in Ability.all.chunks(3) {
+    area.write(
+      edit frame,
+      abilities
+        .map(ability => "{ability.short}{paint.figure(player.rating(ability), 3)}")
+        .join(" "),
+      faint,
+    )
+  }
+
+  setting(edit frame, edit area, "z", "Zone: {tactic.zone(board.phase, board.slot).freedom.name}")
+  area.skip_row()
+  area.write(edit frame, "Press on           won/set", faint)
+  tally = season.latest_tally()
+  for at, trigger in Trigger.all {
+    is_on = tactic.presses_on(trigger)
+    record = if tally is some(counts) and counts.presses[at] > 0 {
+      "{counts.presses_won[at]}/{counts.presses[at]}"
+    } else {
+      ""
+    }
+
+    setting(
+      edit frame,
+      edit area,
+      "{at + 1}",
+      "{if is_on { "■" } else { "□" }} {trigger.title.pad_end(15)}{record.pad_start(7)}",
+      is_on,
+    )
+  }
+
+  area.skip_row()
+  setting(edit frame, edit area, "p", "Passing: {tactic.passing.name}")
+  setting(edit frame, edit area, "f", style_of(tactic)?.title else "Your own tactic")
+  area.skip_row()
+  area.paragraph(
+    edit frame,
+    "Zones slide with the ball. A press pulls four men out of theirs, and tires them.",
+    faint,
+  )
+}
