@@ -1,13 +1,16 @@
 // The state of the interface, and what each key does to it. Nothing here draws or uses a port.
+import bytes { Bytes }
 import extra/tui { Key }
 import ./board { Board }
 import ./keys { cycle, horizontal, vertical }
 import ./league { ClubId, Round, club_count, round_count }
+import ./roster { Roster }
 import ./season { Season }
 
 // The pages that have a tab, and the key that opens each.
 pub table Page | key: Char | title: Str {
   league       | 'l'       | "League"
+  squad        | 's'       | "Squad"
   tactics      | 't'       | "Tactics"
   live         | 'k'       | "Kick off"
 }
@@ -44,12 +47,19 @@ pub data Career {
   question: Question? = none,
   playback: Playback = Playback {},
   board: Board = Board {},
+  roster: Roster = Roster {},
 
   // The round whose fixtures the league page lists.
   round_shown: Round = 0,
 }
 
 pub type App = choosing(seed: u64, club: ClubId) | coaching(Career)
+
+pub App is Bytes { is_saved = true }
+
+pub fn App.pause(edit self) {
+  if edit self is :coaching(career) { career.playback.is_paused = true }
+}
 
 pub fn App.new(seed: u64) -> App { :choosing(seed, 0) }
 
@@ -81,6 +91,7 @@ fn Career.press(edit self, key: Key) {
     :char(letter) if Page.all.first_where(page => page.key == letter) is some(page) => @open(page)
     else => match @page {
       :league => @press_on_league(key)
+      :squad => @roster.press(key, edit @season)
       :tactics => @season.set_tactic(@board.press(key, @season.tactic()))
       :live => @press_on_match(key)
     }
@@ -90,6 +101,10 @@ fn Career.press(edit self, key: Key) {
 // The match waits while the user is on another page, and until they start it again.
 fn Career.open(edit self, page: Page) {
   if page == @page or (page is :live and @season.round() is none) { return }
+
+  // Leaving a match at full time ends the round, so that new orders are for the next one.
+  if @season.live is some(game) and game.is_over() { @finish_round() }
+  @roster = Roster { row: @roster.row }
   @playback.is_paused = not (page is :live and @season.live is none)
   if page is :live { @season.kick_off() }
   @page = page

@@ -1,5 +1,6 @@
 // The record of one choice by the player on the ball. The match acts on this record and the screen
 // shows it, so there's no second account of what he was thinking.
+import bytes { Bytes }
 import ./pitch { Point }
 import ./squad { Percent }
 import ./tactics { Slot }
@@ -38,6 +39,8 @@ spec fn is_plainly_better(a: Option, b: Option) -> Bool {
 pub type Decision { pub readonly options: List<Option>, pub readonly chosen: Size }
   claim @chosen < @options.size
   claim every option in @options { option.worth() <= @options[@chosen].worth() }
+
+pub Decision is Bytes
 
 pub fn decide(take options: List<Option>) -> Decision {
   require not options.is_empty()

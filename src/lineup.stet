@@ -1,4 +1,5 @@
 // Who is on the pitch, and the laws on substitutions.
+import bytes { Bytes }
 import ./squad { PlayerId }
 import ./tactics { Slot, side_size }
 
@@ -8,6 +9,8 @@ pub const max_substitutions = 5
 pub type Eleven { pub readonly players: [PlayerId; side_size] }
   // Nobody plays in two places.
   claim every a in 0..side_size, b in 0..a { @players[a] != @players[b] }
+
+pub Eleven is Bytes
 
 pub fn Eleven.new() -> Eleven { Eleven { players: [0, 1, 2, 3, 4, 5, 6, 7, 8, 9, 10] } }
 
@@ -43,7 +46,10 @@ pub table Refusal | message: Str {
 // A team's players once the match has begun.
 pub type TeamSheet { pub readonly eleven: Eleven, pub readonly withdrawn: List<PlayerId> = [] }
   claim @withdrawn.size <= max_substitutions
+  // allow(slow-guard): at most five players have come off.
   claim every player in @withdrawn { not @eleven.players.has(player) }
+
+pub TeamSheet is Bytes
 
 pub fn TeamSheet.new(eleven: Eleven) -> TeamSheet { TeamSheet { eleven } }
 

@@ -1,42 +1,114 @@
-// touchline
+// touchline [--data FOLDER]
 //
-// Coach a soccer club for a season, on a pitch that fills the terminal.
+// Coach a soccer club for a season, on a pitch that fills the terminal. The season is saved as it
+// goes, and the next run carries on from there.
 import cli
 import io
 import screen_io { ScreenIo }
+import settings
 import terminal
 import extra/term_ui as ui
 import ./app { App }
+import ./save
 import ./view
 
 // Coach a soccer club for a season.
-data Options is cli.Cli {}
+data Options {
+  data: cli.File?,  // keep the season in this folder, and not in ~/.local/share/touchline
+  seed: u64?,       // if there's no saved season, make the new one from this number
+}
+
+Options is cli.Cli { data as "--data FOLDER" }
 
 // How long the program has to finish after a signal such as SIGTERM.
 const time_to_stop = 5s
+const save_interval = 3s
 
-// Takes over the terminal, runs the view until it ends, and then puts the terminal back.
-fn run_on_screen(edit app: App) -> ui.Ending {
+type Failure { message: LogLine }
+
+// `last_saved` is what the file holds, and `warning` says why the latest save failed, if it did.
+type State { app: App, last_saved: List<u8> = [], warning: Text? = none }
+
+fn data_folder(options: Options) -> Path {
+  options.data?.path()
+    else settings.path("XDG_DATA_HOME/touchline")
+    else settings.path("HOME/.local/share/touchline")
+    else fail settings.invalid("HOME", "it isn't set, so say where to save with --data")
+}
+
+// Two runs on one folder would each save over the other's season.
+fn claim_folder(folder: Path) -> io.Lock {
+  {
+    io.make_folders(folder)
+    io.lock("{folder}/", 0s)
+  } catch e {
+    if e.reason is :busy {
+      fail Failure { message: "this season is already open in another terminal" }
+    }
+
+    fail Failure { message: "can't use the folder for saves: {e}" }
+  }
+}
+
+fn resume_or_begin(path: Path, seed: u64?) -> App {
+  saved = save.load(path) catch e {
+    fail Failure {
+      message: match e {
+        io.Error(problem) => "can't read the saved season: {problem}"
+        save.Damaged(_) =>
+          "{path.display()} is damaged, or isn't a season. Move it away to start a new one"
+      },
+    }
+  }
+
+  var app = saved else App.new(seed else Random.bytes(8).load_le64(0))
+  app.pause()
+  app
+}
+
+// The game goes on after a failure, and the save is tried again.
+fn autosave(path: Path, edit state: State) {
+  if ui.every("save", save_interval) {
+    state.warning = none
+    save.store(path, state.app, edit state.last_saved) catch e { state.warning = "Not saved: {e}" }
+  }
+}
+
+fn run(options: Options) -> ui.Ending {
+  folder = data_folder(options)
+  _lock = claim_folder(folder)
+  path: Path = "{folder}/season"
+  var state = State { app: resume_or_begin(path, options.seed) }
+
   (ending, received) = terminal.full_screen(time_to_stop, screen => with ScreenIo = screen.io() {
-    options = ui.Options { uses_mouse: false, uses_alt: false }
-    ui.run(edit app, options, (edit draft, edit provider) => with ui.View = edit provider {
-      view.show(edit draft)
+    ui_options = ui.Options { uses_mouse: false, uses_alt: false }
+    ui.run(edit state, ui_options, (edit draft, edit provider) => with ui.View = edit provider {
+      autosave(path, edit draft)
+      view.show(edit draft.app, draft.warning)
     })
-  })
+  }) catch e {
+    fail Failure { message: "can't use the terminal: {e}" }
+  }
 
-  // If a signal stopped the program, it exits by that signal once main has returned.
+  // This takes effect when main returns.
   if received is some(signal) { Signals.exit_with_signal(signal) }
+
+  save.store(path, state.app, edit state.last_saved) catch e {
+    fail Failure { message: "can't save the season: {e}" }
+  }
+
   ending
 }
 
 fn main() -> u8 {
-  _ = cli.read<Options>("touchline") catch e { return cli.report(e) }
-  var app = App.new(Random.bytes(8).load_le64(0))
-  ending = run_on_screen(edit app) catch e {
-    return io.report(1, "touchline: can't use the terminal: {e}")
+  options = cli.read<Options>("touchline") catch e { return cli.report(e) }
+  ending = run(options) catch e {
+    return match e {
+      Failure(failure) => io.report(1, "touchline: {failure.message}")
+      settings.Invalid(setting) => io.report(2, "touchline: {setting}")
+    }
   }
 
-  // Save the user's work however it ended, but act on what they chose only after a quit.
   match ending {
     :quit => 0
     :interrupted => 130  // as a shell reports Ctrl-C

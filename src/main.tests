@@ -1,37 +1,100 @@
-// These tests run the real main on a fake terminal. Time is simulated, so waiting takes no time.
-import sockets { FakeSignals }
-import system { FakeEnv, FakeLog, FakeStdin, FakeStdout }
-import unix { FakeTerminal }
-
-with Env = FakeEnv.new(),
-  Log = FakeLog.new(),
-  Signals = FakeSignals.new(),
-  Stdin = FakeStdin { input: [], stays_open: true },
-  Stdout, Console = FakeStdout.new(),
-  Terminal = FakeTerminal.new()
-
-test "q quits, and the terminal is put back" {
-  // If the q were lost, the program would rightly keep running.
-  run_as_written()
-  Stdin.after(2s, "q")
-  expect main() == 0 and Terminal.mode is :normal
-  expect Stdout.out.contains("Alderport")
+// These tests run the real main on a simulated machine. Time is simulated, so waiting takes no
+// time.
+import tasks
+import extra/tui
+import server/scenarios {
+  HostProcess, becomes_true, read_file_bytes, run_command, start_command, write_file,
 }
 
-test "Ctrl-C isn't a success" {
-  run_as_written()
-  Stdin.after(1s, "\x03")
-  expect main() == 130
+const save_path = "game/season"
+
+fn screen(game: HostProcess) -> Text {
+  var pane = tui.Pane.new(80, 24, 0)
+  _ = pane.push(game.terminal_output().bytes)
+  pane.frame(0).text()
 }
 
-test "the terminal is put back after SIGTERM" {
-  run_as_written()  // If the signal were lost, the program would rightly keep running.
-  Signals.after(1s, :term)
-  _ = main()
-  expect Terminal.mode is :normal and Signals.exit_signal == :term
+// Types the keys, and waits for the screen to show the text.
+fn press(game: HostProcess, keys: Str, expected: Str) {
+  game.type_text(keys)
+  expect becomes_true(1s, () => screen(game).contains(expected))
 }
 
-test "it says so if there's no terminal" {
-  Terminal.attached = false
-  expect main() == 1 and Log.lines.any(line => line.contains("can't use the terminal"))
+fn start_game() -> HostProcess { start_command("--data game --seed 5", has_terminal: true) }
+
+test "a season resumes on the same screen, however the program ended" with scenarios {
+  set_time_limit(120s)
+  scenarios.run(main, autostart: false, () => {
+    first = start_game()
+    press(first, "\rknnnc", "weighed")
+    _ = tasks.sleep(200ms)
+    before = screen(first)
+    match each("quit", "interrupt", "hang up", "kill") {
+      "quit" => {
+        first.type_text("q")
+        expect first.wait_for_exit(1s) == 0
+      }
+      "interrupt" => {
+        first.type_text("\x03")
+        expect first.wait_for_exit(1s) == 130
+      }
+      "hang up" => first.signal(:hup)
+      else => {
+        _ = tasks.sleep(save_interval + 100ms)
+        first.signal(:kill)
+      }
+    }
+
+    _ = tasks.sleep(1s)
+    second = start_game()
+    expect becomes_true(1s, () => screen(second) == before)
+  })
+}
+
+test "a match that was running resumes paused" with scenarios {
+  scenarios.run(main, autostart: false, () => {
+    first = start_game()
+    press(first, "\rk", "Speed 2x")
+    first.type_text("q")
+    expect first.wait_for_exit(1s) == 0
+    press(start_game(), "", "Paused")
+  })
+}
+
+test "a second run on the same season is turned away" with scenarios {
+  scenarios.run(main, autostart: false, () => {
+    press(start_game(), "\r", "Round 1")
+    second = run_command("--data game")
+    expect second.exit_code == 1 and second.stderr.contains("already open")
+  })
+}
+
+test "a file that isn't a season is left alone" with scenarios {
+  scenarios.run(main, autostart: false, () => {
+    write_file(save_path, "shopping list")
+    game = start_game()
+    expect game.wait_for_exit(1s) == 1 and read_file_bytes(save_path) == "shopping list".bytes
+  })
+}
+
+test "a full disk is reported, and the last save survives it" with scenarios {
+  scenarios.run(main, autostart: false, () => {
+    game = start_game()
+    press(game, "\r", "Round 1")
+    _ = tasks.sleep(save_interval + 100ms)
+    saved = read_file_bytes(save_path) else panic("it saves by itself")
+
+    scenarios.main_host().edit_disk(disk => { disk.free_bytes = 0 })
+    press(game, "t", "WITH THE BALL")
+    expect becomes_true(save_interval + 1s, () => screen(game).contains("Not saved"))
+    game.type_text("q")
+    expect game.wait_for_exit(1s) == 1 and read_file_bytes(save_path) == saved
+  })
+}
+
+test "it says so if there's no terminal" with scenarios {
+  scenarios.run(main, autostart: false, () => {
+    result = run_command("--data game")
+    expect result.exit_code == 1 and result.stderr.contains("can't use the terminal")
+  })
 }

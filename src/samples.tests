@@ -13,6 +13,6 @@ pub fn new_match(seed: Int, home: Tactic, away: Tactic) -> Match {
   Match.new(
     Team.new(players, selection.best_eleven(players, home), home),
     Team.new(players, selection.best_eleven(players, away), away),
-    rng,
+    rng.next(),
   )
 }

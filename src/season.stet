@@ -1,5 +1,6 @@
 // A league season: the clubs as they stand, the matches so far, and the one that's under way.
 import arrays
+import bytes { Bytes }
 import random
 import ./clubs
 import ./engine/engine { Bench, Match, Side }
@@ -27,6 +28,8 @@ pub fn Report.score(self) -> Score {
   }
 }
 
+pub fn Report.tally_of(self, club: ClubId) -> read Tally { @tallies[Int(side_of(@fixture, club))] }
+
 pub fn side_of(fixture: Fixture, club: ClubId) -> Side {
   if fixture.home == club { :home } else { :away }
 }
@@ -44,6 +47,8 @@ pub type Season {
   claim @rounds.size <= round_count
   claim @live is none or @rounds.size < round_count
 
+pub Season is Bytes
+
 pub fn Season.new(seed: u64, user: ClubId) -> Season {
   var rng = random.new(seed)
   camps = arrays.map(clubs.all, club => {
@@ -60,8 +65,11 @@ pub fn Season.new(seed: u64, user: ClubId) -> Season {
 }
 
 // A seed for the season after this one.
-pub fn Season.next_seed(self) -> u64 {
-  var rng = random.stream(@seed, 1 + round_count * games_per_round)
+pub fn Season.next_seed(self) -> u64 { @seed_for(round_count * games_per_round) }
+
+// A seed for each match. Stream 0 made the squads.
+fn Season.seed_for(self, number: Int) -> u64 {
+  var rng = random.stream(@seed, 1 + number)
   rng.next()
 }
 
@@ -91,6 +99,15 @@ pub fn Season.reports_of(self, club: ClubId) -> List<Report> {
   @rounds.flat_map(reports => reports.filter(report => report.fixture.involves(club)))
 }
 
+pub fn Season.goals_by_player(self, club: ClubId) -> [Int; squad.squad_size] {
+  var goals = [0; squad.squad_size]
+  for report in @reports_of(club) {
+    for goal in report.tally_of(club).goals { goals[goal.scorer] += 1 }
+  }
+
+  goals
+}
+
 fn Season.bench_of(self, club: ClubId) -> Bench {
   if club != @user { return :coach(clubs.all[club].temperament) }
   if @has_assistant { :assistant } else { :user }
@@ -104,7 +121,7 @@ fn Season.new_match(self, round: Round, game: Game) -> Match {
   var started = Match.new(
     Team.new(home.players, home.eleven, home.tactic),
     Team.new(away.players, away.eleven, away.tactic),
-    random.stream(@seed, 1 + round * games_per_round + game),
+    @seed_for(round * games_per_round + game),
   )
   started.set_bench(:home, @bench_of(fixture.home))
   started.set_bench(:away, @bench_of(fixture.away))
@@ -175,8 +192,7 @@ pub fn Season.tactic(self) -> read Tactic { @camps[@user].tactic }
 pub fn Season.latest_tally(self) -> Tally? {
   if @live is some(game) { return game.team(@user_side()).tally }
   reports = @reports_of(@user)
-  report = try reports.last()
-  report.tallies[Int(side_of(report.fixture, @user))]
+  (try reports.last()).tally_of(@user)
 }
 
 // A tactic outlasts the match that it was set in.

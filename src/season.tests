@@ -13,7 +13,7 @@ test "a match ends the same whether it's skipped, watched in part or watched to 
   watched.kick_off()
   for _ in 0..ticks { watched.step() }
   watched.finish_round()
-  expect watched.rounds == skipped.rounds and watched.camps == skipped.camps
+  expect watched == skipped
 }
 
 test "the score that I watched is the one in the table" {

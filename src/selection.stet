@@ -7,7 +7,8 @@ import ./tactics { Slot, Tactic, side_size }
 pub fn position_for(tactic: Tactic, slot: Slot) -> Position {
   if slot == tactics.keeper { return :keeper }
   if tactic.zone(:without_ball, slot).column == tactic.back_line() { return :defender }
-  if tactic.zone(:with_ball, slot).column >= 8 { :forward } else { :midfielder }
+  stays_up = tactic.zone(:without_ball, slot).column >= 6
+  if stays_up and tactic.zone(:with_ball, slot).column >= 8 { :forward } else { :midfielder }
 }
 
 pub fn suitability(player: Player, fitness: Percent, position: Position) -> F64 {

@@ -63,7 +63,7 @@ pub fn fitness_after_rest(at_full_time: Percent, stamina: Rating) -> Percent {
   // Rest always helps a tired player.
   claim result > at_full_time or result == 100
 
-  min(at_full_time + 12 + stamina / 2 + (100 - at_full_time) / 4, 100)
+  min(at_full_time + 8 + stamina / 2 + (100 - at_full_time) / 4, 100)
 }
 
 const positions: [Position; squad_size] = [
@@ -120,7 +120,7 @@ test "a squad has two keepers who can keep, and names that differ" (seed: Int) {
 expect Ability.all.size == ability_count
 
 test fitness_after_rest {
-  40, 10 => 72
-  40, 20 => 77
+  40, 10 => 68
+  40, 20 => 73
   90, 10 => 100
 }

@@ -5,6 +5,7 @@ import ./app { App, Career, Page }
 import ./clubs
 import ./screens/match_page
 import ./screens/paint { Area, ink }
+import ./screens/squad_page
 import ./screens/table_page
 import ./screens/tactics_page
 import ./screens/welcome
@@ -15,7 +16,7 @@ const bar_color = paint.rgb(38, 46, 58)
 const bar = ink(paint.white, bar_color)
 
 // This runs again after every key or timer, so it changes the state only inside a handler.
-pub fn show(edit app: App) {
+pub fn show(edit app: App, warning: Text? = none) {
   ui.intercept_keys(event => {
     key: tui.Key = match event {
       :key(plain_key, :plain) => plain_key
@@ -31,7 +32,12 @@ pub fn show(edit app: App) {
     if ui.every("play", career.playback.speed.period) { career.advance() }
   }
 
-  ui.canvas((edit frame) => draw(edit frame, app))
+  ui.canvas((edit frame) => {
+    draw(edit frame, app)
+    if warning is some(text) {
+      frame.put(0, frame.rows - 2, text, ink(paint.night, paint.pink, bold: true))
+    }
+  })
 }
 
 fn draw(edit frame: Frame, app: App) {
@@ -72,6 +78,10 @@ fn draw_page(edit frame: Frame, area: Area, career: Career) -> Text {
         else panic("the match page is open only during a match")
       match_page.draw(edit frame, area, game, fixture, season.user_side(), career.playback)
       match_page.keys(game, career.playback)
+    }
+    :squad => {
+      squad_page.draw(edit frame, body, season, career.roster)
+      squad_page.keys(season, career.roster)
     }
     :tactics => {
       tactics_page.draw(edit frame, body, season, career.board)

@@ -23,6 +23,7 @@ pub fn Match.is_ball_in_air(self) -> Bool { @play is :loose(flight) and @tick < 
 
 // The player on the ball weighs his options, and does what he decided.
 fn Match.think(edit self, slot: Slot, allowance: Allowance, received_at: Tick) {
+  var rng = @throw_dice()
   side = @possession
   picture = @picture(side)
   passing = @team(side).tactic.passing
@@ -36,7 +37,7 @@ fn Match.think(edit self, slot: Slot, allowance: Allowance, received_at: Tick) {
     held_for: F64(@tick - received_at) * tick_seconds,
   }
 
-  decision = situation.weigh(edit @rng)
+  decision = situation.weigh(edit rng)
   choice = decision.choice()
   @thought = Thought {
     tick: @tick,
@@ -102,7 +103,7 @@ fn Match.dribble(edit self, dribble: Dribble) {
   defense = @possession.other()
   for slot in 0..side_size {
     is_close = distance(@runner(defense, slot).body.position, @ball) < tackle_range
-    if is_close and @tick >= @runner(defense, slot).recovers_at and @rng.chance(0.4) {
+    if is_close and @tick >= @runner(defense, slot).recovers_at and @happens(0.4) {
       if @challenge(dribble.slot, slot) { return }
     }
   }
@@ -114,7 +115,7 @@ fn Match.dribble(edit self, dribble: Dribble) {
 fn Match.challenge(edit self, carrier: Slot, tackler: Slot) -> Bool {
   (attack, defense) = (@possession, @possession.other())
   is_in_box = pitch.is_in_box(attack.view(@ball))
-  if @rng.chance(if is_in_box { 0.02 } else { 0.09 }) {
+  if @happens(if is_in_box { 0.02 } else { 0.09 }) {
     if is_in_box {
       @award(attack, :penalty, attack.view(pitch.penalty_spot))
     } else {
@@ -125,7 +126,7 @@ fn Match.challenge(edit self, carrier: Slot, tackler: Slot) -> Bool {
   }
 
   advantage = @team(defense).form(tackler, :tackling) - @team(attack).form(carrier, :touch)
-  if not @rng.chance(0.5 + 0.15 * advantage) {
+  if not @happens(0.5 + 0.15 * advantage) {
     @runner(defense, tackler).recovers_at = @tick + 6
     return false
   }
@@ -217,7 +218,7 @@ fn Match.first_to_ball(edit self, from: Point, is_landing: Bool) -> (Side, Slot)
       can_handle = slot == keeper and pitch.is_in_box(-side.view(@ball))
       span = reach.leg + (if is_landing { 0.9 } else { 0.0 }) + (if can_handle { 1.0 } else { 0.0 })
       if distance(position, pitch.nearest_on_path(from, @ball, position)) > span { continue }
-      lateness = distance(position, from) + @rng.float() * (if is_landing { 3.0 } else { 1.0 })
+      lateness = distance(position, from) + @uniform() * (if is_landing { 3.0 } else { 1.0 })
       if lateness < best { (first, best) = ((side, slot), lateness) }
     }
   }
@@ -230,7 +231,7 @@ fn Match.touch(edit self, side: Side, slot: Slot, spot: Point, flight: Flight) -
   id = @team(side).id_at(slot)
   speed = @ball_velocity.length_squared().sqrt()
   if side != @possession {
-    if speed > 8.0 and slot != keeper and not @rng.chance(options.interception_chance) {
+    if speed > 8.0 and slot != keeper and not @happens(options.interception_chance) {
       @runner(side, slot).recovers_at = @tick + 2
       return false
     }
@@ -253,7 +254,7 @@ fn Match.touch(edit self, side: Side, slot: Slot, spot: Point, flight: Flight) -
   awkwardness = (if flight.lands_at > flight.kicked_at { 0.12 } else { speed * 0.003 })
     + 0.1 * options.pressure(@picture(side))
   if flight.mistake == :bad_pass
-      and @rng.chance(awkwardness * (1.0 - 0.5 * @team(side).form(slot, :touch))) {
+      and @happens(awkwardness * (1.0 - 0.5 * @team(side).form(slot, :touch))) {
     @report(side, :poor_touch(id))
     @runner(side, slot).recovers_at = @tick + 3
     @spill(slot, @ball_velocity * 0.3 + @scatter(4.0), :poor_touch)

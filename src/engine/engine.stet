@@ -5,6 +5,7 @@
 part ball, bench, restarts, shots
 
 import arrays
+import bytes { Bytes }
 import random { Rng }
 import /src/coach
 import /src/decision { Decision, Option }
@@ -80,11 +81,15 @@ pub type Match {
   pub readonly incidents: List<Incident> = [],
   spell_began: Tick = 0,
   ball_velocity: Point = pitch.center,
-  rng: Rng,
+
+  // The seed of the next throw of the dice. Any number will do, so any saved value reads back.
+  dice: u64,
 }
 
-pub fn Match.new(home: Team, away: Team, rng: Rng) -> Match {
-  var game = Match { teams: [home, away], rng }
+pub Match is Bytes
+
+pub fn Match.new(home: Team, away: Team, seed: u64) -> Match {
+  var game = Match { teams: [home, away], dice: seed }
   game.kick_off(:home)
   game
 }
@@ -223,7 +228,21 @@ fn Match.turn_over(edit self, winner: Side, mistake: Mistake?) {
   @spell_began = @tick
 }
 
+fn Match.throw_dice(edit self) -> Rng {
+  var rng = random.new(@dice)
+  @dice = rng.next()
+  rng
+}
+
+// A random number from 0 up to 1.
+fn Match.uniform(edit self) -> F64 {
+  var rng = @throw_dice()
+  rng.float()
+}
+
+fn Match.happens(edit self, chance: F64) -> Bool { @uniform() < chance }
+
 // A small random step, usually shorter than `spread`.
 fn Match.scatter(edit self, spread: F64) -> Point {
-  point(@rng.float() - @rng.float(), @rng.float() - @rng.float()) * (1.7 * spread)
+  point(@uniform() - @uniform(), @uniform() - @uniform()) * (1.7 * spread)
 }

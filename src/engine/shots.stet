@@ -15,7 +15,7 @@ fn Match.shoot(edit self, slot: Slot, chance: F64) {
   @teams[Int(attack)].tally.expected_goals += chance
 
   keeping = @team(defense).player_at(keeper).edge(:keeping)
-  is_goal = @rng.chance(chance - chance * (1.0 - chance) * 0.35 * keeping)
+  is_goal = @happens(chance - chance * (1.0 - chance) * 0.35 * keeping)
   goal = attack.view(pitch.target_goal)
   blocker = @team(defense).runners[1..]
     .map(runner => runner.body.position)
@@ -23,16 +23,16 @@ fn Match.shoot(edit self, slot: Slot, chance: F64) {
       distance(position, pitch.nearest_on_path(@ball, goal, position)) < 1.5
     })
 
-  post = point(0.0, if @rng.chance(0.5) { pitch.half_goal_width } else { -pitch.half_goal_width })
+  post = point(0.0, if @happens(0.5) { pitch.half_goal_width } else { -pitch.half_goal_width })
   behind = goal * 1.02
   (outcome, target): (Outcome, Point) = if is_goal {
     (:scored, behind + post * 0.7)
-  } else if blocker is some(position) and @rng.chance(0.5) {
+  } else if blocker is some(position) and @happens(0.5) {
     (:blocked, pitch.inside(position, 0.5))
-  } else if @rng.chance(0.45) {
+  } else if @happens(0.45) {
     (:off_target, behind + post * 1.8)
   } else {
-    (if @rng.chance(0.6) { :held } else { :tipped_wide }, goal * 0.98 + post * 0.5)
+    (if @happens(0.6) { :held } else { :tipped_wide }, goal * 0.98 + post * 0.5)
   }
 
   @runner(attack, slot).recovers_at = @tick + 4

@@ -38,8 +38,7 @@ test "watching, with pauses, shading and changes of speed, gives the same league
 
   expect watcher.screen().contains("Full time")
   watcher.press("\r")
-  expect watcher.career().season.rounds == skipper.career().season.rounds
-  expect watcher.career().season.camps == skipper.career().season.camps
+  expect watcher.career().season == skipper.career().season
 }
 
 test "the grass is shaded for whoever would reach it first" {

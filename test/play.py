@@ -1,0 +1,66 @@
+#!/usr/bin/env python3
+"""Plays a whole season through the built program, $PROGRAM, on a pseudo-terminal."""
+import fcntl
+import os
+import pty
+import select
+import struct
+import subprocess
+import termios
+import time
+
+
+class Game:
+    def __init__(self, home, columns=80, rows=24):
+        self.keyboard, terminal = pty.openpty()
+        fcntl.ioctl(terminal, termios.TIOCSWINSZ, struct.pack("4H", rows, columns, 0, 0))
+        self.process = subprocess.Popen(
+            [os.environ["PROGRAM"], "--seed", "1"],
+            stdin=terminal,
+            stdout=terminal,
+            env={"HOME": os.path.abspath(home), "TERM": "xterm-256color"},
+        )
+        os.close(terminal)
+        self.press("", "quit")
+
+    def read(self):
+        try:
+            return os.read(self.keyboard, 1 << 16)
+        except OSError:
+            return b""  # On Linux, this is how a read says that the terminal was closed.
+
+    def press(self, keys, expected):
+        """Types the keys, and has the whole screen redrawn until it shows the text."""
+        os.write(self.keyboard, keys.encode())
+        output, deadline = b"", time.time() + 120
+        while expected.encode() not in output:
+            assert self.process.poll() is None and time.time() < deadline, (expected, output[-2000:])
+            if select.select([self.keyboard], [], [], 0.2)[0]:
+                output += self.read()
+            else:
+                os.write(self.keyboard, b"\x0c")
+
+    def quit(self):
+        os.write(self.keyboard, b"q")
+        while self.read():
+            pass
+        assert self.process.wait() == 0
+
+
+def season(home, interrupted):
+    """Returns the save at the end of a season, whose first match may be cut in two by a quit."""
+    os.mkdir(home)
+    game = Game(home)
+    game.press("\rk", "Speed 2x")
+    if interrupted:
+        time.sleep(1)
+        game.quit()
+        game = Game(home, columns=250, rows=70)
+        game.press("", "Paused")
+    game.press("xy" * 14 + "l", "hampions")
+    game.quit()
+    with open(f"{home}/.local/share/touchline/season", "rb") as file:
+        return file.read()
+
+
+assert season("straight", interrupted=False) == season("resumed", interrupted=True)
