@@ -7,18 +7,18 @@ pub fn open_shot(spot: Point) -> F64 {
   to_goal = target_goal - spot
   width_seen = 2.0 * pitch.half_goal_width * (to_goal.x + 1.0) / (to_goal.length_squared() + 12.0)
   cube = width_seen * width_seen * width_seen
-  0.65 * cube / (cube + 0.18)
+  0.62 * cube / (cube + 0.13)
 }
 
 // The same, allowing for the defenders in the way and for where the keeper is.
 pub fn shot(them: [Body], spot: Point) -> F64 {
-  stranded = ramp(
-    distance(them[0].position, pitch.nearest_on_path(spot, target_goal, them[0].position)),
-    3.0,
-    9.0,
-  )
+  keeper = them[0].position
+  off_his_line = distance(keeper, pitch.nearest_on_path(spot, target_goal, keeper))
+  (wrong_footed, stranded) = (ramp(off_his_line, 0.3, 2.0), ramp(off_his_line, 3.0, 9.0))
   var chance = max(open_shot(spot), 0.4 * stranded * ramp(distance(spot, target_goal), 45.0, 10.0))
-  chance *= 1.0 - 0.4 * (1.0 - stranded) * ramp(distance(them[0].position, spot), 8.0, 2.0)
+  has_come_out = ramp(distance(keeper, target_goal), 1.0, 4.0)
+  chance *= 1.0 - 0.5 * has_come_out * (1.0 - stranded) * ramp(distance(keeper, spot), 10.0, 2.0)
+  chance *= 1.0 + 0.6 * wrong_footed * (1.0 - chance)
   for body in them[1..] {
     blocking_point = pitch.nearest_on_path(spot, target_goal, body.position)
     chance *= 1.0 - 0.4 * ramp(distance(body.position, blocking_point), 3.5, 0.5)
@@ -31,7 +31,7 @@ pub fn shot(them: [Body], spot: Point) -> F64 {
 // team would give just to have the ball.
 pub fn territory(spot: Point, keeping: F64) -> F64 {
   progress = (spot.x + pitch.half_length) / (2.0 * pitch.half_length)
-  keeping + 0.08 * progress * progress
+  keeping + 0.006 + 0.08 * progress * progress
 }
 
 // What we'd have if one of us got the ball here, `spare` seconds before any of them could.

@@ -21,6 +21,9 @@ const keeper_range = 18.0
 const press_size = 4
 const press_range = 22.0
 
+// The rest of the team steps up this far behind a press, which leaves room at its back.
+const press_step = 5.0
+
 // Where the middle of a player's zone is, now that the ball is here. In its own half a team is
 // squeezed toward its goal, and in the other half it moves up as one.
 pub fn anchor(tactic: Tactic, phase: Phase, slot: Slot, ball: Point) -> Point {
@@ -87,6 +90,17 @@ pub fn support(picture: Picture, tactic: Tactic, slot: Slot, is_darting: Bool) -
     return Run { target: pitch.inside(point(line + 6.0, here.y * 0.85), 4.0), effort: sprint }
   }
 
+  // Once the attack is under way, those who stay back look after any forward who was left up.
+  stays_back = tactic.zone(:with_ball, slot).column <= tactic.back_line(:with_ball) + 1
+  if stays_back and nearest_free(picture.them, [false; side_size], middle, 20.0) is some(forward) {
+    lurker = picture.them[forward].position
+    if lurker.x < min(middle.x + 6.0, picture.ball.x - 10.0) {
+      var cover = toward(middle, toward(lurker, own_goal, 4.0), radius)
+      cover.x = min(cover.x, line - 1.5)
+      return Run { target: cover, effort: jog }
+    }
+  }
+
   var best = middle, best_appeal = -F64.infinity()
   for glance in glances {
     var spot = pitch.inside(middle + glance * radius, 2.0)
@@ -112,7 +126,7 @@ fn nearest_free(bodies: [reach.Body; side_size], taken: Taken, spot: Point, rang
 }
 
 // Each player picks up an opponent in his zone, or else holds its middle.
-fn hold_shape(picture: Picture, tactic: Tactic, carrier: Slot) -> [Run; side_size] {
+fn hold_shape(picture: Picture, tactic: Tactic, carrier: Slot, step_up: F64) -> [Run; side_size] {
   back_line = tactic.back_line()
   var runs =
     [Run { target: anchor(tactic, :without_ball, keeper, picture.ball), effort: stride }; side_size]
@@ -120,6 +134,7 @@ fn hold_shape(picture: Picture, tactic: Tactic, carrier: Slot) -> [Run; side_siz
   marked[carrier] = true
   for slot in 1..side_size {
     var middle = anchor(tactic, :without_ball, slot, picture.ball)
+    middle.x += step_up
     zone = tactic.zone(:without_ball, slot)
     is_last_line = zone.column == back_line
     if is_last_line {
@@ -131,15 +146,11 @@ fn hold_shape(picture: Picture, tactic: Tactic, carrier: Slot) -> [Run; side_siz
       marked[opponent] = true
       goal_side = toward(picture.them[opponent].heading_for(), own_goal, 1.5)
       target = toward(middle, goal_side, zone.freedom.radius)
-
-      // The last line stays level, to catch runners offside, until it's back in its own box.
-      if is_last_line and middle.x > pitch.box_depth - half_length {
-        target.x = max(target.x, middle.x - 1.0)
-      }
     }
 
-    is_caught_upfield = picture.us[slot].position.x > target.x + 5.0
-    runs[slot] = Run { target, effort: if is_caught_upfield { stride } else { jog } }
+    is_caught_upfield = picture.us[slot].position.x > target.x + 4.0
+    effort = if not is_caught_upfield { jog } else if is_last_line { sprint } else { stride }
+    runs[slot] = Run { target, effort }
   }
 
   runs
@@ -155,7 +166,7 @@ pub fn defend(
 ) -> [Run; side_size] {
   var marked: Taken = [false; side_size], busy: Taken = [false; side_size]
   marked[carrier] = true
-  var runs = hold_shape(picture, tactic, carrier)
+  var runs = hold_shape(picture, tactic, carrier, if is_pressing { press_step } else { 0.0 })
 
   in_his_way = toward(picture.ball + picture.them[carrier].velocity * 0.4, own_goal, 1.0)
   first = nearest_free(picture.us, busy, toward(picture.ball, own_goal, 3.0), F64.infinity())

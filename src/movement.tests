@@ -45,13 +45,14 @@ test "an attacker moves away from his marker" {
   expect distance(support(picture, tactic, 5, false).target, picture.them[9].position) > 6.0
 }
 
-// How many players are sent outside their zones.
+// How many players are sent outside their zones, which all step up during a press.
 fn strays(picture: Picture, tactic: Tactic, is_pressing: Bool) -> Int {
   runs = defend(picture, tactic, 2, is_pressing)
   var count = 0
   for slot in 1..side_size {
     radius = tactic.zone(:without_ball, slot).freedom.radius
-    if distance(runs[slot].target, picture.us[slot].position) > radius + 0.001 { count += 1 }
+    middle = picture.us[slot].position + point(if is_pressing { press_step } else { 0.0 }, 0.0)
+    if distance(runs[slot].target, middle) > radius + 0.001 { count += 1 }
   }
 
   count

@@ -66,8 +66,13 @@ pub fn pressure(picture: Picture) -> F64 {
 
 // How far a kick typically lands from its target, in meters.
 pub fn spray(kick: Kick, player: Player, pressed: F64) -> F64 {
-  per_meter = if kick.is_lofted { 0.07 } else { 0.035 }
+  per_meter = if kick.is_lofted { 0.03 + 0.0016 * kick.length } else { 0.035 }
   kick.length * per_meter * (1.0 - 0.3 * player.edge(:passing)) * (1.0 + pressed)
+}
+
+// The chance that an average player miscontrols a pass.
+pub fn awkwardness(is_lofted: Bool, pressed: F64) -> F64 {
+  if is_lofted { 0.1 + 0.35 * pressed } else { 0.02 + 0.1 * pressed }
 }
 
 pub fn shot_chance(picture: Picture, player: Player) -> F64 {
@@ -104,11 +109,13 @@ fn Situation.pass(self, action: Action, receiver: Body, target: Point) -> Prospe
     chance_of_getting_through(@picture.them, kick)
       * ramp(theirs - max(ours, arrival - 0.3), -0.4, 0.6)
   } else {
-    0.95 * max(ramp(spare, -0.3, 1.0), 0.3 * ramp(arrival - ours, -0.4, 0.2))
+    max(ramp(spare, -0.3, 1.0), 0.3 * ramp(arrival - ours, -0.4, 0.2))
   }
 
-  keeps_it = 1.0 - 0.2 * ramp(spare, 0.9, -0.2)
-  missed_by = spray(kick, @player, pressure(@picture))
+  pressed = ramp(spare, 0.9, -0.2)
+  keeps_it = (1.0 - 0.12 * pressed)
+    * (1.0 - 0.7 * awkwardness(kick.is_lofted, pressed) * @passing.error(kick.is_lofted))
+  missed_by = spray(kick, @player, pressure(@picture)) * @passing.error(kick.is_lofted)
   room_for_error = 2.0 + pitch.half_width - target.y.abs()
   accuracy = (1.0 - 0.03 * missed_by) * (1.0 - 0.5 * ramp(missed_by / room_for_error, 0.2, 1.0))
   Prospect {

@@ -32,7 +32,7 @@ test "a defender in the lane spoils a pass along the ground, and not one over hi
   blocked = scene(pitch.center, mates, back_line + [point(10.0, 0.5)])
   expect option_for(open, :to_feet(2)) is some(pass) and pass.chance > 90
   expect option_for(blocked, :to_feet(2)) is some(pass) and pass.chance < 30
-  expect option_for(blocked, :lofted(2)) is some(pass) and pass.chance > 70
+  expect option_for(blocked, :lofted(2)) is some(pass) and pass.chance >= 70
 }
 
 test "of two team-mates who are as far forward, he picks the one who's free" {

@@ -38,11 +38,17 @@ pub table Trigger | title: Str {
 pub const trigger_count = 5
 
 // `keeping` is what a team thinks the ball is worth wherever it is, in goals. That fades to nothing
-// over `patience` seconds of possession, so that every team has a go in the end.
-pub table Passing | keeping: F64 | patience: F64 {
-  patient         | 0.04         | 40.0
-  mixed           | 0.02         | 25.0
-  direct          | 0.0          | 10.0
+// over `patience` seconds of possession, so that every team has a go in the end. A team is better
+// at the kind of pass that it practices, and the last two columns multiply its errors in hitting
+// and taking each.
+pub table Passing | keeping: F64 | patience: F64 | short_error: F64 | long_error: F64 {
+  patient         | 0.03         | 35.0          | 0.7              | 1.2
+  mixed           | 0.015        | 20.0          | 1.0              | 1.0
+  direct          | 0.0          | 10.0          | 1.5              | 0.6
+}
+
+pub fn Passing.error(self, is_lofted: Bool) -> F64 {
+  if is_lofted { @long_error } else { @short_error }
 }
 
 pub data Tactic {
@@ -104,9 +110,9 @@ pub fn Tactic.cycle_passing(edit self) {
   @passing = Passing.all[(Int(@passing) + 1) % Passing.all.size]
 }
 
-// The column of the deepest outfield zone without the ball.
-pub fn Tactic.back_line(self) -> Column {
+// The column of the deepest outfield zone.
+pub fn Tactic.back_line(self, phase: Phase = :without_ball) -> Column {
   var deepest: Column = column_count - 1
-  for slot in 1..side_size { deepest = min(deepest, @zone(:without_ball, slot).column) }
+  for slot in 1..side_size { deepest = min(deepest, @zone(phase, slot).column) }
   deepest
 }

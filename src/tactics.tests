@@ -26,7 +26,7 @@ test "a zone stops at the edge of the pitch, and the keeper's in front of his go
 test "moving the team keeps its shape, even against the goal line" {
   var tactic = Style.two_banks.tactic()
   for _ in 0..20 { tactic.move_team(:without_ball, -1, 0) }
-  expect tactic.back_line() == 0 and tactic.zone(:without_ball, 10).column == 3
+  expect tactic.back_line() == 0 and tactic.zone(:without_ball, 10).column == 5
 }
 
 test "each trigger has its own switch" {

@@ -64,14 +64,14 @@ pub fn Team.run(edit self, now: Tick) {
   for slot in 0..side_size {
     id = @id_at(slot)
     edit runner = @runners[slot]
-    runner.body.top_speed = (7.3 + 0.6 * @players[id].edge(:pace)) * (0.8 + 0.2 * @energy[id])
+    runner.body.top_speed = (7.4 + 0.6 * @players[id].edge(:pace)) * (0.75 + 0.25 * @energy[id])
     runner.body.run(
       runner.run.target,
       if now < runner.recovers_at { 0.4 } else { runner.run.effort },
     )
 
     strain = runner.body.velocity.length_squared() / (runner.body.top_speed * runner.body.top_speed)
-    cost = (0.00002 + 0.0004 * strain * strain) * (1.0 - 0.3 * @players[id].edge(:stamina))
+    cost = (0.00002 + 0.0007 * strain * strain * strain) * (1.0 - 0.3 * @players[id].edge(:stamina))
     @energy[id] *= 1.0 - cost
   }
 }

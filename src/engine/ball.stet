@@ -1,8 +1,9 @@
 // Open play: dribbles, tackles, passes, and races for the ball.
 part of engine
 
-const dribble_effort = 0.85
+const dribble_effort = 0.8
 const dribble_ticks = 4
+const ticks_to_bring_down = 2
 const tackle_range = 1.7
 
 // `target` is where he's taking the ball, and `think_at` is when he next weighs his options.
@@ -68,6 +69,7 @@ fn Match.pass(edit self, slot: Slot, choice: Option, picture: Picture, allowance
   side = @possession
   meant = options.kick_for(choice.action, picture.ball, choice.target)
   spray = options.spray(meant, @team(side).player_at(slot), options.pressure(picture))
+    * @team(side).tactic.passing.error(meant.is_lofted)
   kick = options.kick_for(choice.action, picture.ball, choice.target + @scatter(spray))
   flight_ticks = if kick.is_lofted {
     (kick.time_to_cover(kick.length) / tick_seconds).round().to_int_clamped(1, 100)
@@ -145,8 +147,9 @@ fn Match.gain_ball(edit self, side: Side, slot: Slot, mistake: Mistake?) {
     return @award(side, :keepers_ball, @ball)
   }
 
+  look_up = if not is_turnover and pitch.is_in_box(side.view(@ball)) { 1 } else { 2 }
   heading = pitch.inside(@runner(side, slot).body.heading_for(), 1.0)
-  @play = :at_feet(Dribble { slot, target: heading, received_at: @tick, think_at: @tick + 2 })
+  @play = :at_feet(Dribble { slot, target: heading, received_at: @tick, think_at: @tick + look_up })
   if is_turnover { @cue(:lost_ball) }
 }
 
@@ -251,8 +254,9 @@ fn Match.touch(edit self, side: Side, slot: Slot, spot: Point, flight: Flight) -
   }
 
   if flight.mistake == :bad_pass { @teams[Int(side)].tally.passes_completed += 1 }
-  awkwardness = (if flight.lands_at > flight.kicked_at { 0.12 } else { speed * 0.003 })
-    + 0.1 * options.pressure(@picture(side))
+  was_lofted = flight.lands_at > flight.kicked_at
+  awkwardness = options.awkwardness(was_lofted, options.pressure(@picture(side)))
+    * @team(side).tactic.passing.error(was_lofted)
   if flight.mistake == :bad_pass
       and @happens(awkwardness * (1.0 - 0.5 * @team(side).form(slot, :touch))) {
     @report(side, :poor_touch(id))
@@ -261,6 +265,7 @@ fn Match.touch(edit self, side: Side, slot: Slot, spot: Point, flight: Flight) -
     @cue(:poor_touch)
   } else {
     @gain_ball(side, slot, none)
+    if was_lofted and edit @play is :at_feet(dribble) { dribble.think_at += ticks_to_bring_down }
   }
 
   true
