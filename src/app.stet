@@ -4,6 +4,7 @@ import extra/tui { Key }
 import ./board { Board }
 import ./keys { cycle, horizontal, vertical }
 import ./league { ClubId, Round, club_count, round_count }
+import ./loss_map { Scope }
 import ./roster { Roster }
 import ./season { Season }
 
@@ -12,6 +13,8 @@ pub table Page | key: Char | title: Str {
   league       | 'l'       | "League"
   squad        | 's'       | "Squad"
   tactics      | 't'       | "Tactics"
+  report       | 'r'       | "Report"
+  maps         | 'm'       | "Maps"
   live         | 'k'       | "Kick off"
 }
 
@@ -48,6 +51,7 @@ pub data Career {
   playback: Playback = Playback {},
   board: Board = Board {},
   roster: Roster = Roster {},
+  map: Scope = :match_lost,
 
   // The round whose fixtures the league page lists.
   round_shown: Round = 0,
@@ -93,6 +97,8 @@ fn Career.press(edit self, key: Key) {
       :league => @press_on_league(key)
       :squad => @roster.press(key, edit @season)
       :tactics => @season.set_tactic(@board.press(key, @season.tactic()))
+      :report => if key is :enter { @open(:league) }
+      :maps => @map = Scope.all[cycle(Int(@map), horizontal(key) + vertical(key), Scope.all.size)]
       :live => @press_on_match(key)
     }
   }
@@ -165,5 +171,5 @@ fn Career.finish_round(edit self) {
   @round_shown = @season.round() else return
   @season.finish_round()
   @board.history.clear()
-  @open(:league)
+  @open(:report)
 }

@@ -6,8 +6,8 @@ import ./tactics { trigger_count }
 pub data Goal { minute: u8, scorer: PlayerId }
 
 pub table Mistake | title: Str {
-  bad_pass        | "passes gone astray"
-  tackled         | "tackled"
+  bad_pass        | "lost passes"
+  tackled         | "tackles"
   poor_touch      | "poor touches"
 }
 
@@ -42,7 +42,15 @@ pub data Tally {
 // This side's percentage of the possession so far.
 pub fn Tally.share_of_ball(self, other: Tally) -> Int {
   total = Int(@ticks_in_possession) + other.ticks_in_possession
-  if total == 0 { 50 } else { (Int(@ticks_in_possession) * 100 + total / 2) / total }
+
+  // Rounding halves to even makes the two shares add up to 100.
+  if total == 0 { return 50 }
+  Int(@ticks_in_possession).mul_div(100, total, :half_even) else panic("a percentage fits")
 }
 
 expect loss_at(pitch.point(55.0, -3.4), :bad_pass).spot() == pitch.point(52.0, -3.0)
+
+test "the two shares of the ball add up" (ours: u16, theirs: u16) {
+  (us, them) = (Tally { ticks_in_possession: ours }, Tally { ticks_in_possession: theirs })
+  expect us.share_of_ball(them) + them.share_of_ball(us) == 100
+}

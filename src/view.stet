@@ -3,8 +3,10 @@ import extra/term_ui as ui
 import extra/tui { Frame }
 import ./app { App, Career, Page }
 import ./clubs
+import ./screens/maps_page
 import ./screens/match_page
 import ./screens/paint { Area, ink }
+import ./screens/report_page
 import ./screens/squad_page
 import ./screens/table_page
 import ./screens/tactics_page
@@ -82,6 +84,14 @@ fn draw_page(edit frame: Frame, area: Area, career: Career) -> Text {
     :squad => {
       squad_page.draw(edit frame, body, season, career.roster)
       squad_page.keys(season, career.roster)
+    }
+    :report => {
+      report_page.draw(edit frame, body, season)
+      report_page.keys
+    }
+    :maps => {
+      maps_page.draw(edit frame, body, season, career.map)
+      maps_page.keys
     }
     :tactics => {
       tactics_page.draw(edit frame, body, season, career.board)

@@ -1,5 +1,5 @@
 // The pitch during a match, with the user's side attacking to the right.
-import extra/tui { Style }
+import extra/tui { Frame, Style }
 import /src/engine/engine { Match, Side }
 import /src/pitch
 import /src/reach { Picture, ramp }
@@ -21,6 +21,13 @@ pub fn our_shirt(color: Rgb = our_color, number: Rgb = paint.white) -> Style {
 pub const their_shirt = ink(paint.white, their_color, bold: true)
 
 pub fn shirt_number(player: squad.PlayerId) -> Text { "{squad.shirt(player)}".pad_start(2) }
+
+// The user's club is always on the left, where its goal is. Each side is a name and its goals.
+pub fn draw_score(edit frame: Frame, middle: Int, row: Int, us: (Str, Int), them: (Str, Int)) {
+  frame.put(middle - 7 - us.0.size, row, " {us.0} ", our_shirt())
+  frame.put(middle - 4, row, "{paint.figure(us.1, 2)} - {them.1}", paint.heading)
+  frame.put(middle + 4, row, " {them.0} ", their_shirt)
+}
 
 // The color of a spot that one of us would reach this many seconds before any of them.
 pub fn control_color(head_start: F64) -> Rgb {

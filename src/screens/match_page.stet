@@ -51,7 +51,6 @@ pub fn draw(
   turf.draw(edit frame)
 }
 
-// The user's club is always on the left, where its goal is.
 fn draw_scoreboard(
   edit frame: Frame,
   area: Area,
@@ -60,16 +59,14 @@ fn draw_scoreboard(
   us: Side,
   playback: Playback,
 ) {
-  middle = area.left + area.columns / 2
-  ours = " {club_name(fixture, us)} "
-  frame.put(middle - 5 - ours.size, area.top, ours, arena.our_shirt())
-  frame.put(
-    middle - 4,
+  (ours, theirs) = (club_name(fixture, us), club_name(fixture, us.other()))
+  arena.draw_score(
+    edit frame,
+    area.left + area.columns / 2,
     area.top,
-    "{paint.figure(game.goals(us), 2)} - {game.goals(us.other())}",
-    paint.heading,
+    (ours, game.goals(us)),
+    (theirs, game.goals(us.other())),
   )
-  frame.put(middle + 4, area.top, " {club_name(fixture, us.other())} ", arena.their_shirt)
 
   frame.put(
     area.left + 1,
