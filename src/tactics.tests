@@ -1,7 +1,13 @@
-import ./styles { Style }
+// The keeper is in goal, number 10 is up front, and everybody else is in a line.
+fn sample() -> Tactic {
+  var zones = [Zone { column: 3, lane: 4 }; side_size]
+  zones[keeper].column = 0
+  zones[9] = Zone { column: 8, lane: 3 }
+  Tactic { zones: [zones; 2], triggers: [false; trigger_count], passing: :mixed }
+}
 
 test "moving a zone leaves the other phase and the other players alone" {
-  before = Style.two_banks.tactic()
+  before = sample()
   var tactic = copy before
   tactic.move_zone(:with_ball, 9, 1, -1)
   expect tactic.zone(:with_ball, 9) == Zone { column: 9, lane: 2 }
@@ -11,7 +17,7 @@ test "moving a zone leaves the other phase and the other players alone" {
 }
 
 test "a zone stops at the edge of the pitch, and the keeper's in front of his goal" {
-  var tactic = Style.two_banks.tactic()
+  var tactic = sample()
   for _ in 0..20 {
     for slot in [keeper, 9] {
       tactic.move_zone(:with_ball, slot, 1, 0)
@@ -24,15 +30,15 @@ test "a zone stops at the edge of the pitch, and the keeper's in front of his go
 }
 
 test "moving the team keeps its shape, even against the goal line" {
-  var tactic = Style.two_banks.tactic()
+  var tactic = sample()
   for _ in 0..20 { tactic.move_team(:without_ball, -1, 0) }
-  expect tactic.back_line() == 0 and tactic.zone(:without_ball, 10).column == 5
+  expect tactic.back_line() == 0 and tactic.zone(:without_ball, 9).column == 5
 }
 
 test "each trigger has its own switch" {
   expect Trigger.all.size == trigger_count
 
-  var tactic = Style.low_block.tactic()
+  var tactic = sample()
   chosen = each(Trigger.all)
   tactic.toggle(chosen)
   expect Trigger.all.all(trigger => tactic.presses_on(trigger) == (trigger == chosen))

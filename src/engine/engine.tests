@@ -1,4 +1,4 @@
-import /src/samples { new_match }
+import /src/balance { even_match }
 import /src/tactics { Tactic }
 
 // Generated tactics include absurd ones, such as ten players in one corner.
@@ -8,7 +8,7 @@ test "any two tactics play a whole match, and the ball is never lost or stuck" (
   away: Tactic,
 ) {
   set_time_limit(120s)
-  var game = new_match(seed, home, away), last_decision = 0
+  var game = even_match(seed, home, away), last_decision = 0
   while not game.is_over() {
     game.step()
     if game.thought is some(thought) { last_decision = thought.tick }
@@ -25,7 +25,7 @@ test "any two tactics play a whole match, and the ball is never lost or stuck" (
 }
 
 test "the player on the ball does what his decision says" {
-  var game = new_match(each(1, 2), Style.possession.tactic(), Style.long_ball.tactic())
+  var game = even_match(each(1, 2), Style.possession.tactic(), Style.long_ball.tactic())
   var decisions = 0
   while game.tick < half_ticks - 1 {
     game.step()
@@ -57,7 +57,7 @@ test "only the trigger that the coach chose sets off his press" {
   chosen = each(Trigger.all)
   var tactic = Tactic { ..Style.high_press.tactic(), triggers: [false; 5] }
   tactic.toggle(chosen)
-  var game = new_match(3, tactic, Style.low_block.tactic())
+  var game = even_match(3, tactic, Tactic { ..Style.low_block.tactic(), triggers: [false; 5] })
   game.play_to_end()
 
   expect Trigger.all.all(
@@ -72,7 +72,7 @@ test "a ball that goes out is given to the other side, at the right restart" {
     (point(53.0, 10.0), Restart.goal_kick, point(47.0, 0.0)),
     (point(-53.0, -10.0), Restart.corner, point(-52.5, -34.0)),
   )
-  var game = new_match(1, Style.two_banks.tactic(), Style.two_banks.tactic())
+  var game = even_match(1, Style.two_banks.tactic(), Style.two_banks.tactic())
   game.ball = ball
   game.put_out(:home, :bad_pass)
   expect game.possession is :away and game.ball == spot
@@ -81,7 +81,7 @@ test "a ball that goes out is given to the other side, at the right restart" {
 }
 
 test "a loss is mapped as the side that lost the ball sees the pitch" {
-  var game = new_match(1, Style.two_banks.tactic(), Style.two_banks.tactic())
+  var game = even_match(1, Style.two_banks.tactic(), Style.two_banks.tactic())
   game.award(:away, :free_kick, point(30.0, 10.0))
   game.gain_ball(:home, 9, :tackled)
   expect game.team(:away).tally.losses == [tally.Loss { x: -30, y: -10, mistake: :tackled }]
@@ -92,7 +92,7 @@ test "matches look like soccer, in goals, shots and passing" {
   set_time_limit(120s)
   var goals = 0, shots = 0, passes = 0, completed = 0
   for seed in 0..12 {
-    var game = new_match(seed, Style.all[seed % 6].tactic(), Style.all[seed / 2].tactic())
+    var game = even_match(seed, Style.all[seed % 6].tactic(), Style.all[seed / 2].tactic())
     game.play_to_end()
     for side in game.teams {
       goals += side.tally.goals.size
@@ -108,7 +108,7 @@ test "matches look like soccer, in goals, shots and passing" {
 }
 
 test "a coach replaces tired players, and nobody does that for the user" {
-  var game = new_match(4, Style.high_press.tactic(), Style.high_press.tactic())
+  var game = even_match(4, Style.high_press.tactic(), Style.high_press.tactic())
   game.set_bench(:away, each(Bench.assistant, Bench.coach(:stubborn)))
   game.play_to_end()
   expect game.team(:home).sheet.withdrawn.is_empty() and game.team(:away).sheet.withdrawn.size >= 3
@@ -116,7 +116,7 @@ test "a coach replaces tired players, and nobody does that for the user" {
 }
 
 test "a restless coach who's losing changes his shape" {
-  var game = new_match(4, Style.two_banks.tactic(), Style.low_block.tactic())
+  var game = even_match(4, Style.two_banks.tactic(), Style.low_block.tactic())
   game.set_bench(:away, :coach(:restless))
   for _ in 0..9 {
     game.teams[0].tally.goals.push(tally.Goal { minute: 1, scorer: 9 })
@@ -127,7 +127,7 @@ test "a restless coach who's losing changes his shape" {
 }
 
 test "a zone that's moved in the middle of a match moves its player" {
-  var game = new_match(5, Style.two_banks.tactic(), Style.two_banks.tactic())
+  var game = even_match(5, Style.two_banks.tactic(), Style.two_banks.tactic())
   var average_y = [0.0, 0.0]
   for period in 0..2 {
     for _ in 0..1000 {

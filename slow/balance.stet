@@ -1,0 +1,66 @@
+// Checks that no single tactic beats every opponent, with more matches than the tests have time for.
+// It takes a few minutes. Run it after any change to the simulation or to the styles.
+import io
+import random { Rng }
+import /src/balance { series }
+import /src/styles { Style }
+import /src/tactics { Phase, Tactic, Trigger, side_size }
+
+const matches = 600
+
+fn say(line: Str) { io.write_stdout(line + "\n") }
+
+// Returns whether every style loses more often than it wins against its nemesis.
+fn check_styles() -> Bool {
+  var is_balanced = true
+  for style in Style.all {
+    nemesis = styles.nemesis(style).0
+    record = series(style.tactic(), nemesis.tactic(), matches, first_seed: 1000)
+    say("{style.title} against {nemesis.title}: won {record.won}, lost {record.lost}")
+    if record.won >= record.lost { is_balanced = false }
+  }
+
+  is_balanced
+}
+
+// A few of the changes that a user could make at the tactics board.
+fn tinker(take tactic: Tactic, edit rng: Rng) -> Tactic {
+  for _ in 0..6 {
+    (phase, slot) = (Phase.all[rng.below(2)], rng.below(side_size))
+    match rng.below(12) {
+      0 => tactic.toggle(Trigger.all[rng.below(Trigger.all.size)])
+      1 => tactic.cycle_passing()
+      2 | 3 => tactic.cycle_freedom(phase, slot)
+      4 => tactic.move_team(phase, i8(rng.between(-1, 1)), 0)
+      else => tactic.move_zone(phase, slot, i8(rng.between(-2, 2)), i8(rng.between(-1, 1)))
+    }
+  }
+
+  tactic
+}
+
+// Breeds a tactic to do as well as it can against all of the styles.
+fn breed(start: Style) -> Tactic {
+  var rng = random.new(Int(start)), best = [start].map(style => style.tactic())
+  for generation in 0..25 {
+    brood = best + List.filled_by(24, at => tinker(best[at % best.size], edit rng))
+    edges = brood.map(tactic => Style.all.sum(style => series(tactic, style.tactic(), 4, generation * 100 + Int(style) * 4).edge))
+    best = List.filled_by(brood.size, at => at).sorted_by(at => -edges[at]).first_items(6).map(at => brood[at])
+  }
+
+  best[0]
+}
+
+// Reports how the hardest opponent does against a bred tactic.
+fn report_on_bred(start: Style) {
+  tactic = breed(start)
+  records = Style.all.map(style => (style, series(tactic, style.tactic(), 200, first_seed: 9000)))
+  (style, record) = records.min_by(((_, each)) => each.won - each.lost) else panic("there are styles")
+  say("Bred from {start.title}, and worst against {style.title}: won {record.won}, lost {record.lost}")
+}
+
+fn main() -> u8 {
+  is_balanced = check_styles()
+  for start in [Style.high_press, :possession, :low_block] { report_on_bred(start) }
+  if is_balanced { 0 } else { 1 }
+}
