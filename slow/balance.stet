@@ -1,5 +1,5 @@
-// Checks that no single tactic beats every opponent, with more matches than the tests have time for.
-// It takes a few minutes. Run it after any change to the simulation or to the styles.
+// Checks that no single tactic beats every opponent, with more matches than the tests have time
+// for. It takes a few minutes. Run it after any change to the simulation or to the styles.
 import io
 import random { Rng }
 import /src/balance { series }
@@ -44,8 +44,16 @@ fn breed(start: Style) -> Tactic {
   var rng = random.new(Int(start)), best = [start].map(style => style.tactic())
   for generation in 0..25 {
     brood = best + List.filled_by(24, at => tinker(best[at % best.size], edit rng))
-    edges = brood.map(tactic => Style.all.sum(style => series(tactic, style.tactic(), 4, generation * 100 + Int(style) * 4).edge))
-    best = List.filled_by(brood.size, at => at).sorted_by(at => -edges[at]).first_items(6).map(at => brood[at])
+    edges = brood.map(
+      tactic => Style.all.sum(
+        style => series(tactic, style.tactic(), 4, generation * 100 + Int(style) * 4).edge
+      )
+    )
+    best = List
+      .filled_by(brood.size, at => at)
+      .sorted_by(at => -edges[at])
+      .first_items(6)
+      .map(at => brood[at])
   }
 
   best[0]
@@ -55,8 +63,11 @@ fn breed(start: Style) -> Tactic {
 fn report_on_bred(start: Style) {
   tactic = breed(start)
   records = Style.all.map(style => (style, series(tactic, style.tactic(), 200, first_seed: 9000)))
-  (style, record) = records.min_by(((_, each)) => each.won - each.lost) else panic("there are styles")
-  say("Bred from {start.title}, and worst against {style.title}: won {record.won}, lost {record.lost}")
+  (style, record) =
+    records.min_by(((_, each)) => each.won - each.lost) else panic("there are styles")
+  say(
+    "Bred from {start.title}, and worst against {style.title}: won {record.won}, lost {record.lost}"
+  )
 }
 
 fn main() -> u8 {

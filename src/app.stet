@@ -7,12 +7,14 @@ import ./league { ClubId, Round, club_count, round_count }
 import ./loss_map { Scope }
 import ./roster { Roster }
 import ./season { Season }
+import ./tactics { Phase }
 
 // The pages that have a tab, and the key that opens each.
 pub table Page | key: Char | title: Str {
   league       | 'l'       | "League"
   squad        | 's'       | "Squad"
   tactics      | 't'       | "Tactics"
+  opponents    | 'o'       | "Opponents"
   report       | 'r'       | "Report"
   maps         | 'm'       | "Maps"
   live         | 'k'       | "Kick off"
@@ -52,6 +54,8 @@ pub data Career {
   board: Board = Board {},
   roster: Roster = Roster {},
   map: Scope = :match_lost,
+  scouted: ClubId = 0,
+  scouted_phase: Phase = :without_ball,
 
   // The round whose fixtures the league page lists.
   round_shown: Round = 0,
@@ -97,6 +101,7 @@ fn Career.press(edit self, key: Key) {
       :league => @press_on_league(key)
       :squad => @roster.press(key, edit @season)
       :tactics => @season.set_tactic(@board.press(key, @season.tactic()))
+      :opponents => @press_on_opponents(key)
       :report => if key is :enter { @open(:league) }
       :maps => @map = Scope.all[cycle(Int(@map), horizontal(key) + vertical(key), Scope.all.size)]
       :live => @press_on_match(key)
@@ -113,12 +118,23 @@ fn Career.open(edit self, page: Page) {
   @roster = Roster { row: @roster.row }
   @playback.is_paused = not (page is :live and @season.live is none)
   if page is :live { @season.kick_off() }
+  if page is :opponents {
+    @scouted =
+      @season.next_fixture()?.opponent_of(@season.user) else cycle(@season.user, 1, club_count)
+  }
+
   @page = page
 }
 
 fn Career.press_on_league(edit self, key: Key) {
   if key is :enter { @open(:live) }
   @round_shown = cycle(@round_shown, horizontal(key), round_count)
+}
+
+fn Career.press_on_opponents(edit self, key: Key) {
+  if key == :char('b') { @scouted_phase = @scouted_phase.other() }
+  @scouted = cycle(@scouted, horizontal(key), club_count)
+  if @scouted == @season.user { @scouted = cycle(@scouted, horizontal(key), club_count) }
 }
 
 fn Career.press_on_match(edit self, key: Key) {

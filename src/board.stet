@@ -13,11 +13,6 @@ pub data Board {
   history: List<Tactic> = [],
 }
 
-// The ready-made style that a tactic is, if it hasn't been changed.
-pub fn style_of(tactic: Tactic) -> Style? {
-  Style.all.first_where(style => style.tactic() == tactic)
-}
-
 pub fn Board.holds(self, slot: Slot) -> Bool {
   if @moves_whole_team { slot != tactics.keeper } else { slot == @slot }
 }
@@ -38,7 +33,7 @@ pub fn Board.press(edit self, key: Key, before: Tactic) -> Tactic {
     }
     :char('z') => tactic.cycle_freedom(@phase, @slot)
     :char('p') => tactic.cycle_passing()
-    :char('f') => tactic = (style_of(before)?.next() else Style.all[0]).tactic()
+    :char('f') => tactic = (styles.exactly(before)?.next() else Style.all[0]).tactic()
     :char(digit) if digit is '1'..='5' => tactic.toggle(Trigger.all[Int(digit) - Int('1')])
     else => {}
   }

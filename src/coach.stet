@@ -2,13 +2,21 @@
 import ./selection
 import ./squad { PlayerId }
 import ./styles { Style }
-import ./tactics { Slot, side_size }
+import ./tactics { Slot, Tactic, side_size }
 import ./team { Team }
 
 pub table Temperament | habit: Str {
   stubborn            | "never changes his plan"
   restless            | "throws men forward when behind, and shuts up shop when ahead"
-  studious            | "studies your last match, and sets up to beat that"
+  studious            | "sets up to beat your last tactic, and steals any new idea that wins"
+}
+
+// How a studious coach answers the tactic that his opponent last played. He has a counter for
+// every style, but none for a home-made tactic that keeps winning, so he copies that one. Against
+// its own mirror image, no tactic has an edge.
+pub fn answer(tactic: Tactic, keeps_winning: Bool) -> Tactic {
+  if keeps_winning and styles.exactly(tactic) is none { return tactic }
+  styles.nemesis(styles.most_like(tactic)).0.tactic()
 }
 
 // The style that a coach switches to at this point of a match, if any. `lead` is in goals.

@@ -74,3 +74,28 @@ test "a tactic that's set during a match is kept, and a substitution isn't" {
   expect season.fitness(reserve)
     == squad.fitness_after_rest(at_full_time, season.camps[0].players[reserve].rating(:stamina))
 }
+
+test "a studious coach counters my last tactic, and copies a home-made one that keeps winning" {
+  studious = 2
+  user = league.fixture(2, league.game_of(2, studious)).opponent_of(studious)
+  (is_home_made, is_winning) = (each(false, true), each(false, true))
+  var season = Season.new(1, user), tactic = Style.high_press.tactic()
+  if is_home_made { tactic.move_zone(:with_ball, 9, 1, 0) }
+  season.set_tactic(tactic)
+  for round in 0..2 {
+    season.finish_round()
+    edit report = season.rounds[round][league.game_of(round, user)]
+    winner = if is_winning {
+      side_of(report.fixture, user)
+    } else {
+      side_of(report.fixture, user).other()
+    }
+
+    report.tallies[Int(winner)].goals.grow_by(20, tally.Goal { minute: 1, scorer: 9 })
+  }
+
+  season.set_tactic(Style.low_block.tactic())
+  season.prepare_rivals()
+  expect season.camps[studious].tactic
+    == if is_home_made and is_winning { tactic } else { Style.long_ball.tactic() }
+}

@@ -91,9 +91,31 @@ pub table nemesis(style: Style) -> (Style, Str) {
   :wing_backs => (:two_banks, "A flat four keeps a spare man against its front two.")
 }
 
+// The ready-made style that a tactic is, if it hasn't been changed.
+pub fn exactly(tactic: Tactic) -> Style? {
+  Style.all.first_where(style => style.tactic() == tactic)
+}
+
+// The style that a tactic most resembles in its line, its passing and its triggers.
+pub fn most_like(tactic: Tactic) -> Style {
+  Style.all.min_by(style => {
+    model = style.tactic()
+    3 * (model.back_line() - tactic.back_line()).abs()
+      + 2 * (Int(model.passing) - Int(tactic.passing)).abs()
+      + Trigger.all.count(trigger => model.presses_on(trigger) != tactic.presses_on(trigger))
+  }) else panic("there are styles")
+}
+
 pub fn Style.next(self) -> Style { Style.all[(Int(self) + 1) % Style.all.size] }
 
 test "no style puts two players in one zone" {
   zones = each(Style.all).tactic().zones[each(0, 1)]
   expect zones.all(zone => zones.count(other => other == zone) == 1)
+}
+
+test "a style is most like itself, even after a zone is moved" {
+  style = each(Style.all)
+  var tactic = style.tactic()
+  tactic.move_zone(:with_ball, 7, -1, 0)
+  expect exactly(tactic) is none and most_like(tactic) == style
 }

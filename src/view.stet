@@ -7,6 +7,7 @@ import ./screens/maps_page
 import ./screens/match_page
 import ./screens/paint { Area, ink }
 import ./screens/report_page
+import ./screens/scouting_page
 import ./screens/squad_page
 import ./screens/table_page
 import ./screens/tactics_page
@@ -84,6 +85,10 @@ fn draw_page(edit frame: Frame, area: Area, career: Career) -> Text {
     :squad => {
       squad_page.draw(edit frame, body, season, career.roster)
       squad_page.keys(season, career.roster)
+    }
+    :opponents => {
+      scouting_page.draw(edit frame, body, season, career.scouted, career.scouted_phase)
+      scouting_page.keys
     }
     :report => {
       report_page.draw(edit frame, body, season)

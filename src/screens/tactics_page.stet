@@ -1,9 +1,10 @@
 // The tactics board: the zones on a pitch, and the team's other orders beside it.
 import extra/tui { Frame }
-import /src/board { Board, style_of }
+import /src/board { Board }
 import /src/pitch
 import /src/season { Season }
 import /src/squad { Ability }
+import /src/styles
 import /src/tactics { Trigger, side_size }
 import ./arena
 import ./paint { Area, faint, heading, ink, plain }
@@ -117,7 +118,7 @@ fn draw_orders(edit frame: Frame, whole: Area, season: Season, board: Board) {
 
   area.skip_row()
   setting(edit frame, edit area, "p", "Passing: {tactic.passing.name}")
-  setting(edit frame, edit area, "f", style_of(tactic)?.title else "Your own tactic")
+  setting(edit frame, edit area, "f", styles.exactly(tactic)?.title else "Your own tactic")
   area.skip_row()
   area.paragraph(
     edit frame,
