@@ -50,6 +50,7 @@ pub data Career {
   season: Season,
   page: Page = :league,
   question: Question? = none,
+  shows_help: Bool = false,
   playback: Playback = Playback {},
   board: Board = Board {},
   roster: Roster = Roster {},
@@ -87,6 +88,7 @@ pub fn App.press(edit self, key: Key) {
 }
 
 fn Career.press(edit self, key: Key) {
+  if replace(edit @shows_help, false) { return }
   if @question.take() is some(question) {
     if question is :skip and key == :char('y') { @finish_round() }
     return
@@ -94,6 +96,7 @@ fn Career.press(edit self, key: Key) {
 
   match key {
     :char('x') => if @season.round() is not none { @question = :skip }
+    :char('?') => @shows_help = true
     :char('N') => @question = :new_season
     :escape => @open(if @season.live is none { :league } else { :live })
     :char(letter) if Page.all.first_where(page => page.key == letter) is some(page) => @open(page)
@@ -166,6 +169,7 @@ pub fn Career.is_playing(self) -> Bool {
   @page is :live
     and not @playback.is_paused
     and @question is none
+    and not @shows_help
     and @season.live is some(game)
     and not game.is_over()
 }

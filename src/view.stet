@@ -3,6 +3,7 @@ import extra/term_ui as ui
 import extra/tui { Frame }
 import ./app { App, Career, Page }
 import ./clubs
+import ./screens/help_page
 import ./screens/maps_page
 import ./screens/match_page
 import ./screens/paint { Area, ink }
@@ -58,13 +59,17 @@ fn draw(edit frame: Frame, app: App) {
       welcome.draw(edit frame, above, club)
       draw_keys(edit frame, footer, welcome.keys)
     }
+    :coaching(career) if career.shows_help => {
+      help_page.draw(edit frame, above)
+      draw_keys(edit frame, footer, help_page.keys)
+    }
     :coaching(career) => {
       keys = draw_page(edit frame, above, career)
       if career.question is some(question) {
         footer.fill(edit frame, paint.selected)
         frame.put(1, footer.top, "{question.prompt} (y/n)", paint.selected)
       } else {
-        draw_keys(edit frame, footer, "{keys}  q quit")
+        draw_keys(edit frame, footer, "{keys}  ? help  q quit")
       }
     }
   }

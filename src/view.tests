@@ -35,3 +35,69 @@ test "a season ends with a verdict, and a new one has new players" {
   expect user.career().season.rounds.is_empty()
     and user.career().season.camps[0].players[0] != before
 }
+
+test "help holds the match up, and any key puts it away without acting" {
+  var user = driver.coaching()
+  user.press("k?")
+  user.wait(1s)
+  expect user.screen().contains("On the tactics board") and not user.screen().contains("…")
+  expect user.game().tick == 0
+
+  user.press("x")
+  expect user.career().question is none and user.career().is_playing()
+}
+
+const every_key = [
+  "l",
+  "s",
+  "t",
+  "o",
+  "r",
+  "m",
+  "k",
+  "x",
+  "xy",
+  "N",
+  "y",
+  "?",
+  " ",
+  "n",
+  "c",
+  "+",
+  "-",
+  "a",
+  "b",
+  "z",
+  "p",
+  "f",
+  "u",
+  "1",
+  "5",
+  ",",
+  ".",
+  "\t",
+  "\x1b[Z",
+  "\r",
+  up,
+  down,
+  left,
+  driver.right,
+  "é",
+]
+
+type Presses = List<u8> where it.size <= 60
+
+test "no keys break a page, at any size, and the last hint always fits" (
+  presses: Presses,
+  wider: u8,
+  taller: u8,
+) {
+  set_time_limit(120s)
+  var user = driver.coaching((80 + wider % 64, 24 + taller % 16))
+  for press in presses {
+    user.press(every_key[press % every_key.size])
+    user.wait(100ms)
+    is_modal = user.app is :coaching(career) and (career.shows_help or career.question is not none)
+    expect is_modal or user.screen().contains("q quit")
+  }
+}

@@ -56,6 +56,7 @@ pub type Happening =
   | press(Trigger)
   | substitution(on: PlayerId, off: PlayerId)
   | new_style(Style)
+  | half_time
 
 pub data Incident { tick: Tick, side: Side, what: Happening }
 
@@ -171,6 +172,7 @@ fn Match.check_watch(edit self) {
   } else if @tick >= half_ticks {
     @is_second_half = true
     @kick_off(:away)
+    @report(:away, :half_time)
   }
 }
 

@@ -26,6 +26,7 @@ pub fn describe(game: Match, fixture: Fixture, incident: Incident) -> Text {
     :awarded(kind) => "It's a {restart_name(kind)} to {club}."
     :press(trigger) => "{trigger.title}, and {club} press!"
     :substitution(on, off) => "{club} bring on {players[on].name} for {players[off].name}."
+    :half_time => "That's half time. {club} to kick off."
     :new_style(style) => "{club} switch to a {style.title}."
   }
 }
@@ -36,7 +37,7 @@ fn staying_power(incident: Incident) -> Int {
     :goal(_) | :new_style(_) => 60
     :substitution(_, _) => 30
     :saved(_) | :missed(_) | :blocked(_) | :offside(_) | :awarded(_) => 20
-    :press(_) => 12
+    :press(_) | :half_time => 12
     :tackle(_) | :interception(_) | :poor_touch(_) => 8
   }
 }
@@ -44,8 +45,9 @@ fn staying_power(incident: Incident) -> Int {
 // The incident to be talking about now, if any is recent enough.
 pub fn latest(game: Match) -> Incident? {
   recent = game.incidents.last_items(12)
-  if recent.last() is some(last) and last.what is :goal(_) and game.play is :celebration(_) {
-    return last
+  if recent.last_where(each => each.what is :goal(_) | :half_time) is some(milestone)
+      and game.tick < milestone.tick + 20 {
+    return milestone
   }
 
   incident = try recent.max_by(each => each.tick + staying_power(each))

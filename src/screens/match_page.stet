@@ -13,7 +13,7 @@ import ./turf { Turf }
 pub fn keys(game: Match, playback: Playback) -> Str {
   if game.is_over() { return "Enter results  c shade" }
   if playback.is_paused {
-    return "Space play  n next choice  ↑↓ option  c shade  t tactics  s subs"
+    return "Space play  n next  ↑↓ option  c shade  t tactics  s subs"
   }
 
   "Space pause  +/- speed  c shade  t tactics  s subs  x skip"
@@ -91,9 +91,7 @@ fn draw_ticker(edit frame: Frame, area: Area, game: Match, fixture: Fixture, us:
   frame.put(area.right() - figures.size, area.top, figures, paint.faint)
 
   var line = Area { ..area, columns: area.columns - figures.size - 1 }
-  if game.play is :set_piece(set_piece) and set_piece.kind is :kick_off and game.minute() == 46 {
-    line.write(edit frame, "That's half time.", paint.heading)
-  } else if commentary.latest(game) is some(incident) {
+  if commentary.latest(game) is some(incident) {
     style =
       ink(if incident.side == us { paint.sky } else { paint.pink }, bold: incident.what is :goal(_))
     line.write(edit frame, commentary.describe(game, fixture, incident), style)

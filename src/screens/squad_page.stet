@@ -11,9 +11,9 @@ pub fn keys(season: Season, cursor: Roster) -> Text {
   if cursor.held is not none { return "↑↓ player  Enter change places with him" }
   assistant = "a assistant's subs: {if season.has_assistant { "on" } else { "off" }}"
   if season.live is none {
-    "↑↓ player  Enter swap  p pick for me  {assistant}"
+    "Enter swap  p pick for me  {assistant}"
   } else {
-    "↑↓ player  Enter substitute  {assistant}  k match"
+    "Enter substitute  {assistant}  k match"
   }
 }
 

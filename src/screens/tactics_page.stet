@@ -10,7 +10,7 @@ import ./arena
 import ./paint { Area, faint, heading, ink, plain }
 import ./turf { Turf }
 
-pub const keys = "←↑↓→ move zone  Tab player  a all  b with/without ball  u undo"
+pub const keys = "←↑↓→ zone  Tab player  a all  b with/without ball  u undo"
 
 const panel_columns = 28
 
