@@ -10,8 +10,7 @@ import ./turf { Turf }
 
 // The user always plays in blue, and the opponents in red, so that they never clash.
 pub const our_color = rgb(40, 110, 235)
-pub const their_color = rgb(215, 50, 50)
-const contested = rgb(60, 80, 62)
+pub const their_color = rgb(215, 35, 35)
 
 // Ours are in reverse video, which tells the sides apart on a terminal with no colors too.
 pub fn our_shirt(color: Rgb = our_color, number: Rgb = paint.white) -> Style {
@@ -31,8 +30,13 @@ pub fn draw_score(edit frame: Frame, middle: Int, row: Int, us: (Str, Int), them
 
 // The color of a spot that one of us would reach this many seconds before any of them.
 pub fn control_color(head_start: F64) -> Rgb {
-  owner = if head_start > 0.0 { our_color } else { their_color }
-  contested.mix(owner.mix(paint.night, 0.5), 0.3 + 0.7 * ramp(head_start.abs(), 0.0, 1.5))
+  (barely, clearly) = if head_start > 0.0 {
+    (rgb(10, 80, 95), rgb(10, 55, 140))
+  } else {
+    (rgb(100, 70, 20), rgb(130, 15, 20))
+  }
+
+  barely.mix(clearly, ramp(head_start.abs(), 0.0, 1.2))
 }
 
 pub fn shade_by_control(edit turf: Turf, picture: Picture) {

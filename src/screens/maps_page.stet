@@ -34,9 +34,8 @@ fn draw_map(edit frame: Frame, area: Area, losses: [Loss]) {
   turf.shade((spot, grass) => {
     heat = heat_at(losses, spot) / max(hottest, 3.0)
     grass
-      .mix(paint.night, 0.3)
-      .mix(paint.rgb(170, 140, 30), ramp(heat, 0.0, 0.6))
-      .mix(paint.rgb(200, 50, 30), ramp(heat, 0.5, 1.0))
+      .mix(paint.rgb(165, 140, 10), ramp(heat, 0.0, 0.6))
+      .mix(paint.rgb(200, 40, 15), ramp(heat, 0.5, 1.0))
   })
 
   if losses.size <= max_marks {

@@ -98,14 +98,14 @@ pub fn draw(edit frame: Frame, whole: Area, game: Match, us: Side, highlighted: 
     },
     faint,
   )
-  area.write(edit frame, "              Odds Gain Risk Worth", faint)
+  area.write(edit frame, "             Odds Gain Risk  Worth", faint)
 
   var (list, legend) = area.split_at_row(area.rows - 3)
   first = max(highlighted - list.rows + 1, 0)
   for rank, option in ranked {
     if rank < first { continue }
-    worth = (F64(option.worth()) / 100.0).to_fixed(1).pad_start(6)
-    line = "{title(thought, option, us).pad_end(14)}{figure(option.chance, 3)}%{figure(option.gain, 5)}{figure(option.risk, 5)}{worth}"
+    worth = (F64(option.worth()) / 100.0).to_fixed(1).pad_start(7)
+    line = "{title(thought, option, us).pad_end(13)}{figure(option.chance, 3)}%{figure(option.gain, 5)}{figure(option.risk, 5)}{worth}"
     list.write(
       edit frame,
       line,

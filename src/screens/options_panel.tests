@@ -17,7 +17,7 @@ test "a pause lists the decision that the match acted on, with his choice first"
     expect rows[0].contains(title(thought, thought.decision.choice(), us))
     for option in thought.decision.options {
       figures = "{figure(option.chance, 3)}%{figure(option.gain, 5)}{figure(option.risk, 5)}"
-      expect rows.any(row => row.contains(title(thought, option, us).pad_end(14) + figures))
+      expect rows.any(row => row.contains(title(thought, option, us).pad_end(13) + figures))
     }
   }
 }

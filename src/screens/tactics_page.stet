@@ -13,6 +13,8 @@ import ./turf { Turf }
 pub const keys = "←↑↓→ zone  Tab player  a all  b with/without ball  u undo"
 
 const panel_columns = 28
+const held_zone = paint.rgb(210, 170, 0)
+const other_zone = paint.rgb(0, 120, 150)
 
 pub fn draw(edit frame: Frame, area: Area, season: Season, board: Board) {
   (field, panel) = area.split_at_column(area.columns - panel_columns)
@@ -24,15 +26,14 @@ fn draw_zones(edit frame: Frame, area: Area, season: Season, board: Board) {
   tactic = season.tactic()
   var turf = Turf.new(area)
 
-  // Grass that no zone covers stays dark, which shows up the gaps.
+  // Grass that no zone covers stays green, which shows up the gaps.
   turf.shade((spot, grass) => {
-    var color = grass.mix(paint.night, 0.25)
+    var color = copy grass
     for slot in 0..side_size {
       zone = tactic.zone(board.phase, slot)
       if pitch.distance(spot, zone.middle()) > zone.freedom.radius { continue }
       is_held = board.holds(slot)
-      color =
-        color.mix(if is_held { paint.gold } else { paint.sky }, if is_held { 0.3 } else { 0.18 })
+      color = color.mix(if is_held { held_zone } else { other_zone }, 0.55)
     }
 
     color

@@ -7,8 +7,9 @@ import extra/tui { Frame, Style }
 import /src/pitch { Point, half_length, half_width, point }
 import ./paint { Area, Rgb, ink, rgb }
 
-const light_grass = rgb(32, 104, 48)
-const dark_grass = rgb(27, 94, 42)
+// These are saturated enough to stay green on a terminal with only 256 colors.
+const light_grass = rgb(16, 102, 30)
+const dark_grass = rgb(12, 92, 26)
 const chalk = rgb(118, 168, 126)
 const stripe_count = 12
 
