@@ -142,6 +142,17 @@ pub fn Season.step(edit self) {
 
 // Plays whatever is left of the user's match, and the round's other matches, and lets a week pass.
 pub fn Season.finish_round(edit self) {
+  spec played = old @rounds.size
+  claim @live is none and @rounds.size == min(played + 1, round_count)
+
+  // Earlier results stand, and the new ones are for this round's fixtures.
+  claim every before in 0..played { identical(@rounds[before], (old @rounds)[before]) }
+  claim if played < round_count {
+    every game in 0..games_per_round {
+      @rounds[played][game].fixture == league.fixture(played, game)
+    }
+  }
+
   round = @round() else return
   games: [Match; games_per_round] = arrays.filled_by(game => {
     is_users = game == league.game_of(round, @user)

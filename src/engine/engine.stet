@@ -139,6 +139,9 @@ fn Match.cue(edit self, trigger: Trigger, delay: Tick = 0) {
 
 // Plays one tick, unless the match is over.
 pub fn Match.step(edit self) {
+  // Nothing that happens after the final whistle can change the score.
+  claim if (old self).is_over() { identical(self, old self) }
+
   if @is_over() { return }
   @tick += 1
   @plan_runs()
