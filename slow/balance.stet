@@ -1,6 +1,7 @@
 // Checks that no single tactic beats every opponent, with more matches than the tests have time
 // for. It takes a few minutes. Run it after any change to the simulation or to the styles.
 import io
+import parallel
 import random { Rng }
 import /src/balance { series }
 import /src/styles { Style }
@@ -44,10 +45,11 @@ fn breed(start: Style) -> Tactic {
   var rng = random.new(Int(start)), best = [start].map(style => style.tactic())
   for generation in 0..25 {
     brood = best + List.filled_by(24, at => tinker(best[at % best.size], edit rng))
-    edges = brood.map(
+    edges = parallel.map(
+      brood,
       tactic => Style.all.sum(
         style => series(tactic, style.tactic(), 4, generation * 100 + Int(style) * 4).edge
-      )
+      ),
     )
     best = List
       .filled_by(brood.size, at => at)
@@ -59,8 +61,8 @@ fn breed(start: Style) -> Tactic {
   best[0]
 }
 
-// Reports how the hardest opponent does against a bred tactic.
-fn report_on_bred(start: Style) {
+// Returns whether some style holds a bred tactic, by winning about as often as it does.
+fn check_bred(start: Style) -> Bool {
   tactic = breed(start)
   records = Style.all.map(style => (style, series(tactic, style.tactic(), 200, first_seed: 9000)))
   (style, record) =
@@ -68,10 +70,14 @@ fn report_on_bred(start: Style) {
   say(
     "Bred from {start.title}, and worst against {style.title}: won {record.won}, lost {record.lost}"
   )
+  record.won * 4 <= record.lost * 5
 }
 
 fn main() -> u8 {
-  is_balanced = check_styles()
-  for start in [Style.high_press, :possession, :low_block] { report_on_bred(start) }
+  var is_balanced = check_styles()
+  for start in [Style.high_press, :possession, :low_block] {
+    if not check_bred(start) { is_balanced = false }
+  }
+
   if is_balanced { 0 } else { 1 }
 }

@@ -50,8 +50,6 @@ pub fn Area.fill(self, edit frame: Frame, style: Style) {
 
 pub fn Area.right(self) -> Int { @left + @columns }
 
-pub fn Area.bottom(self) -> Int { @top + @rows }
-
 // Returns the first `columns` columns, and the rest.
 pub fn Area.split_at_column(self, columns: Int) -> (Area, Area) {
   (Area { ..self, columns }, Area { ..self, left: @left + columns, columns: @columns - columns })
