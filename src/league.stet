@@ -92,7 +92,7 @@ spec fn points_from(score: Score, club: ClubId) -> Int {
 
 pub fn standing(scores: [Score], club: ClubId) -> Standing {
   claim result.club == club
-  claim 3 * result.won + result.drawn == scores.sum(score => points_from(score, club))
+  claim result.points() == scores.sum(score => points_from(score, club))
   claim result.won + result.drawn + result.lost
     == scores.count(score => score.fixture.home == club or score.fixture.away == club)
 
@@ -118,7 +118,7 @@ pub fn standing(scores: [Score], club: ClubId) -> Standing {
 pub fn standings(scores: [Score]) -> List<Standing> {
   claim result.size == club_count
   claim every row in result {
-    3 * row.won + row.drawn == scores.sum(score => points_from(score, row.club))
+    row.points() == scores.sum(score => points_from(score, row.club))
   }
 
   claim every club in 0..club_count {
@@ -127,7 +127,7 @@ pub fn standings(scores: [Score]) -> List<Standing> {
 
   // No club is above one that has more points.
   claim every lower in 0..club_count, upper in 0..lower {
-    3 * result[upper].won + result[upper].drawn >= 3 * result[lower].won + result[lower].drawn
+    result[upper].points() >= result[lower].points()
   }
 
   var rows = List.filled_by(club_count, club => standing(scores, club))

@@ -70,6 +70,7 @@ pub fn TeamSheet.put(edit self, slot: Slot, player: PlayerId) {
     @eleven.players.has(before) or @withdrawn.has(before)
   }
 
+  claim @withdrawn.size == old @withdrawn.size + if succeeds and not was_playing { 1 } else { 0 }
   claim every before in old @withdrawn { @withdrawn.has(before) }
 
   if @withdrawn.has(player) { fail Refusal.already_off }
