@@ -1,7 +1,8 @@
 # Notes
 
 ## Open questions
-None so far.
+- **How strict is "no single tactic beats every opponent"?** It's taken to mean on average, between equal squads. A strong squad can still be the favorite in every match, and there are too many tactics to try them all.
+- **Should a skipped match have substitutions?** It has none unless the assistant is switched on, so that skipping is the same as watching without touching anything. The assistant acts in watched matches too.
 
 ## Rules that must always hold
 1. **Watching changes nothing.** Every score in the league comes from the same simulation. If I give the same orders, a match ends the same whether I watch it, pause it or skip it.
@@ -11,3 +12,18 @@ None so far.
 5. **My orders count.** Players keep to the zones that I set, and only the triggers that I chose set off the press.
 6. **The league is fair.** Every club meets every other once at home and once away, and the table adds up.
 7. **Nobody cheats on team sheets.** A side has eleven different players and five substitutions, and a player who has come off stays off.
+
+## Other rules
+- Zones are set for a ball on the center spot, and slide with it. The keeper's stays in front of his goal.
+- A player leaves his zone to chase a loose ball, carry the ball, press, take a restart, run in behind, stay onside, or close down the ball within 28 m of his own goal. The deepest line also drops to stay behind the ball.
+- A press lasts about five seconds. Up to four players hunt the ball, and the rest step up 5 m.
+- Patient passing makes fewer errors on the ground, and direct passing fewer in the air. Any side grows bolder the longer it has had the ball.
+- There are offsides, fouls, penalties, corners, throw-ins and goal kicks, but no cards, injuries, home advantage or changes of ends.
+- Substitutions and changes of role take effect at once, without waiting for a stoppage.
+- A tactic that's changed in a match is kept for the next one. A substitution isn't.
+- A match pauses at half time, when another page is opened, and when a saved game is resumed. Leaving it at full time ends the round.
+- A lost pass is mapped where the other side got it, or where it went out. A shot isn't a loss.
+- A week restores only part of what a hard match takes from a player's legs.
+- Ties in the table go by goal difference, then goals scored, then the alphabet.
+- A stubborn coach never changes shape. A restless one reacts to the score from the 55th minute, and a studious one from the 75th. A studious coach also counters the tactic that his opponent ended its last match with, or copies it if it's home-made and the club has won twice running.
+- A kill or a power cut can lose the last three seconds. Only one run can have a season open, and a damaged save is refused and left alone.
