@@ -1,12 +1,12 @@
-import arrays
+import ./fixed
 import ./reach { Body }
 import ./styles { Style }
 
 // Both sides stand in the middle of their zones.
 fn lined_up(ours: Tactic, phase: Phase, theirs: Tactic, ball: Point) -> Picture {
   Picture {
-    us: arrays.filled_by(slot => Body { position: anchor(ours, phase, slot, ball) }),
-    them: arrays.filled_by(slot => Body { position: -anchor(theirs, phase.other(), slot, -ball) }),
+    us: fixed.filled_by(slot => Body { position: anchor(ours, phase, slot, ball) }),
+    them: fixed.filled_by(slot => Body { position: -anchor(theirs, phase.other(), slot, -ball) }),
     ball,
   }
 }

@@ -1,7 +1,7 @@
 // A league season: the clubs as they stand, the matches so far, and the one that's under way.
-import arrays
 import bytes { Bytes }
 import random
+import ./fixed
 import ./clubs
 import ./coach
 import ./engine/engine { Bench, Match, Side }
@@ -52,7 +52,7 @@ pub Season is Bytes
 
 pub fn Season.new(seed: u64, user: ClubId) -> Season {
   var rng = random.new(seed)
-  camps = arrays.map(clubs.all, club => {
+  camps = fixed.map(clubs.all, club => {
     var players = squad.invent(edit rng, club.level)
     for edit player in players {
       player.ratings[Int(club.forte)] = min(player.rating(club.forte) + 2, 20)
@@ -154,18 +154,18 @@ pub fn Season.finish_round(edit self) {
   }
 
   round = @round() else return
-  games: [Match; games_per_round] = arrays.filled_by(game => {
+  games: [Match; games_per_round] = fixed.filled_by(game => {
     is_users = game == league.game_of(round, @user)
     var played = if is_users and @live is some(live) { copy live } else { @new_match(round, game) }
     played.play_to_end()
     played
   })
 
-  reports: [Report; games_per_round] = arrays.filled_by(game => {
+  reports: [Report; games_per_round] = fixed.filled_by(game => {
     fixture = league.fixture(round, game)
     Report {
       fixture,
-      tallies: arrays.map(games[game].teams, side => side.tally),
+      tallies: fixed.map(games[game].teams, side => side.tally),
       tactics: [@camps[fixture.home].tactic, @camps[fixture.away].tactic],
     }
   })

@@ -1,6 +1,6 @@
 // Players, their abilities, and how their legs recover between matches.
-import arrays
 import random { Rng }
+import ./fixed
 
 pub const squad_size = 18
 
@@ -97,13 +97,13 @@ const name_ends = "by ton ez ini ov sen ara ic aku er ard ley o anu".words().map
 pub fn invent(edit rng: Rng, level: Rating) -> Squad {
   // No two names start alike, so that team-mates are easy to tell apart.
   starts = rng.sample(name_starts, squad_size)
-  arrays.filled_by(id => {
+  fixed.filled_by(id => {
     position = positions[id]
     base = if id < 11 { level } else { level - 1 }
     Player {
       name: starts[id] + name_ends[rng.below(name_ends.size)],
       position,
-      ratings: arrays.map(position.strengths, bonus => {
+      ratings: fixed.map(position.strengths, bonus => {
         (base + bonus + rng.between(-2, 2) + rng.between(-1, 1)).clamp(1, 20)
       }),
     }

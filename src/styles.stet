@@ -1,5 +1,5 @@
 // Ready-made tactics. Rival coaches choose among them, and the user starts from one.
-import arrays
+import ./fixed
 import ./tactics { Column, Freedom, Lane, Passing, Tactic, Trigger, Zone, side_size }
 
 pub table Style | title: Str {
@@ -14,7 +14,7 @@ pub table Style | title: Str {
 fn build(with_ball: Str, without_ball: Str, triggers: [Trigger], passing: Passing) -> Tactic {
   Tactic {
     zones: [zones_of(with_ball), zones_of(without_ball)],
-    triggers: arrays.filled_by(at => triggers.has(Trigger.all[at])),
+    triggers: fixed.filled_by(at => triggers.has(Trigger.all[at])),
     passing,
   }
 }
@@ -22,7 +22,7 @@ fn build(with_ball: Str, without_ball: Str, triggers: [Trigger], passing: Passin
 // Reads a zone for each slot. "4:1f" is column 4 and lane 1, and free. n is normal, and t is tight.
 fn zones_of(shape: Str) -> [Zone; side_size] {
   words = shape.words().list()
-  arrays.filled_by(slot => parse_zone(words[slot]) else panic("{words[slot]} isn't a zone"))
+  fixed.filled_by(slot => parse_zone(words[slot]) else panic("{words[slot]} isn't a zone"))
 }
 
 fn parse_zone(word: Str) -> Zone? {

@@ -1,12 +1,12 @@
 // One side during a match: its players' bodies and legs, its orders, and its press.
-import arrays
+import ./fixed
 import ./lineup { Eleven, TeamSheet }
 import ./movement { Run }
+import ./pitch
 import ./reach { Body }
 import ./squad { Percent, Player, PlayerId, Squad, squad_size }
 import ./tactics { Slot, Tactic, Trigger, side_size }
 import ./tally { Tally }
-import ./pitch
 
 // A count of the simulation's steps. A match has about 5,400.
 pub type Tick = Int where 0 <= it <= 60_000
@@ -41,7 +41,7 @@ pub fn Team.new(players: Squad, eleven: Eleven, tactic: Tactic) -> Team {
     sheet: TeamSheet.new(eleven),
     tactic,
     runners: [waiting; side_size],
-    energy: arrays.map(players, player => F64(player.fitness) / 100.0),
+    energy: fixed.map(players, player => F64(player.fitness) / 100.0),
   }
 }
 

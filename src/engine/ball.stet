@@ -89,7 +89,7 @@ fn Match.pass(edit self, slot: Slot, choice: Option, picture: Picture, allowance
     target: side.view(choice.target),
     meant_for: choice.action.receiver() else slot,
     mistake: :bad_pass,
-    offside: arrays.map(picture.us, body => allowance.has_offside and body.position.x > line),
+    offside: fixed.map(picture.us, body => allowance.has_offside and body.position.x > line),
   })
 
   if choice.action.receiver() == keeper { @cue(:keeper_has_it) }

@@ -4,11 +4,11 @@
 // Positions are stored as the home side sees them.
 part ball, bench, restarts, shots
 
-import arrays
 import bytes { Bytes }
 import random { Rng }
 import /src/coach
 import /src/decision { Decision, Option }
+import /src/fixed
 import /src/movement { Run }
 import /src/options { Allowance, Situation }
 import /src/pitch { Point, distance, point, toward }
@@ -111,7 +111,7 @@ pub fn Match.picture(self, side: Side) -> Picture {
 }
 
 fn Match.bodies(self, side: Side, seen_by: Side) -> [Body; side_size] {
-  arrays.map(@team(side).runners, runner => if seen_by is :home {
+  fixed.map(@team(side).runners, runner => if seen_by is :home {
     runner.body
   } else {
     runner.body.flipped()
