@@ -9,11 +9,12 @@ pub type PlayerId = Int where 0 <= it < squad_size
 pub type Rating = Int where 1 <= it <= 20
 pub type Percent = Int where 0 <= it <= 100
 
+// `effect` follows "The squad is good at".
 pub table Ability | short: Str | effect: Str {
   pace            | "Pac"      | "reaching the ball first"
-  passing         | "Pas"      | "hitting the spot he aims at"
+  passing         | "Pas"      | "hitting the spot they aim at"
   touch           | "Tou"      | "controlling and keeping the ball"
-  vision          | "Vis"      | "judging his options"
+  vision          | "Vis"      | "judging their options"
   shooting        | "Sho"      | "finishing chances"
   tackling        | "Tac"      | "winning duels"
   stamina         | "Sta"      | "lasting a match, and recovering"
