@@ -4,6 +4,7 @@ import random
 import ./engine/engine { Match }
 import ./selection
 import ./squad
+import ./styles { Style }
 import ./tactics { Tactic }
 import ./team { Team }
 
@@ -42,4 +43,26 @@ pub fn series(first: Tactic, second: Tactic, matches: Size, first_seed: Int = 0)
     lost: margins.count(margin => margin.0 < 0),
     edge: margins.sum(margin => margin.1) / F64(matches),
   }
+}
+
+// How many matches a promise about balance is measured over.
+const trial_size = 600
+
+// Tune on seeds below this one, so that a trial isn't passed by luck that was tuned for.
+const first_trial_seed = 1_000_000
+
+pub fn trial(first: Tactic, second: Tactic) -> Record {
+  series(first, second, trial_size, first_trial_seed)
+}
+
+// Finds a style against which a tactic wins at most `wins` for every `defeats` that it loses, and
+// returns it with the tactic's record. The scout's advice is tried first.
+pub fn holder(tactic: Tactic, wins: Int = 11, defeats: Int = 10) -> (Style, Record)? {
+  advised = styles.nemesis(styles.most_like(tactic)).0
+  for style in Style.all.sorted_by(style => style != advised) {
+    record = trial(tactic, style.tactic())
+    if record.won * defeats <= record.lost * wins { return (style, record) }
+  }
+
+  none
 }

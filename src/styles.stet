@@ -11,7 +11,7 @@ pub table Style | title: Str {
   wing_backs    | "3-5-2 wing traps"
 }
 
-fn build(with_ball: Str, without_ball: Str, triggers: [Trigger], passing: Passing) -> Tactic {
+pub fn build(with_ball: Str, without_ball: Str, triggers: [Trigger], passing: Passing) -> Tactic {
   Tactic {
     zones: [zones_of(with_ball), zones_of(without_ball)],
     triggers: fixed.filled_by(at => triggers.has(Trigger.all[at])),
