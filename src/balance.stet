@@ -5,7 +5,7 @@ import ./engine/engine { Match }
 import ./selection
 import ./squad
 import ./styles { Style }
-import ./tactics { Tactic }
+import ./tactics { Passing, Tactic }
 import ./team { Team }
 
 pub fn even_match(seed: Int, home: Tactic, away: Tactic) -> Match {
@@ -65,4 +65,24 @@ pub fn holder(tactic: Tactic, wins: Int = 11, defeats: Int = 10) -> (Style, Reco
   }
 
   none
+}
+
+// A style with any kind of passing, and the whole team moved by at most a step forward or back with
+// the ball, and at most one without it.
+pub data Near { style: Style, passing: Passing, with_ball: Step, without_ball: Step }
+
+pub type Step = i8 where -1 <= it <= 1
+
+pub fn Near.tactic(self) -> Tactic {
+  var tactic = Tactic { ..@style.tactic(), passing: @passing }
+  tactic.move_team(:with_ball, @with_ball, 0)
+  tactic.move_team(:without_ball, @without_ball, 0)
+  tactic
+}
+
+pub fn all_near(style: Style) -> List<Near> {
+  steps: [Step; 3] = [1, 0, -1]
+  Passing.all.flat_map(passing => steps.flat_map(with_ball => {
+    steps.map(without_ball => Near { style, passing, with_ball, without_ball })
+  }))
 }

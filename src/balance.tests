@@ -6,3 +6,7 @@ test "every style is outplayed by another" {
   style = each(Style.all)
   expect series(styles.nemesis(style).0.tactic(), style.tactic(), 80).edge > 0.1
 }
+
+test "the list of near tactics leaves none out" (near: Near) {
+  expect all_near(near.style).has(near)
+}
