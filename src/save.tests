@@ -1,4 +1,6 @@
+import ./league
 import ./driver { right }
+import ./styles
 
 test "a match that's saved at any moment goes on as if it hadn't been" (seed: u64, ticks: u16) {
   set_time_limit(120s)
@@ -23,4 +25,34 @@ test "a save that's cut short or has a wrong byte is refused" (at: u16, flip: u8
 
   contents[at % contents.size] ^= max(flip, 1)
   expect decode(contents) is none
+}
+
+// The first release wrote this. It began from seed 7 as Alderport, skipped three matches, moved the
+// striker's zone a step forward, and quit in the middle of the fourth.
+const first_release: [u8] = embed "first_release.season"
+
+test "a season from the first release opens as it was left, and plays to the end" {
+  set_time_limit(120s)
+  var user = driver.start()
+  user.app = decode(first_release) else panic("it opens")
+  expect user.screen()
+    .words()
+    .list()
+    .join(" ")
+    .starts_with("76' Alderport Royal 0 - 0 Gullhaven Quay")
+
+  rows = user.career().season.standings().map(row => (row.club, row.points(), row.scored))
+  expect rows
+    == [(0, 9, 3), (3, 7, 7), (6, 4, 7), (2, 4, 3), (1, 3, 4), (5, 2, 3), (4, 2, 2), (7, 1, 3)]
+
+  mine = styles.build(
+    "2:4n 3:3f 3:4n 3:6n 5:4f 8:3f 5:3n 8:5f 7:1f 9:4n 7:7f",
+    "2:4n 4:2f 4:3n 4:5n 4:6f 5:3f 4:4n 5:5f 5:1n 9:4f 5:7n",
+    [:poor_touch, :lost_ball],
+    :patient,
+  )
+  expect user.career().season.tactic() == mine and encode(user.app) == first_release
+
+  user.press("xy".repeat(league.round_count - 3))
+  expect user.career().season.round() is none and user.career().season.tactic() == mine
 }
