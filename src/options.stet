@@ -141,7 +141,7 @@ fn Situation.add_passes(self, edit prospects: List<Prospect>, mate: Slot, offsid
   if body.position.x < max(offside_line - 14.0, @picture.ball.x - 4.0) { return }
   beyond_goal = point(pitch.half_length + 15.0, body.position.y * 0.3)
   near_space = pitch.inside(pitch.toward(feet, beyond_goal, 6.0), 3.0)
-  far_space = pitch.inside(pitch.toward(feet, beyond_goal, 11.0), 3.0)
+  far_space = pitch.inside(pitch.toward(feet, beyond_goal, 13.0), 3.0)
   if length < 32.0 { prospects.push(@pass(:into_space(mate), body, near_space)) }
   if 16.0 < distance(@picture.ball, far_space) < @allowance.range {
     prospects.push(@pass(:over_the_top(mate), body, far_space))

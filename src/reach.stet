@@ -4,7 +4,7 @@
 // `Body.time_to_reach`. Like the rest of the simulation, this uses only arithmetic and square
 // roots, which give the same bits on every machine.
 import ./pitch { Point, distance }
-import ./tactics { side_size }
+import ./tactics { Slot, side_size }
 
 pub const tick_seconds = 0.2
 
@@ -66,6 +66,11 @@ pub fn Picture.offside_line(self) -> F64 {
   }
 
   max(second_last, max(@ball.x, 0.0))
+}
+
+// Whether one of us has only their keeper left to beat.
+pub fn Picture.is_through(self, slot: Slot) -> Bool {
+  @them[1..].all(body => body.position.x <= @us[slot].position.x)
 }
 
 // A rolling ball slows steadily. A lofted one keeps its speed, and nobody can touch it until it

@@ -54,15 +54,15 @@ fn define(style: Style) -> Tactic {
       :mixed,
     )
     :possession => build(
-      "2:4n 3:3f 3:4n 3:6n 5:4f 8:3f 5:3n 8:5f 7:1f 8:4n 7:7f",
-      "2:4n 4:2f 4:3n 4:5n 4:6f 5:3f 4:4n 5:5f 5:1n 9:4f 5:7n",
+      "2:4n 3:3f 3:4n 3:6n 6:4f 8:3f 5:3n 8:5f 8:2f 8:4n 8:6f",
+      "2:4n 4:2f 4:3n 4:5n 4:6f 5:2f 4:4n 5:6f 5:1n 9:4f 5:7n",
       [:poor_touch, :lost_ball],
       :patient,
     )
     :low_block => build(
-      "0:4n 4:1f 3:3f 3:4f 3:5f 4:7f 4:2f 4:6f 7:2n 10:4f 7:6n",
-      "1:4f 2:0f 2:3n 2:4n 2:5n 2:8f 3:3f 3:5f 5:3f 8:4f 5:5f",
-      [:poor_touch],
+      "0:4n 4:1f 3:3f 3:4f 3:5f 4:7f 4:2f 4:6f 6:3t 11:3f 6:5t",
+      "1:4f 2:0f 2:3n 2:4n 2:5n 2:8f 3:3f 3:5f 4:3f 9:4f 4:5f",
+      [],
       :direct,
     )
     :long_ball => build(

@@ -44,7 +44,7 @@ pub const trigger_count = 5
 pub table Passing | keeping: F64 | patience: F64 | short_error: F64 | long_error: F64 {
   patient         | 0.03         | 35.0          | 0.7              | 1.2
   mixed           | 0.015        | 20.0          | 1.0              | 1.0
-  direct          | 0.0          | 10.0          | 1.5              | 0.6
+  direct          | 0.0          | 10.0          | 1.5              | 0.8
 }
 
 pub fn Passing.error(self, is_lofted: Bool) -> F64 {

@@ -1,7 +1,11 @@
 // Open play: dribbles, tackles, passes, and races for the ball.
 part of engine
 
+// A man who's through on goal can push the ball ahead of him, so he's harder to catch. That's the
+// price of a high line.
 const dribble_effort = 0.8
+const breakaway_effort = 0.9
+
 const dribble_ticks = 4
 const ticks_to_bring_down = 2
 const tackle_range = 1.7

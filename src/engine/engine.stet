@@ -210,7 +210,7 @@ fn Match.plan_runs(edit self) {
     :set_piece(set_piece) => @line_up(set_piece)
     :at_feet(dribble) => @runner(attack, dribble.slot).run = Run {
       target: dribble.target,
-      effort: dribble_effort,
+      effort: if ahead.is_through(dribble.slot) { breakaway_effort } else { dribble_effort },
     }
     :loose(flight) => {
       @chase(attack, flight)

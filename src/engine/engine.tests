@@ -88,6 +88,21 @@ test "a loss is mapped as the side that lost the ball sees the pitch" {
   expect game.team(:home).tally.losses.is_empty()
 }
 
+test "a man runs faster with the ball once he's past the last defender" {
+  var efforts = List<F64>()
+  for defender_x in [21.0, 19.0] {
+    var game = even_match(1, Style.two_banks.tactic(), Style.two_banks.tactic())
+    for slot in 1..side_size { game.runner(:away, slot).body.position = point(0.0, 30.0) }
+    game.runner(:away, 2).body.position = point(defender_x, 10.0)
+    game.runner(:home, 9).body.position = point(20.0, 0.0)
+    game.gain_ball(:home, 9, none)
+    game.plan_runs()
+    efforts.push(game.runner(:home, 9).run.effort)
+  }
+
+  expect efforts[0] < efforts[1] < movement.sprint
+}
+
 test "matches look like soccer, in goals, shots and passing" {
   set_time_limit(120s)
   var goals = 0, shots = 0, passes = 0, completed = 0
