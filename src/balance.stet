@@ -55,11 +55,14 @@ pub fn trial(first: Tactic, second: Tactic) -> Record {
   series(first, second, trial_size, first_trial_seed)
 }
 
-// Finds a style against which a tactic wins at most `wins` for every `defeats` that it loses, and
-// returns it with the tactic's record. The scout's advice is tried first.
+// The studious coaches' answers. Rivals play these whichever club the user takes.
+const counters = Style.all.filter(style => Style.all.any(other => styles.nemesis(other).0 == style))
+
+// Finds a counter against which a tactic wins at most `wins` for every `defeats` that it loses, and
+// returns it with the tactic's record. To save time, the likeliest two are tried first.
 pub fn holder(tactic: Tactic, wins: Int = 11, defeats: Int = 10) -> (Style, Record)? {
   advised = styles.nemesis(styles.most_like(tactic)).0
-  for style in Style.all.sorted_by(style => style != advised) {
+  for style in counters.sorted_by(style => (style is not :low_block, style != advised)) {
     record = trial(tactic, style.tactic())
     if record.won * defeats <= record.lost * wins { return (style, record) }
   }
