@@ -1,3 +1,4 @@
+import ./clubs
 import ./league
 import ./driver { right }
 import ./styles
@@ -55,4 +56,17 @@ test "a season from the first release opens as it was left, and plays to the end
 
   user.press("xy".repeat(league.round_count - 3))
   expect user.career().season.round() is none and user.career().season.tactic() == mine
+}
+
+test "after a round of an old season, rivals play their styles as they're drawn today" {
+  :coaching(career) = decode(first_release) else panic("it opens")
+  var season = copy career.season
+  gullhaven = 6
+  expect styles.exactly(season.camps[gullhaven].tactic) is none
+
+  season.finish_round()
+  for id, club in clubs.all {
+    if id == season.user or club.temperament is :studious { continue }
+    expect styles.exactly(season.camps[id].tactic) == club.favorite
+  }
 }

@@ -195,6 +195,9 @@ fn Season.prepare_rivals(edit self) {
     if clubs.all[club].temperament is :studious {
       opponent = league.fixture(round, league.game_of(round, club)).opponent_of(club)
       @camps[club].tactic = @answer_to(opponent)
+    } else {
+      // A season that an older release saved may have his style as it used to be drawn.
+      @camps[club].tactic = clubs.all[club].favorite.tactic()
     }
 
     edit camp = @camps[club]
