@@ -60,7 +60,7 @@ fn define(style: Style) -> Tactic {
       :patient,
     )
     :low_block => build(
-      "0:4n 4:1f 3:3f 3:4f 3:5f 4:7f 4:2f 4:6f 6:3t 11:3f 6:5t",
+      "0:4n 4:1f 3:3f 3:4f 3:5f 4:7f 4:2f 4:6f 6:3t 10:3f 6:5t",
       "1:4f 2:0f 2:3n 2:4n 2:5n 2:8f 3:3f 3:5f 4:3f 9:4f 4:5f",
       [],
       :direct,
@@ -111,6 +111,13 @@ pub fn Style.next(self) -> Style { Style.all[(Int(self) + 1) % Style.all.size] }
 test "no style puts two players in one zone" {
   zones = each(Style.all).tactic().zones[each(0, 1)]
   expect zones.all(zone => zones.count(other => other == zone) == 1)
+}
+
+test "every style has room for the whole team to take a step either way" {
+  (drawn, phase) = (each(Style.all).tactic(), each(tactics.Phase.all))
+  var moved = copy drawn
+  moved.move_team(phase, each(-1, 1), 0)
+  expect moved != drawn
 }
 
 test "a style is most like itself, even after a zone is moved" {
