@@ -3,11 +3,9 @@
 import io
 import parallel
 import random { Rng }
-import /src/balance { series }
+import /src/balance { Near, series, trial }
 import /src/styles { Style }
 import /src/tactics { Phase, Tactic, Trigger, side_size }
-
-const matches = 600
 
 fn say(line: Str) { io.write_stdout(line + "\n") }
 
@@ -16,12 +14,30 @@ fn check_styles() -> Bool {
   var is_balanced = true
   for style in Style.all {
     nemesis = styles.nemesis(style).0
-    record = series(style.tactic(), nemesis.tactic(), matches, first_seed: 1000)
+    record = trial(style.tactic(), nemesis.tactic())
     say("{style.title} against {nemesis.title}: won {record.won}, lost {record.lost}")
     if record.won >= record.lost { is_balanced = false }
   }
 
   is_balanced
+}
+
+// Returns whether a style's matches against all of the styles average two to four goals.
+fn check_goals(style: Style) -> Bool {
+  goals = Style.all.sum(
+    other => series(style.tactic(), other.tactic(), 100, Int(other) * 100).goals
+  ) / F64(Style.all.size)
+  say("{style.title}: {goals.to_fixed(2)} goals a match")
+  2.0 <= goals <= 4.0
+}
+
+// Returns whether a change to a style beats an opponent, and by more than the style itself does.
+fn check_worthwhile(change: Str, near: Near, opponent: Style) -> Bool {
+  before = trial(near.style.tactic(), opponent.tactic())
+  after = trial(near.tactic(), opponent.tactic())
+  records = "from {before.won}-{before.lost} to {after.won}-{after.lost}"
+  say("{change} takes the {near.style.title} {records} against the {opponent.title}")
+  after.won - after.lost > max(before.won - before.lost, 0)
 }
 
 // A few of the changes that a user could make at the tactics board.
@@ -74,10 +90,15 @@ fn check_bred(start: Style) -> Bool {
 }
 
 fn main() -> u8 {
-  var is_balanced = check_styles()
-  for start in [Style.high_press, :possession, :low_block] {
-    if not check_bred(start) { is_balanced = false }
-  }
+  high_line = Near { style: :long_ball, passing: :direct, with_ball: 0, without_ball: 1 }
+  direct = Near { style: :wing_backs, passing: :direct, with_ball: 0, without_ball: 0 }
+  var verdicts: List<Bool> = [
+    check_styles(),
+    check_worthwhile("A higher line", high_line, :possession),
+    check_worthwhile("Direct passing", direct, :high_press),
+  ]
+  for style in Style.all { verdicts.push(check_goals(style)) }
+  for start in [Style.high_press, :possession, :low_block] { verdicts.push(check_bred(start)) }
 
-  if is_balanced { 0 } else { 1 }
+  if verdicts.has(false) { 1 } else { 0 }
 }

@@ -19,12 +19,12 @@ pub fn even_match(seed: Int, home: Tactic, away: Tactic) -> Match {
 }
 
 // From the first tactic's side. `edge` is how many more goals a match its chances were worth, which
-// is steadier than the scores.
-pub data Record { won: Int, lost: Int, edge: F64 }
+// is steadier than the scores. `goals` is both sides' together, for an average match.
+pub data Record { won: Int, lost: Int, edge: F64, goals: F64 }
 
 // The tactics take turns to be at home.
 pub fn series(first: Tactic, second: Tactic, matches: Size, first_seed: Int = 0) -> Record {
-  margins = parallel.filled_by(matches, number => {
+  results = parallel.filled_by(matches, number => {
     is_home = number % 2 == 0
     seed = first_seed + number
     var game = if is_home {
@@ -35,13 +35,14 @@ pub fn series(first: Tactic, second: Tactic, matches: Size, first_seed: Int = 0)
 
     game.play_to_end()
     (ours, theirs) = (game.teams[number % 2].tally, game.teams[1 - number % 2].tally)
-    (ours.goals.size - theirs.goals.size, ours.expected_goals - theirs.expected_goals)
+    (ours.goals.size, theirs.goals.size, ours.expected_goals - theirs.expected_goals)
   })
 
   Record {
-    won: margins.count(margin => margin.0 > 0),
-    lost: margins.count(margin => margin.0 < 0),
-    edge: margins.sum(margin => margin.1) / F64(matches),
+    won: results.count(((scored, conceded, _)) => scored > conceded),
+    lost: results.count(((scored, conceded, _)) => scored < conceded),
+    edge: results.sum(((_, _, edge)) => edge) / F64(matches),
+    goals: F64(results.sum(((scored, conceded, _)) => scored + conceded)) / F64(matches),
   }
 }
 
