@@ -1,14 +1,16 @@
 # Notes
 
 ## Open questions
-- **How strict is "no single tactic beats every opponent"?** It's taken to mean on average, between equal squads. A strong squad can still be the favorite in every match, and there are too many tactics to try them all.
-- **Should a skipped match have substitutions?** It has none unless the assistant is switched on, so that skipping is the same as watching without touching anything. The assistant acts in watched matches too.
+None.
 
 ## Rules that must always hold
-1. **Watching changes nothing.** Every score in the league comes from the same simulation. If I give the same orders, a match ends the same whether I watch it, pause it or skip it.
+1. **Watching changes nothing.** Every score in the league comes from the same simulation. If I give the same orders, a match ends the same whether I watch it, pause it or skip it. My side has no hidden handicap, even if its tactic is home-made or winning.
 2. **The options I see are the real ones.** When I pause, I see the options that the player weighed, and he took the one that he rated best.
-3. **A saved season resumes exactly where I left it,** even in the middle of a match, and a save is never lost to a crash or written over because it couldn't be read.
-4. **No single tactic beats every opponent.**
+3. **A saved season resumes exactly where I left it,** even in the middle of a match, and a save is never lost to a crash or written over because it couldn't be read. A season that an older release saved still opens, with its results, its squads and my zones.
+4. **No single tactic beats every opponent,** on average, between equal squads.
+   - Every near tactic, as README.md defines it, is held by a ready-made style that a rival plays. A copy of my own tactic doesn't count.
+   - Every style loses to the one that the scout says to try against it.
+   - A high line and direct passing are each still worth choosing against some opponents, and matches average two to four goals.
 5. **My orders count.** Players keep to the zones that I set, and only the triggers that I chose set off the press.
 6. **The league is fair.** Every club meets every other once at home and once away, and the table adds up.
 7. **Nobody cheats on team sheets.** A side has eleven different players and five substitutions, and a player who has come off stays off.
@@ -18,12 +20,15 @@
 - A player leaves his zone to chase a loose ball, carry the ball, press, take a restart, run in behind, stay onside, or close down the ball within 28 m of his own goal. The deepest line also drops to stay behind the ball.
 - A press lasts about five seconds. Up to four players hunt the ball, and the rest step up 5 m.
 - Patient passing makes fewer errors on the ground, and direct passing fewer in the air. Any side grows bolder the longer it has had the ball.
+- A player runs faster with the ball once he's past the last defender.
 - There are offsides, fouls, penalties, corners, throw-ins and goal kicks, but no cards, injuries, home advantage or changes of ends.
 - Substitutions and changes of role take effect at once, without waiting for a stoppage.
+- A skipped match has no substitutions of mine unless the assistant is on. He acts in watched matches too.
 - A tactic that's changed in a match is kept for the next one. A substitution isn't.
 - A match pauses at half time, when another page is opened, and when a saved game is resumed. Leaving it at full time ends the round.
 - A lost pass is mapped where the other side got it, or where it went out. A shot isn't a loss.
 - A week restores only part of what a hard match takes from a player's legs.
 - Ties in the table go by goal difference, then goals scored, then the alphabet.
 - A stubborn coach never changes shape. A restless one reacts to the score from the 55th minute, and a studious one from the 75th. A studious coach also counters the tactic that his opponent ended its last match with, or copies it if it's home-made and the club has won twice running.
+- If a style has been redrawn since a season was saved, my copy keeps its zones and counts as home-made. A rival plays his old copy for the round that was saved, when the scout calls it a borrowed shape, and the new one after that.
 - A kill or a power cut can lose the last three seconds. Only one run can have a season open, and a damaged save is refused and left alone.

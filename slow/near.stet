@@ -1,5 +1,5 @@
-// Checks that every tactic near a ready-made style is held by some style. It takes about a quarter
-// of an hour on four cores. Run it after any change to the simulation or to the styles.
+// Checks that every tactic near a ready-made style is held by some style. It takes about ten
+// minutes on four cores. Run it after any change to the simulation or to the styles.
 import io
 import /src/balance
 import /src/styles { Style }
