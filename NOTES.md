@@ -11,13 +11,15 @@ None.
    - Every near tactic, as README.md defines it, is held by a ready-made style that a rival plays. A copy of my own tactic doesn't count.
    - Every style loses to the one that the scout says to try against it.
    - A high line and direct passing are each still worth choosing against some opponents, and matches average two to four goals.
-5. **My orders count.** Players keep to the zones that I set, and only the triggers that I chose set off the press.
+5. **My orders count.** Players keep to the zones that I set, and only the triggers that I chose set off the press. Each of those does set it off, unless we're pressing already.
 6. **The league is fair.** Every club meets every other once at home and once away, and the table adds up.
 7. **Nobody cheats on team sheets.** A side has eleven different players and five substitutions, and a player who has come off stays off.
 
 ## Other rules
 - Zones are set for a ball on the center spot, and slide with it. The keeper's stays in front of his goal.
 - A player leaves his zone to chase a loose ball, carry the ball, press, take a restart, run in behind, stay onside, or close down the ball within 28 m of his own goal. The deepest line also drops to stay behind the ball.
+- A back pass is any ball that's aimed more than 4 m toward the passer's own goal line, and a pass out wide is aimed from within 22 m of the middle to beyond that. Both count as they're struck, at restarts too.
+- The keeper has it as soon as a pass to him is struck, and whenever he gets the ball or takes a restart. The ball is just lost only if play goes on, and not if it goes out or the keeper catches it.
 - A press lasts about five seconds. Up to four players hunt the ball, and the rest step up 5 m.
 - Patient passing makes fewer errors on the ground, and direct passing fewer in the air. Any side grows bolder the longer it has had the ball.
 - A player runs faster with the ball once he's past the last defender.

@@ -155,6 +155,7 @@ fn Match.gain_ball(edit self, side: Side, slot: Slot, mistake: Mistake?) {
   heading = pitch.inside(@runner(side, slot).body.heading_for(), 1.0)
   @play = :at_feet(Dribble { slot, target: heading, received_at: @tick, think_at: @tick + look_up })
   if is_turnover { @cue(:lost_ball) }
+  if slot == keeper { @cue(:keeper_has_it) }
 }
 
 // Returns the ball's position and velocity a tick later. It loses most of its speed as it lands.
