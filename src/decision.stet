@@ -30,7 +30,12 @@ pub type Stake = Int where 0 <= it <= 1000
 pub data Option { action: Action, target: Point, chance: Percent, gain: Stake, risk: Stake }
 
 // What an option is worth on average, in hundredths of a Stake.
-pub fn Option.worth(self) -> Int { @chance * @gain - (100 - @chance) * @risk }
+pub fn Option.worth(self) -> Int {
+  // He stands to lose the risk, and each point of the odds turns a hundredth of that into the gain.
+  claim result == -100 * @risk + @chance * (@risk + @gain)
+
+  @chance * @gain - (100 - @chance) * @risk
+}
 
 spec fn is_plainly_better(a: Option, b: Option) -> Bool {
   a.chance >= b.chance and a.gain > b.gain and a.risk <= b.risk and a.chance > 0
@@ -39,6 +44,8 @@ spec fn is_plainly_better(a: Option, b: Option) -> Bool {
 pub type Decision { pub readonly options: List<Option>, pub readonly chosen: Size }
   claim @chosen < @options.size
   claim every option in @options { option.worth() <= @options[@chosen].worth() }
+  // Of options that tie, he takes the first.
+  claim every at in 0..@chosen { @options[at].worth() < @options[@chosen].worth() }
 
 pub Decision is Bytes
 
@@ -60,12 +67,23 @@ pub fn Decision.choice(self) -> Option {
   // He never passes up an option that gains more, and is as likely and as safe.
   claim every option in @options { not is_plainly_better(option, result) }
   claim @options.any(option => identical(option, result))
+  claim every option in @options { option.worth() <= result.worth() }
 
   @options[@chosen]
 }
 
-// The options from best to worst. The sort is stable, so the one that he chose is first.
-pub fn Decision.ranked(self) -> List<Option> { @options.sorted_by(option => -option.worth()) }
+// The options as a pause lists them.
+pub fn Decision.ranked(self) -> List<Option> {
+  // Each option is there once, from best to worst, and the one that he took is first even in a tie.
+  claim is_permutation(result, @options)
+  claim every lower in 0..result.size, upper in 0..lower {
+    result[upper].worth() >= result[lower].worth()
+  }
+
+  claim result.size > 0 and identical(result[0], @choice())
+
+  @options.sorted_by(option => -option.worth())
+}
 
 test "the option that's ranked first is the one that he took, even in a tie" (
   stakes: List<(Bool, Bool)>,
