@@ -50,3 +50,6 @@ pub fn expected_place(id: ClubId) -> Int { all.count(other => other.level >= all
 
 expect expected_place(0) == 1 and expected_place(7) == club_count
 expect all.all(a => all.count(b => a.short == b.short) == 1)
+
+// A tie in the table goes to the lower id, and so by the alphabet.
+expect all.map(each => each.name).is_sorted()

@@ -90,11 +90,58 @@ spec fn points_from(score: Score, club: ClubId) -> Int {
   }
 }
 
+spec fn plays_in(score: Score, club: ClubId) -> Bool {
+  score.fixture.home == club or score.fixture.away == club
+}
+
+spec fn goals_for(score: Score, club: ClubId) -> Int {
+  if score.fixture.home == club {
+    score.home_goals
+  } else if score.fixture.away == club {
+    score.away_goals
+  } else {
+    0
+  }
+}
+
+spec fn goals_against(score: Score, club: ClubId) -> Int {
+  if score.fixture.home == club {
+    score.away_goals
+  } else if score.fixture.away == club {
+    score.home_goals
+  } else {
+    0
+  }
+}
+
+// Every column of a club's row is what the scores say.
+pub spec fn is_true_row(row: Standing, scores: [Score]) -> Bool {
+  row.won == scores.count(score => points_from(score, row.club) == 3)
+    and row.drawn == scores.count(score => points_from(score, row.club) == 1)
+    and row.lost
+      == scores.count(score => plays_in(score, row.club) and points_from(score, row.club) == 0)
+    and row.scored == scores.sum(score => goals_for(score, row.club))
+    and row.conceded == scores.sum(score => goals_against(score, row.club))
+    and row.played() == scores.count(score => plays_in(score, row.club))
+    and row.goal_difference() == row.scored - row.conceded
+    and row.points() == scores.sum(score => points_from(score, row.club))
+}
+
+// Clubs are ranked by points, then goal difference, then goals scored, and then their ids, which
+// are in the order of their names.
+pub spec fn outranks(upper: Standing, lower: Standing) -> Bool {
+  if upper.points() != lower.points() { return upper.points() > lower.points() }
+  margin = (upper.scored - upper.conceded) - (lower.scored - lower.conceded)
+  if margin != 0 { return margin > 0 }
+  if upper.scored != lower.scored { upper.scored > lower.scored } else { upper.club < lower.club }
+}
+
 pub fn standing(scores: [Score], club: ClubId) -> Standing {
   claim result.club == club
   claim result.points() == scores.sum(score => points_from(score, club))
   claim result.won + result.drawn + result.lost
     == scores.count(score => score.fixture.home == club or score.fixture.away == club)
+  claim is_true_row(result, scores)
 
   var row = Standing { club }
   for score in scores {
@@ -114,7 +161,6 @@ pub fn standing(scores: [Score], club: ClubId) -> Standing {
   row
 }
 
-// Clubs are ranked by points, then goal difference, then goals scored, and then their ids.
 pub fn standings(scores: [Score]) -> List<Standing> {
   claim result.size == club_count
   claim every row in result {
@@ -130,7 +176,72 @@ pub fn standings(scores: [Score]) -> List<Standing> {
     result[upper].points() >= result[lower].points()
   }
 
+  claim every row in result { is_true_row(row, scores) }
+  claim every lower in 0..club_count, upper in 0..lower { outranks(result[upper], result[lower]) }
+
+  // The table adds up: every win is somebody's defeat, and every goal is conceded.
+  claim if every score in scores { score.fixture.home != score.fixture.away } {
+    result.sum(row => row.won) == result.sum(row => row.lost)
+      and result.sum(row => row.scored) == result.sum(row => row.conceded)
+  }
+
   var rows = List.filled_by(club_count, club => standing(scores, club))
-  rows.sort_by(row => (-row.points(), -row.goal_difference(), -row.scored))
+  proof adds_up(rows, scores)
+  rows.sort_by(row => (-row.points(), -row.goal_difference(), -row.scored, row.club))
   rows
+}
+
+// Each match gives one club what it takes from another, so the columns can be added match by match.
+proof fn adds_up(rows: [Standing], scores: [Score]) {
+  require rows.size == club_count
+  require every at, row in rows { row.club == at and is_true_row(row, scores) }
+  claim if every score in scores { score.fixture.home != score.fixture.away } {
+    rows.sum(row => row.won) == rows.sum(row => row.lost)
+      and rows.sum(row => row.scored) == rows.sum(row => row.conceded)
+  }
+
+  if every score in scores { score.fixture.home != score.fixture.away } {
+    prove every score in scores {
+      rows.sum(row => lead(score, row.club)) == 0
+        and rows.sum(row => lead(score, row.club).sign()) == 0
+    } by {
+      cancels_out(rows, score)
+    }
+
+    prove every row in rows {
+      row.scored - row.conceded == scores.sum(score => lead(score, row.club))
+    }
+
+    prove every row in rows {
+      row.won - row.lost == scores.sum(score => lead(score, row.club).sign())
+    }
+
+    sum_by_rows_or_columns(
+      rows,
+      scores,
+      (row, score) => lead(score, row.club).sign(),
+      row => row.won - row.lost,
+      _ => 0,
+    )
+    sum_by_rows_or_columns(
+      rows,
+      scores,
+      (row, score) => lead(score, row.club),
+      row => row.scored - row.conceded,
+      _ => 0,
+    )
+  }
+}
+
+spec fn lead(score: Score, club: ClubId) -> Int {
+  goals_for(score, club) - goals_against(score, club)
+}
+
+proof fn cancels_out(rows: [Standing], score: Score) {
+  require rows.size == club_count, score.fixture.home != score.fixture.away
+  require every at, row in rows { row.club == at }
+  claim rows.sum(row => lead(score, row.club)) == 0
+  claim rows.sum(row => lead(score, row.club).sign()) == 0
+
+  prove rows == [rows[0], rows[1], rows[2], rows[3], rows[4], rows[5], rows[6], rows[7]]
 }

@@ -21,7 +21,15 @@ pub data Camp { players: Squad, eleven: Eleven, tactic: Tactic }
 // A finished match. Each pair has the home side first.
 pub data Report { fixture: Fixture, tallies: [Tally; 2], tactics: [Tactic; 2] }
 
+spec fn is_score_of(score: Score, report: Report) -> Bool {
+  score.fixture == report.fixture
+    and score.home_goals == report.tallies[0].goals.size
+    and score.away_goals == report.tallies[1].goals.size
+}
+
 pub fn Report.score(self) -> Score {
+  claim is_score_of(result, self)
+
   Score {
     fixture: @fixture,
     home_goals: u16(@tallies[0].goals.size),
@@ -47,6 +55,14 @@ pub type Season {
 }
   claim @rounds.size <= round_count
   claim @live is none or @rounds.size < round_count
+
+  // Each round's results are for its own fixtures, and once they're in they stand.
+  claim every round, reports in @rounds {
+    every game in 0..games_per_round { reports[game].fixture == league.fixture(round, game) }
+  }
+  claim every method {
+    @rounds.size >= old @rounds.size and identical(@rounds[..old @rounds.size], (old @rounds)[..])
+  }
 
 pub Season is Bytes
 
@@ -87,8 +103,27 @@ pub fn Season.user_side(self) -> Side {
   if @next_fixture() is some(fixture) { side_of(fixture, @user) } else { :home }
 }
 
+// The score of every finished match, once each.
+fn Season.scores(self) -> List<Score> {
+  claim result.size == @rounds.size * games_per_round
+  claim every round in 0..@rounds.size, game in 0..games_per_round {
+    is_score_of(result[round * games_per_round + game], @rounds[round][game])
+  }
+
+  List.filled_by(
+    @rounds.size * games_per_round,
+    at => @rounds[at / games_per_round][at % games_per_round].score(),
+  )
+}
+
 pub fn Season.standings(self) -> List<Standing> {
-  league.standings(@rounds.flat_map(reports => reports.map(report => report.score())))
+  claim result.size == club_count
+  claim every row in result { league.is_true_row(row, @scores()) }
+  claim every lower in 0..club_count, upper in 0..lower {
+    league.outranks(result[upper], result[lower])
+  }
+
+  league.standings(@scores())
 }
 
 pub fn Season.place_of(self, club: ClubId) -> Int {
