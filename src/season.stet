@@ -149,9 +149,21 @@ fn Season.bench_of(self, club: ClubId) -> Bench {
   if @has_assistant { :assistant } else { :user }
 }
 
+// A side is a club's own players, eleven and tactic, with no goals and all of its substitutions.
+spec fn is_sent_out(side: Team, camp: Camp) -> Bool {
+  side.players == camp.players
+    and side.sheet.eleven == camp.eleven
+    and side.tactic == camp.tactic
+    and side.sheet.withdrawn.is_empty()
+    and side.tally.goals.is_empty()
+}
+
 // Every match of the league starts here. Its dice depend only on the seed and on which match it is,
 // so nothing that the user looks at, and no other match, can change them.
 fn Season.new_match(self, round: Round, game: Game) -> Match {
+  claim is_sent_out(result.teams[0], @camps[league.fixture(round, game).home])
+  claim is_sent_out(result.teams[1], @camps[league.fixture(round, game).away])
+
   fixture = league.fixture(round, game)
   (home, away) = (@camps[fixture.home], @camps[fixture.away])
   var started = Match.new(
@@ -164,6 +176,12 @@ fn Season.new_match(self, round: Round, game: Game) -> Match {
   started
 }
 
+// One of this round's matches as it stands. Only the user's can have got beyond its kick-off.
+fn Season.match_of(self, round: Round, game: Game) -> Match {
+  if game == league.game_of(round, @user) and @live is some(live) { return live }
+  @new_match(round, game)
+}
+
 // Starts the user's next match, unless it has started or the season is over.
 pub fn Season.kick_off(edit self) {
   round = @round() else return
@@ -173,6 +191,13 @@ pub fn Season.kick_off(edit self) {
 // Plays one tick of the user's match.
 pub fn Season.step(edit self) {
   if edit @live is some(game) { game.step() }
+}
+
+// A report has the goals and figures that a match ends with, and has them the right way round.
+spec fn is_report_of(report: Report, game: Match) -> Bool {
+  game.ending() is some(end)
+    and identical(report.tallies[0], end.teams[0].tally)
+    and identical(report.tallies[1], end.teams[1].tally)
 }
 
 // Plays whatever is left of the user's match, and the round's other matches, and lets a week pass.
@@ -188,13 +213,33 @@ pub fn Season.finish_round(edit self) {
     }
   }
 
+  // Each result is how that match ends, whether or not anybody was watching.
+  claim if played < round_count {
+    every game in 0..games_per_round {
+      is_report_of(@rounds[played][game], (old self).match_of(played, game))
+    }
+  }
+
   round = @round() else return
-  games: [Match; games_per_round] = fixed.filled_by(game => {
-    is_users = game == league.game_of(round, @user)
-    var played = if is_users and @live is some(live) { copy live } else { @new_match(round, game) }
+  games = @play_out(round)
+  @live = none
+  @record(round, games)
+}
+
+fn Season.play_out(self, round: Round) -> [Match; games_per_round] {
+  claim every game in 0..games_per_round {
+    @match_of(round, game).ending() is some(end) and identical(result[game], end)
+  }
+
+  fixed.filled_by(game => {
+    var played = @match_of(round, game)
     played.play_to_end()
     played
   })
+}
+
+fn Season.record(edit self, round: Round, games: [Match; games_per_round]) {
+  proved require round == @rounds.size and @live is none
 
   reports: [Report; games_per_round] = fixed.filled_by(game => {
     fixture = league.fixture(round, game)
@@ -210,7 +255,6 @@ pub fn Season.finish_round(edit self) {
     rest(edit @camps[report.fixture.away], games[game].team(:away))
   }
 
-  @live = none
   @rounds.push(reports)
   @prepare_rivals()
 }

@@ -140,7 +140,7 @@ fn Match.cue(edit self, trigger: Trigger, delay: Tick = 0) {
 // Plays one tick, unless the match is over.
 pub fn Match.step(edit self) {
   // Nothing that happens after the final whistle can change the score.
-  claim if (old self).is_over() { identical(self, old self) }
+  claim if (old self).is_over() { identical(self, old self) } else { @tick == old @tick + 1 }
 
   if @is_over() { return }
   @tick += 1
@@ -161,10 +161,31 @@ pub fn Match.step(edit self) {
   @review()
 }
 
+// Only claims use this. To them it's none if the tick would panic.
+pub fn Match.a_tick_later(self) -> Match? {
+  var next = copy self
+  next.step()
+  next
+}
+
+// The match at the final whistle, if it's played a tick at a time with no more orders.
+pub spec fn Match.ending(self) -> Match? {
+  decreases 60_000 - @tick
+
+  if @is_over() { return self }
+  next = try @a_tick_later()
+  next.ending()
+}
+
 pub fn Match.play_to_end(edit self) {
   claim @is_over()
+  claim (old self).ending() is some(end) and identical(self, end)
 
-  while not @is_over() { @step() }
+  while not @is_over() {
+    invariant identical(@ending(), (old self).ending())
+
+    @step()
+  }
 }
 
 // The referee lets a shot or a penalty finish before he ends a half.
