@@ -182,14 +182,53 @@ fn Season.match_of(self, round: Round, game: Game) -> Match {
   @new_match(round, game)
 }
 
+// Where a season is heading: all that's in it but the user's match, and how that match would end.
+// Watching moves the match along, and leaves this as it was.
+pub spec fn Season.course(self) -> (Season, Match?) {
+  round = @round() else return (self, none)
+  (Season { ..self, live: none }, @match_of(round, league.game_of(round, @user)).ending())
+}
+
+// Only claims use this. It's the season after the round is skipped from here.
+pub fn Season.skipped(self) -> Season {
+  var next = copy self
+  next.finish_round()
+  next
+}
+
+// Two seasons that are on the same course are the same in every way once the round is over.
+pub proof fn the_course_decides(a: Season, b: Season) {
+  require identical(a.course(), b.course())
+  claim if a.skipped() returns after_a and b.skipped() returns after_b {
+    identical(after_a, after_b)
+  }
+
+  if a.round() is some(round) {
+    prove identical(Season { ..a, live: none }, Season { ..b, live: none })
+    prove every game in 0..games_per_round {
+      identical(a.match_of(round, game).ending(), b.match_of(round, game).ending())
+    }
+
+    prove if a.play_out(round) returns first and b.play_out(round) returns second {
+      identical(first, second)
+    }
+  }
+}
+
 // Starts the user's next match, unless it has started or the season is over.
 pub fn Season.kick_off(edit self) {
+  claim identical(@course(), (old self).course())
+  claim (@live is none) == (@round() is none)
+
   round = @round() else return
   if @live is none { @live = @new_match(round, league.game_of(round, @user)) }
 }
 
 // Plays one tick of the user's match.
 pub fn Season.step(edit self) {
+  claim identical(@course(), (old self).course())
+  claim if old @live is some(before) { identical(@live, before.a_tick_later()) }
+
   if edit @live is some(game) { game.step() }
 }
 
