@@ -66,13 +66,60 @@ pub type App = choosing(seed: u64, club: ClubId) | coaching(Career)
 
 pub App is Bytes { is_saved = true }
 
+spec fn App.season(self) -> Season? {
+  if self is :coaching(career) { career.season } else { none }
+}
+
 pub fn App.pause(edit self) {
+  claim identical(@season(), (old self).season())
+
   if edit self is :coaching(career) { career.playback.is_paused = true }
 }
 
 pub fn App.new(seed: u64) -> App { :choosing(seed, 0) }
 
+// The keys that can change the tactic or the team.
+spec fn Career.is_order(self, key: Key) -> Bool {
+  if @shows_help or @question is not none { return false }
+  match @page {
+    :tactics => key is :up | :down | :left | :right | :char('z' | 'p' | 'f' | 'u' | '1'..='5')
+    :squad => key is :enter | :char(' ' | 'p' | 'a')
+    else => false
+  }
+}
+
+// The keys that kick off, or play on to the next choice.
+spec fn Career.plays_on(self, key: Key) -> Bool {
+  kicks_off = key == :char('k') or (@page is :league and key is :enter)
+  (kicks_off and @season.live is none) or (@page is :live and key == :char('n'))
+}
+
+// A round ends only if the user agrees to skip it, or the final whistle has gone.
+spec fn Career.may_end_round(self, key: Key) -> Bool {
+  (@question == :skip and key == :char('y')) or is_full_time(@season)
+}
+
+spec fn is_full_time(season: Season) -> Bool { season.live is some(game) and game.is_over() }
+
+// The round has ended just as skipping would have ended it.
+spec fn is_a_round_on(after: Season, before: Season) -> Bool {
+  before.skipped() is some(next) and identical(after.course(), next.course())
+}
+
+// What a key may do to the season, unless it's an order. Most only look, and leave it as it was.
+spec fn Career.allows(self, key: Key, after: Season) -> Bool {
+  identical(after, @season)
+    or (@plays_on(key) and identical(after.course(), @season.course()))
+    or (@may_end_round(key) and is_a_round_on(after, @season))
+}
+
 pub fn App.press(edit self, key: Key) {
+  // Only a yes to the question throws a season away, and only an order changes how it turns out.
+  claim if old self is :coaching(before)
+      and not (before.question == :new_season and key == :char('y')) {
+    @season() is some(after) and (before.is_order(key) or before.allows(key, after))
+  }
+
   match edit self {
     :choosing(seed, club) => if key is :enter {
       self = :coaching(Career { season: Season.new(seed, club) })
@@ -88,6 +135,8 @@ pub fn App.press(edit self, key: Key) {
 }
 
 fn Career.press(edit self, key: Key) {
+  claim (old self).is_order(key) or (old self).allows(key, @season)
+
   if replace(edit @shows_help, false) { return }
   if @question.take() is some(question) {
     if question is :skip and key == :char('y') { @finish_round() }
@@ -103,7 +152,7 @@ fn Career.press(edit self, key: Key) {
     else => match @page {
       :league => @press_on_league(key)
       :squad => @roster.press(key, edit @season)
-      :tactics => @season.set_tactic(@board.press(key, @season.tactic()))
+      :tactics => @press_on_tactics(key)
       :opponents => @press_on_opponents(key)
       :report => if key is :enter { @open(:league) }
       :maps => @map = Scope.all[cycle(Int(@map), horizontal(key) + vertical(key), Scope.all.size)]
@@ -114,6 +163,11 @@ fn Career.press(edit self, key: Key) {
 
 // The match waits while the user is on another page, and until they start it again.
 fn Career.open(edit self, page: Page) {
+  spec before = old @season
+  claim identical(@season, before)
+    or (page is :live and before.live is none and identical(@season.course(), before.course()))
+    or (is_full_time(before) and is_a_round_on(@season, before))
+
   if page == @page or (page is :live and @season.round() is none) { return }
 
   // Leaving a match at full time ends the round, so that new orders are for the next one.
@@ -134,6 +188,11 @@ fn Career.press_on_league(edit self, key: Key) {
   @round_shown = cycle(@round_shown, horizontal(key), round_count)
 }
 
+fn Career.press_on_tactics(edit self, key: Key) {
+  tactic = @board.press(key, @season.tactic())
+  if tactic != @season.tactic() { @season.set_tactic(tactic) }
+}
+
 fn Career.press_on_opponents(edit self, key: Key) {
   if key == :char('b') { @scouted_phase = @scouted_phase.other() }
   @scouted = cycle(@scouted, horizontal(key), club_count)
@@ -141,6 +200,8 @@ fn Career.press_on_opponents(edit self, key: Key) {
 }
 
 fn Career.press_on_match(edit self, key: Key) {
+  claim if old @page is :live { (old self).allows(key, @season) }
+
   match key {
     :char(' ') => @playback.is_paused = not @playback.is_paused
     :char('+' | '=') =>
@@ -157,6 +218,8 @@ fn Career.press_on_match(edit self, key: Key) {
 }
 
 fn Career.play_to_next_decision(edit self) {
+  claim identical(@season.course(), (old @season).course())
+
   (@playback.is_paused, @playback.option) = (true, 0)
   loop {
     @season.step()
@@ -176,6 +239,9 @@ pub fn Career.is_playing(self) -> Bool {
 
 // Moves the match on by one beat. It stops for half time, and doesn't hurry past a goal.
 pub fn Career.advance(edit self) {
+  // The speed changes nothing but how soon the user sees it.
+  claim identical(@season.course(), (old @season).course())
+
   @playback.option = 0
   for _ in 0..@playback.speed.ticks {
     was_second_half = @season.live?.is_second_half
@@ -188,6 +254,12 @@ pub fn Career.advance(edit self) {
 }
 
 fn Career.finish_round(edit self) {
+  claim if (old @season).round() is none {
+    identical(@season, old @season)
+  } else {
+    is_a_round_on(@season, old @season)
+  }
+
   @round_shown = @season.round() else return
   @season.finish_round()
   @board.history.clear()

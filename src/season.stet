@@ -190,7 +190,7 @@ pub spec fn Season.course(self) -> (Season, Match?) {
 }
 
 // Only claims use this. It's the season after the round is skipped from here.
-pub fn Season.skipped(self) -> Season {
+pub fn Season.skipped(self) -> Season? {
   var next = copy self
   next.finish_round()
   next
@@ -199,7 +199,7 @@ pub fn Season.skipped(self) -> Season {
 // Two seasons that are on the same course are the same in every way once the round is over.
 pub proof fn the_course_decides(a: Season, b: Season) {
   require identical(a.course(), b.course())
-  claim if a.skipped() returns after_a and b.skipped() returns after_b {
+  claim if a.skipped() returns some(after_a) and b.skipped() returns some(after_b) {
     identical(after_a, after_b)
   }
 
@@ -219,6 +219,7 @@ pub proof fn the_course_decides(a: Season, b: Season) {
 pub fn Season.kick_off(edit self) {
   claim identical(@course(), (old self).course())
   claim (@live is none) == (@round() is none)
+  claim old @live is none or identical(self, old self)
 
   round = @round() else return
   if @live is none { @live = @new_match(round, league.game_of(round, @user)) }

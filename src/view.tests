@@ -47,6 +47,30 @@ test "help holds the match up, and any key puts it away without acting" {
   expect user.career().question is none and user.career().is_playing()
 }
 
+// App.press has a proof of this. The test takes in the keyboard, the timer and the drawing too.
+test "looking around in the middle of a match leaves the season as it was" {
+  var user = driver.coaching()
+  user.press("knnn")
+  before = user.career().season
+  for keys in [
+    "c+-" + down + up,
+    "l" + left,
+    "s" + down,
+    "t\t\x1b[Z,.ab",
+    "ob" + left,
+    "r",
+    "m" + left,
+    "?z",
+    "xn",
+    "Nn",
+    "k",
+  ] {
+    user.press(keys)
+    user.wait(200ms)
+    expect user.career().season == before
+  }
+}
+
 const every_key = [
   "l",
   "s",
