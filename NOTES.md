@@ -9,6 +9,7 @@ None.
 3. **A saved season resumes exactly where I left it,** even in the middle of a match, and a save is never lost to a crash or written over because it couldn't be read. A season that an older release saved still opens, with its results, its squads and my zones.
 4. **No single tactic beats every opponent,** on average, between equal squads.
    - Every near tactic, as README.md defines it, is held by a ready-made style that a rival plays. A copy of my own tactic doesn't count.
+   - So is every style with one trigger switched, and the 5-4-1 with any triggers.
    - Every style loses to the one that the scout says to try against it.
    - A high line and direct passing are each still worth choosing against some opponents, and matches average two to four goals.
 5. **My orders count.** Players keep to the zones that I set, and only the triggers that I chose set off the press. Each of those does set it off, unless we're pressing already.

@@ -5,7 +5,7 @@ import ./engine/engine { Match }
 import ./selection
 import ./squad
 import ./styles { Style }
-import ./tactics { Passing, Tactic }
+import ./tactics { Passing, Tactic, Trigger }
 import ./team { Team }
 
 pub fn even_match(seed: Int, home: Tactic, away: Tactic) -> Match {
@@ -89,4 +89,21 @@ pub fn all_near(style: Style) -> List<Near> {
   Passing.all.flat_map(passing => steps.flat_map(with_ball => {
     steps.map(without_ball => Near { style, passing, with_ball, without_ball })
   }))
+}
+
+// The tactics that differ from a style in this many of its triggers, and in nothing else.
+pub fn with_triggers_switched(style: Style, count: Int) -> List<Tactic> {
+  var found: List<Tactic> = [style.tactic()]
+  for trigger in Trigger.all { found += found.map(tactic => switched(tactic, trigger)) }
+
+  found.filter(
+    tactic => Trigger.all.count(
+      trigger => tactic.presses_on(trigger) != style.tactic().presses_on(trigger)
+    ) == count
+  )
+}
+
+fn switched(take tactic: Tactic, trigger: Trigger) -> Tactic {
+  tactic.toggle(trigger)
+  tactic
 }

@@ -10,3 +10,10 @@ test "every style is outplayed by another" {
 test "the list of near tactics leaves none out" (near: Near) {
   expect all_near(near.style).has(near)
 }
+
+test "the lists of switched triggers leave none out" (style: Style, triggers: [Bool; 5]) {
+  count = Trigger.all.count(trigger => triggers[Int(trigger)] != style.tactic().presses_on(trigger))
+  found = with_triggers_switched(style, count)
+  expect found.has(Tactic { ..style.tactic(), triggers })
+    and found.size == [1, 5, 10, 10, 5, 1][count]
+}
