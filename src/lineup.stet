@@ -53,6 +53,13 @@ pub TeamSheet is Bytes
 
 pub fn TeamSheet.new(eleven: Eleven) -> TeamSheet { TeamSheet { eleven } }
 
+// Whoever was on the pitch is still on it or is counted as off, and whoever was off still is.
+pub spec fn TeamSheet.leads_to(self, later: TeamSheet) -> Bool {
+  @withdrawn.is_prefix_of(later.withdrawn) and every player in @eleven.players {
+    later.eleven.players.has(player) or later.withdrawn.has(player)
+  }
+}
+
 pub fn TeamSheet.substitutions_left(self) -> Int { max_substitutions - @withdrawn.size }
 
 pub fn TeamSheet.is_on_bench(self, player: PlayerId) -> Bool {
@@ -72,6 +79,7 @@ pub fn TeamSheet.put(edit self, slot: Slot, player: PlayerId) {
 
   claim @withdrawn.size == old @withdrawn.size + if succeeds and not was_playing { 1 } else { 0 }
   claim every before in old @withdrawn { @withdrawn.has(before) }
+  claim (old self).leads_to(self)
 
   if @withdrawn.has(player) { fail Refusal.already_off }
   if not @eleven.players.has(player) {

@@ -63,6 +63,14 @@ pub type Season {
   claim every method {
     @rounds.size >= old @rounds.size and identical(@rounds[..old @rounds.size], (old @rounds)[..])
   }
+  // Until the round ends, nothing restarts my match or gives a substitution back.
+  claim every method except [finish_round, record, prepare_rivals] {
+    if old @live is some(before) {
+      @live is some(game)
+        and game.tick >= before.tick
+        and every at in 0..2 { before.teams[at].sheet.leads_to(game.teams[at].sheet) }
+    }
+  }
 
 pub Season is Bytes
 
@@ -100,6 +108,10 @@ pub fn Season.next_fixture(self) -> Fixture? {
 
 // The user's side in the current or next match.
 pub fn Season.user_side(self) -> Side {
+  claim if @next_fixture() is some(fixture) {
+    @user == if result is :home { fixture.home } else { fixture.away }
+  }
+
   if @next_fixture() is some(fixture) { side_of(fixture, @user) } else { :home }
 }
 
@@ -349,6 +361,16 @@ pub fn Season.latest_tally(self) -> Tally? {
 
 // A tactic outlasts the match that it was set in.
 pub fn Season.set_tactic(edit self, tactic: Tactic) {
+  spec ours = Int((old self).user_side())
+  claim @camps[@user].tactic == tactic
+
+  // In a match it's my side that gets the order, and the other side is left alone.
+  claim if old @live is some(before) {
+    @live is some(game)
+      and game.teams[ours].tactic == tactic
+      and identical(game.teams[1 - ours], before.teams[1 - ours])
+  }
+
   side = @user_side()
   @camps[@user].tactic = tactic
   if edit @live is some(game) { game.set_tactic(side, tactic) }
@@ -368,6 +390,9 @@ pub fn Season.fitness(self, player: PlayerId) -> Percent {
 
 // A substitution doesn't change who starts the next match.
 pub fn Season.put_player(edit self, slot: Slot, player: PlayerId) {
+  claim if succeeds { @eleven().players[slot] == player }
+  claim old @live is none or identical(@camps, old @camps)
+
   side = @user_side()
   if edit @live is some(game) {
     game.put_player(side, slot, player)

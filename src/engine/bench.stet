@@ -5,6 +5,15 @@ part of engine
 // Who makes a side's changes. An assistant only makes substitutions.
 pub type Bench = user | assistant | coach(coach.Temperament)
 
+// The match never changes the user's tactic, nor his team unless he has asked the assistant to.
+spec fn keeps_to_his_job(bench: Bench, before: Team, after: Team) -> Bool {
+  match bench {
+    :user => after.tactic == before.tactic and identical(after.sheet, before.sheet)
+    :assistant | :coach(:stubborn) => after.tactic == before.tactic
+    :coach(_) => true
+  }
+}
+
 const ticks_between_reviews = 5 * ticks_per_minute
 
 pub fn Match.set_tactic(edit self, side: Side, tactic: tactics.Tactic) {
@@ -23,6 +32,12 @@ pub fn Match.put_player(edit self, side: Side, slot: Slot, player: PlayerId) {
 
 // Every few minutes, each bench that the program runs takes stock.
 fn Match.review(edit self) {
+  claim @benches == old @benches
+  claim every at in 0..2 {
+    keeps_to_his_job(@benches[at], (old @teams)[at], @teams[at])
+      and @teams[at].press == (old @teams)[at].press
+  }
+
   if @tick % ticks_between_reviews != 0 or @is_over() { return }
   for side in Side.all {
     bench = @benches[Int(side)]

@@ -86,6 +86,24 @@ pub type Match {
   // The seed of the next throw of the dice. Any number will do, so any saved value reads back.
   dice: u64,
 }
+  // Nothing in a match gives a substitution back, or lets a player who came off be forgotten.
+  claim every method except [runner] {
+    every at in 0..2 { (old @teams)[at].sheet.leads_to(@teams[at].sheet) }
+  }
+  // The play itself changes nobody's orders or team, and presses only as it's been told to.
+  claim every method except [runner, set_tactic, set_bench, put_player, review, step, play_to_end] {
+    @benches == old @benches and every at in 0..2 {
+      @teams[at].tactic == (old @teams)[at].tactic
+        and identical(@teams[at].sheet, (old @teams)[at].sheet)
+        and presses_as_told((old @teams)[at], @teams[at])
+    }
+  }
+
+// If a new press has started, its trigger was switched on.
+spec fn presses_as_told(before: Team, after: Team) -> Bool {
+  press = after.press else return true
+  before.press == press or before.tactic.triggers[Int(press.trigger)]
+}
 
 pub Match is Bytes
 
@@ -141,6 +159,9 @@ fn Match.cue(edit self, trigger: Trigger, delay: Tick = 0) {
 pub fn Match.step(edit self) {
   // Nothing that happens after the final whistle can change the score.
   claim if (old self).is_over() { identical(self, old self) } else { @tick == old @tick + 1 }
+  claim every at in 0..2 { presses_as_told((old @teams)[at], @teams[at]) }
+  claim @benches == old @benches
+  claim every at in 0..2 { keeps_to_his_job(@benches[at], (old @teams)[at], @teams[at]) }
 
   if @is_over() { return }
   @tick += 1
@@ -179,10 +200,14 @@ pub spec fn Match.ending(self) -> Match? {
 
 pub fn Match.play_to_end(edit self) {
   claim @is_over()
+  claim @benches == old @benches
+  claim every at in 0..2 { keeps_to_his_job(@benches[at], (old @teams)[at], @teams[at]) }
   claim (old self).ending() is some(end) and identical(self, end)
 
   while not @is_over() {
     invariant identical(@ending(), (old self).ending())
+    invariant @benches == old @benches
+    invariant every at in 0..2 { keeps_to_his_job(@benches[at], (old @teams)[at], @teams[at]) }
 
     @step()
   }
