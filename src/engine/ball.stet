@@ -26,8 +26,30 @@ pub data Flight {
 
 pub fn Match.is_ball_in_air(self) -> Bool { @play is :loose(flight) and @tick < flight.lands_at }
 
+// The play is what the player in this slot chose: a dribble, a shot, or a ball to that man and
+// spot.
+spec fn carries_out(play: Play, thought: Thought, slot: Slot) -> Bool {
+  choice = thought.decision.options[thought.decision.chosen]
+  match choice.action {
+    :carry => play is :at_feet(dribble) and dribble.slot == slot
+    :shoot => play is :shot(shot) and shot.shooter == slot
+    :clear => play is :loose(flight) and identical(flight.target, thought.side.view(choice.target))
+    :to_feet(mate) | :into_space(mate) | :lofted(mate) | :over_the_top(mate) => play
+        is :loose(flight)
+      and identical(flight.target, thought.side.view(choice.target))
+      and flight.meant_for == mate
+  }
+}
+
 // The player on the ball weighs his options, and does what he decided.
 fn Match.think(edit self, slot: Slot, allowance: Allowance, received_at: Tick) {
+  // The decision that's kept for the screen is this player's, and is the one that he acts on.
+  claim @thought is some(thought)
+    and thought.tick == @tick
+    and thought.side == @possession
+    and thought.player == @team(@possession).id_at(slot)
+    and carries_out(@play, thought, slot)
+
   var rng = @throw_dice()
   side = @possession
   picture = @picture(side)

@@ -19,6 +19,9 @@ test "a pause lists the decision that the match acted on, with his choice first"
       figures = "{figure(option.chance, 3)}%{figure(option.gain, 5)}{figure(option.risk, 5)}"
       expect rows.any(row => row.contains(title(thought, option, us).pad_end(13) + figures))
     }
+
+    worths = rows.map(row => row.words().last()?.to_float() else panic("a row ends with its worth"))
+    expect worths.reversed().is_sorted()
   }
 }
 
