@@ -243,3 +243,22 @@ test "a zone that's moved in the middle of a match moves its player" {
 
   expect average_y[0] < -12.0 and average_y[1] > 12.0
 }
+
+test "the user's side plays just as a rival's would, given the same substitutions" {
+  ours = each(Side.all)
+  var home_made = Style.high_press.tactic()
+  home_made.move_zone(:with_ball, 9, 1, 0)
+  var rivals = even_match(6, home_made, home_made)
+  var users = copy rivals
+  rivals.set_bench(ours, :coach(:stubborn))
+  while not rivals.is_over() {
+    rivals.step()
+    users.step()
+    for slot, player in rivals.team(ours).sheet.eleven.players {
+      if users.team(ours).id_at(slot) != player { users.put_player(ours, slot, player) }
+    }
+  }
+
+  users.set_bench(ours, :coach(:stubborn))
+  expect users == rivals and not users.team(ours).sheet.withdrawn.is_empty()
+}
