@@ -26,7 +26,7 @@ const save_interval = 3s
 
 type Failure { message: LogLine }
 
-// `last_saved` is what the file holds, and `warning` says why the latest save failed, if it did.
+// `last_saved` is what the file is known to hold, and `warning` says why the latest save failed.
 type State { app: App, last_saved: List<u8> = [], warning: Text? = none }
 
 fn data_folder(options: Options) -> Path {

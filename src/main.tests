@@ -92,6 +92,29 @@ test "a full disk is reported, and the last save survives it" with scenarios {
   })
 }
 
+test "whatever fails while it opens or saves, the season is the old one or the new" with scenarios {
+  set_time_limit(120s)
+  scenarios.run(main, autostart: false, () => {
+    var before = App.new(5)
+    before.press(:enter)
+    var after = copy before
+    after.press(:char('t'))
+    first = start_game()
+    first.type_text("\rq")
+    expect first.wait_for_exit(1s) == 0
+
+    exit_code = simulate(() => {
+      game = start_game()
+      game.type_text("tq")
+      game.wait_for_exit(1h)
+    })
+
+    found = save.decode(read_file_bytes(save_path) else [])
+    expect found == after or (found == before and exit_code != 0)
+    press(start_game(), "l", "Round 1")
+  })
+}
+
 test "it says so if there's no terminal" with scenarios {
   scenarios.run(main, autostart: false, () => {
     result = run_command("--data game")

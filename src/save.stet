@@ -33,10 +33,14 @@ pub fn load(path: Path) -> App? {
   decode(contents) else fail Damaged {}
 }
 
-// Saves the game, unless it's the same as `last_saved`, which is what the file holds.
+// Saves the game, unless it's the same as `last_saved`, which is what the file holds, or is empty
+// if that isn't known.
 pub fn store(path: Path, app: App, edit last_saved: List<u8>) {
   contents = encode(app)
   if contents == last_saved { return }
+
+  // A save that fails may still have replaced the file.
+  last_saved.clear()
   io.save(path, contents)
   last_saved = contents
 }

@@ -1,3 +1,4 @@
+import system { FakeDisk }
 import ./clubs
 import ./league
 import ./driver { right }
@@ -26,6 +27,20 @@ test "a save that's cut short or has a wrong byte is refused" (at: u16, flip: u8
 
   contents[at % contents.size] ^= max(flip, 1)
   expect decode(contents) is none
+}
+
+// A save can fail after it has replaced the file, if the folder can't be synced.
+test "going back to what was last saved is saved, whatever became of the save in between"
+    with Fs, Disk, FileInfo, FileControl = FakeDisk.new() {
+  (first, second) = (App.new(1), App.new(2))
+  var last_saved = List<u8>()
+  store("season", first, edit last_saved)
+  simulate(() => {
+    store("season", second, edit last_saved) catch _ {}
+  })
+
+  store("season", first, edit last_saved)
+  expect load("season") == first
 }
 
 // The first release wrote this. It began from seed 7 as Alderport, skipped three matches, moved the
