@@ -12,6 +12,11 @@ import ./app { App }
 import ./save
 import ./view
 
+// Nothing is saved until this run has the folder to itself, and has read the season that's there or
+// found that there's none. So a save that can't be read is never written over.
+claim before save.store(_, _, _) { io.lock returned _ and save.load returned _ }
+claim never uses files except [io.make_folders, io.lock, save.load, save.store]
+
 // Coach a soccer club for a season.
 data Options {
   data: cli.File?,  // keep the season in this folder, and not in ~/.local/share/touchline
