@@ -17,7 +17,7 @@ None.
 7. **Nobody cheats on team sheets.** A side has eleven different players and five substitutions, and a player who has come off stays off.
 
 ## Other rules
-- Zones are set for a ball on the center spot, and slide with it. The keeper's stays in front of his goal.
+- Zones are set for a ball on the center spot, and slide with it. Without the ball the team stands a tenth narrower than it's drawn, and narrower still near its own goal. The keeper's stays in front of his goal.
 - A player leaves his zone to chase a loose ball, carry the ball, press, take a restart, run in behind, stay onside, or close down the ball within 28 m of his own goal. The deepest line also drops to stay behind the ball.
 - A back pass is any ball that's aimed more than 4 m toward the passer's own goal line, and a pass out wide is aimed from within 22 m of the middle to beyond that. Both count as they're struck, at restarts too.
 - The keeper has it as soon as a pass to him is struck, and whenever he gets the ball or takes a restart. The ball is just lost only if play goes on, and not if it goes out or the keeper catches it.

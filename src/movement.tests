@@ -22,6 +22,16 @@ test "with the ball on the center spot, a zone is where the coach put it" (tacti
   }
 }
 
+test "without the ball it's there too, and a tenth nearer the middle" (tactic: Tactic) {
+  for slot in 1..side_size {
+    drawn = tactic.zone(:without_ball, slot).middle()
+    expect distance(
+      anchor(tactic, :without_ball, slot, pitch.center),
+      point(drawn.x, 0.9 * drawn.y),
+    ) < 0.001
+  }
+}
+
 test "an attacker stays in his zone, unless that would leave him offside" (
   ours: Tactic,
   theirs: Tactic,

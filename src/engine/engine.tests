@@ -262,3 +262,68 @@ test "the user's side plays just as a rival's would, given the same substitution
   users.set_bench(ours, :coach(:stubborn))
   expect users == rivals and not users.team(ours).sheet.withdrawn.is_empty()
 }
+
+// How many of a side's outfield players have just been sent somewhere that NOTES.md doesn't allow
+// them to go, leaving aside the press and the last ditch.
+fn strays(game: Match, side: Side, carrier: Slot) -> Int {
+  (picture, tactic) = (game.picture(side), game.team(side).tactic)
+  phase: tactics.Phase = if side == game.possession { :with_ball } else { :without_ball }
+  var count = 0
+  for slot in 1..side_size {
+    if phase is :with_ball and (slot == carrier or (game.tick + slot) % 4 != 0) { continue }
+
+    (zone, run) = (tactic.zone(phase, slot), game.team(side).runners[slot].run)
+    (target, radius) = (side.view(run.target), zone.freedom.radius + 0.001)
+    var middle = movement.anchor(tactic, phase, slot, picture.ball)
+    if game.team(side).is_pressing(game.tick) { middle.x += 5.0 }
+
+    is_excused = if phase is :with_ball {
+      line = picture.offside_line()
+      stays_onside = target.x == line - 1.5
+        and target.x < middle.x + radius
+        and (target.y - middle.y).abs() <= radius
+      runs_in_behind = run.effort == movement.sprint and middle.x + radius > line
+      stays_onside or runs_in_behind
+    } else {
+      behind_ball = point(max(min(middle.x, picture.ball.x - 5.0), -48.5), middle.y)
+      zone.column == tactic.back_line() and distance(target, behind_ball) <= radius
+    }
+
+    if distance(target, middle) > radius and not is_excused { count += 1 }
+  }
+
+  count
+}
+
+test "in a real match, both sides are sent to their own zones" (
+  seed: Int,
+  home: Tactic,
+  away: Tactic,
+) {
+  set_time_limit(120s)
+  var game = even_match(seed, home, away), checked = 0
+  while game.tick < half_ticks {
+    game.step()
+    :at_feet(dribble) = game.play else continue
+
+    // The runs are planned again, so that they're for where the ball is now.
+    game.plan_runs()
+    checked += 1
+    expect strays(game, game.possession, dribble.slot) == 0
+    if game.tick % 2 != 0 { continue }
+
+    defense = game.possession.other()
+    is_last_ditch = distance(defense.view(game.ball), pitch.own_goal) < 28.0
+    hunters = if game.team(defense).is_pressing(game.tick) {
+      4
+    } else if is_last_ditch {
+      1
+    } else {
+      0
+    }
+
+    expect strays(game, defense, dribble.slot) <= hunters
+  }
+
+  expect checked > 0
+}
