@@ -18,7 +18,7 @@ import ./team { Team }
 // A club between matches.
 pub data Camp { players: Squad, eleven: Eleven, tactic: Tactic }
 
-// A finished match. Each pair has the home side first.
+// A finished match, and the tactics that it ended with. Each pair has the home side first.
 pub data Report { fixture: Fixture, tallies: [Tally; 2], tactics: [Tactic; 2] }
 
 spec fn is_score_of(score: Score, report: Report) -> Bool {
@@ -245,11 +245,13 @@ pub fn Season.step(edit self) {
   if edit @live is some(game) { game.step() }
 }
 
-// A report has the goals and figures that a match ends with, and has them the right way round.
+// A report has the goals, figures and tactics that a match ends with, the right way round.
 spec fn is_report_of(report: Report, game: Match) -> Bool {
   game.ending() is some(end)
     and identical(report.tallies[0], end.teams[0].tally)
     and identical(report.tallies[1], end.teams[1].tally)
+    and report.tactics[0] == end.teams[0].tactic
+    and report.tactics[1] == end.teams[1].tactic
 }
 
 // Plays whatever is left of the user's match, and the round's other matches, and lets a week pass.
@@ -293,13 +295,10 @@ fn Season.play_out(self, round: Round) -> [Match; games_per_round] {
 fn Season.record(edit self, round: Round, games: [Match; games_per_round]) {
   proved require round == @rounds.size and @live is none
 
-  reports: [Report; games_per_round] = fixed.filled_by(game => {
-    fixture = league.fixture(round, game)
-    Report {
-      fixture,
-      tallies: fixed.map(games[game].teams, side => side.tally),
-      tactics: [@camps[fixture.home].tactic, @camps[fixture.away].tactic],
-    }
+  reports: [Report; games_per_round] = fixed.filled_by(game => Report {
+    fixture: league.fixture(round, game),
+    tallies: fixed.map(games[game].teams, side => side.tally),
+    tactics: fixed.map(games[game].teams, side => side.tactic),
   })
 
   for game, report in reports {

@@ -99,3 +99,27 @@ test "a studious coach counters my last tactic, and copies a home-made one that 
   expect season.camps[studious].tactic
     == if is_home_made and is_winning { tactic } else { Style.long_ball.tactic() }
 }
+
+test "a studious coach goes by the tactic that a rival ended his match with, as he does by mine" {
+  (studious, restless) = (2, 4)
+  round = List
+      .filled_by(round_count - 1, at => at)
+      .first_where(
+        at => league.fixture(at + 1, league.game_of(at + 1, studious)).involves(restless)
+      )
+    else panic("they meet")
+  user = league.fixture(round, league.game_of(round, restless)).opponent_of(restless)
+  var season = Season.new(1, user)
+  for _ in 0..round { season.finish_round() }
+
+  // He starts in a 4-4-2, and ends in a deep block, as he would with a lead.
+  season.kick_off()
+  theirs = season.user_side().other()
+  if edit season.live is some(game) {
+    game.play_to_end()
+    game.set_tactic(theirs, Style.low_block.tactic())
+  }
+
+  season.finish_round()
+  expect season.camps[studious].tactic == Style.possession.tactic()
+}
