@@ -170,11 +170,17 @@ spec fn is_sent_out(side: Team, camp: Camp) -> Bool {
     and side.tally.goals.is_empty()
 }
 
+spec fn Season.is_users_bench(self, bench: Bench) -> Bool {
+  if @has_assistant { bench is :assistant } else { bench is :user }
+}
+
 // Every match of the league starts here. Its dice depend only on the seed and on which match it is,
 // so nothing that the user looks at, and no other match, can change them.
 fn Season.new_match(self, round: Round, game: Game) -> Match {
   claim is_sent_out(result.teams[0], @camps[league.fixture(round, game).home])
   claim is_sent_out(result.teams[1], @camps[league.fixture(round, game).away])
+  claim if league.fixture(round, game).home == @user { @is_users_bench(result.benches[0]) }
+  claim if league.fixture(round, game).away == @user { @is_users_bench(result.benches[1]) }
 
   fixture = league.fixture(round, game)
   (home, away) = (@camps[fixture.home], @camps[fixture.away])
@@ -272,6 +278,12 @@ pub fn Season.finish_round(edit self) {
     every game in 0..games_per_round {
       is_report_of(@rounds[played][game], (old self).match_of(played, game))
     }
+  }
+
+  // Mine is the end of the very match that was on the screen, with all the orders that I gave in
+  // it.
+  claim if old @live is some(watched) {
+    is_report_of(@rounds[played][league.game_of(played, @user)], watched)
   }
 
   round = @round() else return
@@ -406,6 +418,9 @@ pub fn Season.pick_best_eleven(edit self) {
 }
 
 pub fn Season.toggle_assistant(edit self) {
+  claim @has_assistant != old @has_assistant
+  claim if @live is some(game) { @is_users_bench(game.benches[Int(@user_side())]) }
+
   @has_assistant = not @has_assistant
   (side, bench) = (@user_side(), @bench_of(@user))
   if edit @live is some(game) { game.set_bench(side, bench) }
