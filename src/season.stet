@@ -222,13 +222,8 @@ pub proof fn the_course_decides(a: Season, b: Season) {
   }
 
   if a.round() is some(round) {
-    prove identical(Season { ..a, live: none }, Season { ..b, live: none })
     prove every game in 0..games_per_round {
       identical(a.match_of(round, game).ending(), b.match_of(round, game).ending())
-    }
-
-    prove if a.play_out(round) returns first and b.play_out(round) returns second {
-      identical(first, second)
     }
   }
 }

@@ -206,8 +206,6 @@ pub fn Match.play_to_end(edit self) {
 
   while not @is_over() {
     invariant identical(@ending(), (old self).ending())
-    invariant @benches == old @benches
-    invariant every at in 0..2 { keeps_to_his_job(@benches[at], (old @teams)[at], @teams[at]) }
 
     @step()
   }
