@@ -94,9 +94,10 @@ spec fn Career.plays_on(self, key: Key) -> Bool {
   (kicks_off and @season.live is none) or (@page is :live and key == :char('n'))
 }
 
-// A round ends only if the user agrees to skip it, or the final whistle has gone.
+// A round ends only if the user agrees to skip it, or leaves the match at full time.
 spec fn Career.may_end_round(self, key: Key) -> Bool {
-  (@question == :skip and key == :char('y')) or is_full_time(@season)
+  leaves = key is :enter | :escape | :char('l' | 's' | 't' | 'o' | 'r' | 'm' | 'k')
+  (@question == :skip and key == :char('y')) or (leaves and is_full_time(@season))
 }
 
 spec fn is_full_time(season: Season) -> Bool { season.live is some(game) and game.is_over() }
@@ -106,9 +107,15 @@ spec fn is_a_round_on(after: Season, before: Season) -> Bool {
   before.skipped() is some(next) and identical(after.course(), next.course())
 }
 
-// What a key may do to the season, unless it's an order. Most only look, and leave it as it was.
+// An order doesn't touch the results, or move the match on or back.
+spec fn is_same_moment(after: Season, before: Season) -> Bool {
+  identical(after.rounds, before.rounds) and after.live?.tick == before.live?.tick
+}
+
+// What a key may do to the season. Most only look, and leave it as it was.
 spec fn Career.allows(self, key: Key, after: Season) -> Bool {
   identical(after, @season)
+    or (@is_order(key) and is_same_moment(after, @season))
     or (@plays_on(key) and identical(after.course(), @season.course()))
     or (@may_end_round(key) and is_a_round_on(after, @season))
 }
@@ -117,7 +124,7 @@ pub fn App.press(edit self, key: Key) {
   // Only a yes to the question throws a season away, and only an order changes how it turns out.
   claim if old self is :coaching(before)
       and not (before.question == :new_season and key == :char('y')) {
-    @season() is some(after) and (before.is_order(key) or before.allows(key, after))
+    @season() is some(after) and before.allows(key, after)
   }
 
   match edit self {
@@ -135,7 +142,7 @@ pub fn App.press(edit self, key: Key) {
 }
 
 fn Career.press(edit self, key: Key) {
-  claim (old self).is_order(key) or (old self).allows(key, @season)
+  claim (old self).allows(key, @season)
 
   if replace(edit @shows_help, false) { return }
   if @question.take() is some(question) {
