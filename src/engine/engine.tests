@@ -327,3 +327,19 @@ test "in a real match, both sides are sent to their own zones" (
 
   expect checked > 0
 }
+
+fn substitute(side: Team) -> PlayerId {
+  List.filled_by(squad.squad_size, id => id).first_where(id => side.sheet.is_on_bench(id))
+    else panic("there's a bench")
+}
+
+test "a man who's taken off with his shot on its way still gets the goal" {
+  var game = even_match(1, Style.two_banks.tactic(), Style.two_banks.tactic())
+  while game.play is not :shot(Shot { outcome: :scored, .. }) and not game.is_over() { game.step() }
+  :shot(shot) = game.play else panic("somebody scores")
+  side = game.possession
+  striker = game.team(side).id_at(shot.shooter)
+  game.put_player(side, shot.shooter, substitute(game.team(side)))
+  while game.play is :shot(_) { game.step() }
+  expect game.team(side).tally.goals.map(goal => goal.scorer) == [striker]
+}
