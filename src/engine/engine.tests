@@ -343,3 +343,42 @@ test "a man who's taken off with his shot on its way still gets the goal" {
   while game.play is :shot(_) { game.step() }
   expect game.team(side).tally.goals.map(goal => goal.scorer) == [striker]
 }
+
+// Both sides change roles every tick, and make a substitution now and then.
+fn meddle(edit game: Match, edit rng: Rng) {
+  for side in Side.all {
+    player = if game.team(side).sheet.substitutions_left() > 0 and rng.below(1000) == 0 {
+      substitute(game.team(side))
+    } else {
+      game.team(side).id_at(rng.below(side_size))
+    }
+
+    game.put_player(side, rng.below(side_size), player)
+  }
+}
+
+test "however the teams are changed, a shot belongs to the man who struck it" (
+  seed: Int,
+  home: Style,
+  away: Style,
+) {
+  set_time_limit(120s)
+  var game = even_match(seed, home.tactic(), away.tactic()), rng = random.new(seed)
+  while not game.is_over() {
+    meddle(edit game, edit rng)
+    game.step()
+    :shot(shot) = game.play else continue
+    (side, reported) = (game.possession, game.incidents.size)
+    striker = game.team(side).id_at(shot.shooter)
+    while game.play is :shot(_) {
+      meddle(edit game, edit rng)
+      game.step()
+    }
+
+    expect game.incidents[reported..].any(
+      incident => incident.what is :goal(id) | :saved(id) | :missed(id) | :blocked(id)
+        and id == striker
+    )
+    expect shot.outcome is not :scored or game.team(side).tally.goals.last()?.scorer == striker
+  }
+}
