@@ -2,7 +2,9 @@ import system { FakeDisk }
 import ./clubs
 import ./league
 import ./driver { right }
+import ./season { Season }
 import ./styles
+import ./tally { Tally }
 
 test "a match that's saved at any moment goes on as if it hadn't been" (seed: u64, ticks: u16) {
   set_time_limit(120s)
@@ -47,6 +49,38 @@ test "going back to what was last saved is saved, whatever became of the save in
 // striker's zone a step forward, and quit in the middle of the fourth.
 const first_release: [u8] = embed "first_release.season"
 
+// A checksum of the clubs, the results and the match. Unlike the save's own bytes, it stays the
+// same when a type gains a field.
+fn fingerprint(season: Season) -> u32 {
+  var text = ""
+  for camp in season.camps {
+    text.add("{camp.players} {camp.eleven.players} {camp.tactic}")
+  }
+
+  for reports in season.rounds {
+    for report in reports {
+      text.add("{report.tallies.map(counts => figures(counts))} {report.tactics}")
+    }
+  }
+
+  if season.live is some(game) {
+    text.add(
+      "{game.tick} {game.ball} {game.possession} {game.play} {game.benches} {game.incidents}"
+    )
+    for side in game.teams {
+      text.add("{side.sheet.eleven.players} {side.sheet.withdrawn} {side.tactic}")
+      text.add("{side.runners} {side.energy} {figures(side.tally)}")
+    }
+  }
+
+  crc.crc32(0, text)
+}
+
+fn figures(counts: Tally) -> Text {
+  goals = counts.goals.map(goal => (goal.minute, goal.scorer))
+  "{goals} {Tally { ..counts, goals: [] }}"
+}
+
 test "a season from the first release opens as it was left, and plays to the end" {
   set_time_limit(120s)
   var user = driver.start()
@@ -67,7 +101,8 @@ test "a season from the first release opens as it was left, and plays to the end
     [:poor_touch, :lost_ball],
     :patient,
   )
-  expect user.career().season.tactic() == mine and encode(user.app) == first_release
+  expect user.career().season.tactic() == mine
+  expect fingerprint(user.career().season) == 2100348826 and decode(encode(user.app)) == user.app
 
   user.press("xy".repeat(league.round_count - 3))
   expect user.career().season.round() is none and user.career().season.tactic() == mine

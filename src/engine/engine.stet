@@ -83,6 +83,9 @@ pub type Match {
   spell_began: Tick = 0,
   ball_velocity: Point = pitch.center,
 
+  // Who last sent the ball on its way. His slot may be another man's by the time that it arrives.
+  kicker: PlayerId? = none,
+
   // The seed of the next throw of the dice. Any number will do, so any saved value reads back.
   dice: u64,
 }

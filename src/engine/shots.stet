@@ -11,6 +11,7 @@ pub data Shot { shooter: Slot, target: Point, outcome: Outcome }
 // `chance` is the chance of scoring past an average keeper.
 fn Match.shoot(edit self, slot: Slot, chance: F64) {
   (attack, defense) = (@possession, @possession.other())
+  @kicker = @team(attack).id_at(slot)
   @teams[Int(attack)].tally.shots += 1
   @teams[Int(attack)].tally.expected_goals += chance
 
@@ -45,7 +46,9 @@ fn Match.fly(edit self, shot: Shot) {
   if distance(@ball, shot.target) > 0.0 { return }
 
   (attack, defense) = (@possession, @possession.other())
-  shooter = @team(attack).id_at(shot.shooter)
+
+  // An older release's save doesn't say who the kicker was.
+  shooter = @kicker else @team(attack).id_at(shot.shooter)
   match shot.outcome {
     :scored => {
       @teams[Int(attack)].tally.goals.push(tally.Goal { minute: @minute(), scorer: shooter })
