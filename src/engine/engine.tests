@@ -382,3 +382,28 @@ test "however the teams are changed, a shot belongs to the man who struck it" (
     expect shot.outcome is not :scored or game.team(side).tally.goals.last()?.scorer == striker
   }
 }
+
+// A home player passes from `from` toward `to`, and nobody is near enough to stop it. Returns the
+// match once the ball is dead.
+fn after_stray_pass(from: Point, to: Point) -> Match {
+  var game = even_match(1, Style.two_banks.tactic(), Style.two_banks.tactic())
+  for side in Side.all {
+    for slot in 0..side_size { game.runner(side, slot).body.position = pitch.center }
+  }
+
+  game.ball = from
+  choice = Option { action: :to_feet(8), target: to, chance: 50, gain: 0, risk: 0 }
+  game.pass(9, choice, game.picture(:home), :open_play)
+  while game.play is :loose(_) { game.step() }
+  game
+}
+
+test "a pass that rolls between the posts is a goal" {
+  game = after_stray_pass(point(42.0, 0.0), point(50.0, 0.0))
+  expect (game.goals(:home), game.goals(:away)) == (1, 0)
+}
+
+test "a back pass that rolls between the posts is an own goal" {
+  game = after_stray_pass(point(-42.0, 0.0), point(-50.0, 0.0))
+  expect (game.goals(:home), game.goals(:away)) == (0, 1)
+}
