@@ -383,14 +383,17 @@ test "however the teams are changed, a shot belongs to the man who struck it" (
   }
 }
 
+fn clear_the_way(edit game: Match) {
+  for side in Side.all {
+    for slot in 0..side_size { game.runner(side, slot).body.position = pitch.center }
+  }
+}
+
 // A home player passes from `from` toward `to`, and nobody is near enough to stop it. Returns the
 // match once the ball is dead.
 fn after_stray_pass(from: Point, to: Point) -> Match {
   var game = even_match(1, Style.two_banks.tactic(), Style.two_banks.tactic())
-  for side in Side.all {
-    for slot in 0..side_size { game.runner(side, slot).body.position = pitch.center }
-  }
-
+  clear_the_way(edit game)
   game.ball = from
   choice = Option { action: :to_feet(8), target: to, chance: 50, gain: 0, risk: 0 }
   game.pass(9, choice, game.picture(:home), :open_play)
@@ -406,4 +409,51 @@ test "a pass that rolls between the posts is a goal" {
 test "a back pass that rolls between the posts is an own goal" {
   game = after_stray_pass(point(-42.0, 0.0), point(-50.0, 0.0))
   expect (game.goals(:home), game.goals(:away)) == (0, 1)
+}
+
+// A number from -1 to 1.
+fn fraction(byte: u8) -> F64 { (F64(byte) - 127.5) / 128.0 }
+
+// The ball is sent over a chosen spot, so the referee's answer is known. Spots are as the side that
+// kicked it sees them.
+test "a rolling ball is judged by where it crosses the line, at any speed and angle" (
+  side: Side,
+  along: u8,
+  slant: u8,
+  pace: u8,
+) {
+  (end, (x, y)) = (each(1.0, -1.0), (52.5 * fraction(along), fraction(along)))
+  (crossing, way) = each(
+    (point(x, 34.0 * end), point(3.0 * fraction(slant), end)),
+    (point(52.5 * end, 34.0 * y), point(end, 3.0 * fraction(slant))),
+    (point(52.5 * end, 5.0 * y), point(end, 3.0 * fraction(slant))),
+  )
+  var game = even_match(1, Style.two_banks.tactic(), Style.two_banks.tactic())
+  clear_the_way(edit game)
+  (game.possession, game.ball) = (side, side.view(crossing - way * 0.01))
+  game.spill(
+    9,
+    side.view(pitch.direction(pitch.center, way) * (2.0 + F64(pace) / 10.0)),
+    :poor_touch,
+  )
+  game.step()
+
+  is_goal = crossing.y.abs() < 3.66
+  expect game.goals(side) == if is_goal and end > 0.0 { 1 } else { 0 }
+  expect game.goals(side.other()) == if is_goal and end < 0.0 { 1 } else { 0 }
+
+  while game.play is :celebration(_) { game.step() }
+  (kind, spot): (Restart, Point) = if is_goal {
+    (:kick_off, pitch.center)
+  } else if crossing.y.abs() == 34.0 {
+    (:throw_in, crossing)
+  } else if end > 0.0 {
+    (:goal_kick, point(47.0, 0.0))
+  } else {
+    (:corner, point(-52.5, (34.0).copysign(crossing.y)))
+  }
+
+  expect game.play is :set_piece(set_piece) and set_piece.kind == kind
+  expect distance(side.view(game.ball), spot) < 0.01
+  expect game.possession == if is_goal and end < 0.0 { side } else { side.other() }
 }
