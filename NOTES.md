@@ -24,6 +24,7 @@ None.
 - A press lasts about five seconds. Up to four players hunt the ball, and the rest step up 5 m.
 - Patient passing makes fewer errors on the ground, and direct passing fewer in the air. Any side grows bolder the longer it has had the ball.
 - A player runs faster with the ball once he's past the last defender.
+- A loose ball that rolls between the posts is a goal, or an own goal, for whoever kicked it last. One that's still in the air goes over the bar. Nobody scores straight from a throw-in, or against himself straight from a dead ball.
 - There are offsides, fouls, penalties, corners, throw-ins and goal kicks, but no cards, injuries, home advantage or changes of ends.
 - Substitutions and changes of role take effect at once, without waiting for a stoppage.
 - A skipped match has no substitutions of mine unless the assistant is on. He acts in watched matches too.

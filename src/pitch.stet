@@ -44,6 +44,23 @@ pub fn is_in_play(spot: Point) -> Bool {
   spot.x.abs() <= half_length and spot.y.abs() <= half_width
 }
 
+// Returns where a ball goes out, on its way from a spot that's in play to one that isn't. That's a
+// millimeter over the first line that it meets.
+pub fn exit(from: Point, to: Point) -> Point {
+  from.mix(
+    to,
+    min(
+      share_within(from.x, to.x, half_length + 0.001),
+      share_within(from.y, to.y, half_width + 0.001),
+    ),
+  )
+}
+
+// The share of a move that's made before it's further than `limit` from 0.
+fn share_within(from: F64, to: F64, limit: F64) -> F64 {
+  if to.abs() <= limit { 1.0 } else { (limit.copysign(to) - from) / (to - from) }
+}
+
 // Whether a point is in the penalty area that's being attacked.
 pub fn is_in_box(spot: Point) -> Bool {
   spot.x >= half_length - box_depth and spot.y.abs() <= half_box_width

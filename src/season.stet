@@ -150,7 +150,9 @@ pub fn Season.reports_of(self, club: ClubId) -> List<Report> {
 pub fn Season.goals_by_player(self, club: ClubId) -> [Int; squad.squad_size] {
   var goals = [0; squad.squad_size]
   for report in @reports_of(club) {
-    for goal in report.tally_of(club).goals { goals[goal.scorer] += 1 }
+    for goal in report.tally_of(club).goals {
+      if not goal.is_own_goal { goals[goal.scorer] += 1 }
+    }
   }
 
   goals

@@ -123,3 +123,11 @@ test "a studious coach goes by the tactic that a rival ended his match with, as 
   season.finish_round()
   expect season.camps[studious].tactic == Style.possession.tactic()
 }
+
+test "an own goal counts in the table, and for none of the club's players" {
+  var season = Season.new(1, 0)
+  season.finish_round()
+  season.rounds[0][0].tallies[0].goals = [tally.Goal { minute: 1, scorer: 3, is_own_goal: true }]
+  expect season.standings()[season.place_of(0) - 1].scored == 1
+  expect season.goals_by_player(0).sum() == 0
+}

@@ -3,7 +3,8 @@ import ./pitch { Point }
 import ./squad { PlayerId }
 import ./tactics { trigger_count }
 
-pub data Goal { minute: u8, scorer: PlayerId }
+// The scorer of an own goal is in the other side's squad.
+pub data Goal { minute: u8, scorer: PlayerId, is_own_goal: Bool = false }
 
 pub table Mistake | title: Str {
   bad_pass        | "lost passes"

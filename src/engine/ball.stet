@@ -22,6 +22,8 @@ pub data Flight {
   // What it counts as if the other side ends up with the ball. A rebound from a shot is no mistake.
   mistake: Mistake?,
   offside: [Bool; side_size] = [false; side_size],
+  // The restart that it has come straight from, if any.
+  restart: Restart? = none,
 }
 
 pub fn Match.is_ball_in_air(self) -> Bool { @play is :loose(flight) and @tick < flight.lands_at }
@@ -108,6 +110,7 @@ fn Match.pass(edit self, slot: Slot, choice: Option, picture: Picture, allowance
   line = picture.offside_line()
   @ball_velocity = side.view(pitch.direction(kick.from, kick.to) * speed)
   @runner(side, slot).recovers_at = @tick + 3
+  @kicker = @team(side).id_at(slot)
   @teams[Int(side)].tally.passes += 1
   @play = :loose(Flight {
     kicked_at: @tick,
@@ -231,7 +234,24 @@ fn Match.roll(edit self, flight: Flight) {
     if pitch.is_in_play(meeting) and @touch(side, slot, meeting, flight) { return }
   }
 
-  if not pitch.is_in_play(@ball) { @put_out(@possession, flight.mistake) }
+  if not pitch.is_in_play(@ball) {
+    @ball = pitch.exit(from, @ball)
+    @cross_line(flight)
+  }
+}
+
+// A loose ball has left the pitch. One that's still in the air clears the bar.
+fn Match.cross_line(edit self, flight: Flight) {
+  side = @possession
+  is_in_net = @ball.y.abs() < pitch.half_goal_width and @tick > flight.lands_at
+  is_own_net = side.view(@ball).x < 0.0
+  if not is_in_net or not can_score(flight.restart, is_own_net) {
+    return @put_out(side, flight.mistake)
+  }
+
+  scorer = @kicker_or(flight.meant_for)
+  if is_own_net { @turn_over(side.other(), flight.mistake) }
+  @score(scorer, is_own_goal: is_own_net)
 }
 
 // Who gets to a ball that has just come from `from`. If several can, it's usually the one whom it
@@ -287,6 +307,7 @@ fn Match.touch(edit self, side: Side, slot: Slot, spot: Point, flight: Flight) -
   if flight.mistake == :bad_pass
       and @happens(awkwardness * (1.0 - 0.5 * @team(side).form(slot, :touch))) {
     @report(side, :poor_touch(id))
+    @kicker = id
     @runner(side, slot).recovers_at = @tick + 3
     @spill(slot, @ball_velocity * 0.3 + @scatter(4.0), :poor_touch)
     @cue(:poor_touch)

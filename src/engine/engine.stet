@@ -45,6 +45,7 @@ pub type Play =
 
 pub type Happening =
   | goal(PlayerId)
+  | own_goal(PlayerId)  // by a player of the other side
   | saved(PlayerId)
   | missed(PlayerId)
   | blocked(PlayerId)
@@ -57,6 +58,8 @@ pub type Happening =
   | substitution(on: PlayerId, off: PlayerId)
   | new_style(Style)
   | half_time
+
+pub fn Happening.is_goal(self) -> Bool { self is :goal(_) | :own_goal(_) }
 
 pub data Incident { tick: Tick, side: Side, what: Happening }
 

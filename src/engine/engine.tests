@@ -1,4 +1,5 @@
 import /src/balance { even_match }
+import /src/decision { Action }
 import /src/tactics { Tactic }
 
 // Generated tactics include absurd ones, such as ten players in one corner.
@@ -18,7 +19,7 @@ test "any two tactics play a whole match, and the ball is never lost or stuck" (
 
   for side in Side.all {
     expect game.goals(side)
-      == game.incidents.count(incident => incident.side == side and incident.what is :goal(_))
+      == game.incidents.count(incident => incident.side == side and incident.what.is_goal())
     expect game.team(side).runners
       .all(runner => runner.body.position.x.abs() < 60.0 and runner.body.position.y.abs() < 40.0)
   }
@@ -391,11 +392,11 @@ fn clear_the_way(edit game: Match) {
 
 // A home player passes from `from` toward `to`, and nobody is near enough to stop it. Returns the
 // match once the ball is dead.
-fn after_stray_pass(from: Point, to: Point) -> Match {
+fn after_stray_pass(from: Point, to: Point, action: Action = :to_feet(8)) -> Match {
   var game = even_match(1, Style.two_banks.tactic(), Style.two_banks.tactic())
   clear_the_way(edit game)
   game.ball = from
-  choice = Option { action: :to_feet(8), target: to, chance: 50, gain: 0, risk: 0 }
+  choice = Option { action, target: to, chance: 50, gain: 0, risk: 0 }
   game.pass(9, choice, game.picture(:home), :open_play)
   while game.play is :loose(_) { game.step() }
   game
@@ -404,11 +405,37 @@ fn after_stray_pass(from: Point, to: Point) -> Match {
 test "a pass that rolls between the posts is a goal" {
   game = after_stray_pass(point(42.0, 0.0), point(50.0, 0.0))
   expect (game.goals(:home), game.goals(:away)) == (1, 0)
+  expect game.team(:home).tally.goals
+    == [tally.Goal { minute: 1, scorer: game.team(:home).id_at(9) }]
 }
 
 test "a back pass that rolls between the posts is an own goal" {
   game = after_stray_pass(point(-42.0, 0.0), point(-50.0, 0.0))
   expect (game.goals(:home), game.goals(:away)) == (0, 1)
+  expect game.team(:away).tally.goals
+    == [tally.Goal { minute: 1, scorer: game.team(:home).id_at(9), is_own_goal: true }]
+}
+
+test "a ball that's still in the air goes over the bar" {
+  game = after_stray_pass(point(45.0, 0.0), point(56.0, 0.0), :lofted(8))
+  expect game.play is :set_piece(SetPiece { kind: :goal_kick, .. })
+}
+
+test "there's no goal straight from a throw-in, and no own goal straight from a dead ball" {
+  (restart, end, verdict): (Restart, F64, Restart) = each(
+    (Restart.throw_in, 1.0, Restart.goal_kick),
+    (Restart.throw_in, -1.0, Restart.corner),
+    (Restart.free_kick, -1.0, Restart.corner),
+    (Restart.corner, 1.0, Restart.kick_off),
+    (Restart.keepers_ball, -1.0, Restart.kick_off),
+  )
+  var game = even_match(1, Style.two_banks.tactic(), Style.two_banks.tactic())
+  game.take_set_piece(SetPiece { kind: restart, taker: 9, due: 0 })
+  clear_the_way(edit game)
+  (game.ball, game.ball_velocity) = (point(52.0 * end, 0.0), point(10.0 * end, 0.0))
+  if edit game.play is :loose(flight) { flight.lands_at = 0 }
+  while game.play is not :set_piece(_) { game.step() }
+  expect game.play is :set_piece(next) and next.kind == verdict
 }
 
 // A number from -1 to 1.

@@ -15,6 +15,12 @@ pub table Restart | wait: Tick | allowance: Allowance | distance: F64 {
   penalty         | 20         | :free_kick           | 9.15
 }
 
+// Nobody scores straight from a throw-in, or against himself straight from a dead ball.
+fn can_score(restart: Restart?, is_own_goal: Bool) -> Bool {
+  kind = restart else return true
+  if is_own_goal { kind is :keepers_ball } else { kind is not :throw_in }
+}
+
 pub data SetPiece { kind: Restart, taker: Slot, due: Tick }
 
 // Each side lines up in its defensive shape, pressed into its own half.
@@ -105,5 +111,6 @@ fn Match.take_set_piece(edit self, set_piece: SetPiece) {
     @shoot(set_piece.taker, penalty_chance)
   } else {
     @think(set_piece.taker, set_piece.kind.allowance, @tick)
+    if edit @play is :loose(flight) { flight.restart = set_piece.kind }
   }
 }

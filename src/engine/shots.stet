@@ -46,15 +46,9 @@ fn Match.fly(edit self, shot: Shot) {
   if distance(@ball, shot.target) > 0.0 { return }
 
   (attack, defense) = (@possession, @possession.other())
-
-  // An older release's save doesn't say who the kicker was.
-  shooter = @kicker else @team(attack).id_at(shot.shooter)
+  shooter = @kicker_or(shot.shooter)
   match shot.outcome {
-    :scored => {
-      @teams[Int(attack)].tally.goals.push(tally.Goal { minute: @minute(), scorer: shooter })
-      @report(attack, :goal(shooter))
-      @play = :celebration(@tick + celebration_ticks)
-    }
+    :scored => @score(shooter)
     :held => {
       @report(attack, :saved(shooter))
       @award(defense, :keepers_ball, @ball)
@@ -72,4 +66,15 @@ fn Match.fly(edit self, shot: Shot) {
       @spill(shot.shooter, attack.view(point(-7.0, 0.0)) + @scatter(6.0), none)
     }
   }
+}
+
+// An older release's save doesn't say who the kicker was, so there it's the man in this slot.
+fn Match.kicker_or(self, slot: Slot) -> PlayerId { @kicker else @team(@possession).id_at(slot) }
+
+// Gives a goal to the side that has possession.
+fn Match.score(edit self, scorer: PlayerId, is_own_goal: Bool = false) {
+  side = @possession
+  @teams[Int(side)].tally.goals.push(tally.Goal { minute: @minute(), scorer, is_own_goal })
+  @report(side, if is_own_goal { :own_goal(scorer) } else { :goal(scorer) })
+  @play = :celebration(@tick + celebration_ticks)
 }

@@ -16,6 +16,8 @@ pub fn describe(game: Match, fixture: Fixture, incident: Incident) -> Text {
   players = game.team(incident.side).players
   match incident.what {
     :goal(id) => "GOAL! {players[id].name} scores for {club}!"
+    :own_goal(id) =>
+      "GOAL! {game.team(incident.side.other()).players[id].name} puts it in his own net!"
     :saved(id) => "{players[id].name} shoots, and the keeper saves."
     :missed(id) => "{players[id].name} shoots wide."
     :blocked(id) => "{players[id].name}'s shot is blocked."
@@ -34,7 +36,7 @@ pub fn describe(game: Match, fixture: Fixture, incident: Incident) -> Text {
 // How many ticks an incident stays on the screen, whatever lesser ones follow it.
 fn staying_power(incident: Incident) -> Int {
   match incident.what {
-    :goal(_) | :new_style(_) => 60
+    :goal(_) | :own_goal(_) | :new_style(_) => 60
     :substitution(_, _) => 30
     :saved(_) | :missed(_) | :blocked(_) | :offside(_) | :awarded(_) => 20
     :press(_) | :half_time => 12
@@ -45,7 +47,7 @@ fn staying_power(incident: Incident) -> Int {
 // The incident to be talking about now, if any is recent enough.
 pub fn latest(game: Match) -> Incident? {
   recent = game.incidents.last_items(12)
-  if recent.last_where(each => each.what is :goal(_) | :half_time) is some(milestone)
+  if recent.last_where(each => each.what.is_goal() or each.what is :half_time) is some(milestone)
       and game.tick < milestone.tick + 20 {
     return milestone
   }

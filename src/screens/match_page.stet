@@ -93,7 +93,7 @@ fn draw_ticker(edit frame: Frame, area: Area, game: Match, fixture: Fixture, us:
   var line = Area { ..area, columns: area.columns - figures.size - 1 }
   if commentary.latest(game) is some(incident) {
     style =
-      ink(if incident.side == us { paint.sky } else { paint.pink }, bold: incident.what is :goal(_))
+      ink(if incident.side == us { paint.sky } else { paint.pink }, bold: incident.what.is_goal())
     line.write(edit frame, commentary.describe(game, fixture, incident), style)
   } else if game.tick < 60 {
     line.write(edit frame, "You're in blue, attacking to the right.")

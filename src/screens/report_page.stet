@@ -28,7 +28,15 @@ fn figures(tally: Tally, other: Tally) -> List<(Str, F64, Text)> {
 
 fn scorers(season: Season, report: Report, club: ClubId) -> Text {
   report.tally_of(club).goals
-    .map(goal => "{season.camps[club].players[goal.scorer].name} {goal.minute}'")
+    .map(goal => {
+      (his_club, note) = if goal.is_own_goal {
+        (report.fixture.opponent_of(club), " og")
+      } else {
+        (club, "")
+      }
+
+      "{season.camps[his_club].players[goal.scorer].name} {goal.minute}'{note}"
+    })
     .join(", ")
 }
 
