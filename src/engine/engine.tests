@@ -484,3 +484,18 @@ test "a rolling ball is judged by where it crosses the line, at any speed and an
   expect distance(side.view(game.ball), spot) < 0.01
   expect game.possession == if is_goal and end < 0.0 { side } else { side.other() }
 }
+
+test "a defender who's between the spot and the goal leaves before a penalty is taken" {
+  var game = even_match(1, Style.two_banks.tactic(), Style.low_block.tactic())
+  game.runner(:away, 3).body.position = point(47.0, 0.0)
+  game.award(:home, :penalty, pitch.penalty_spot)
+  while game.play is :set_piece(_) { game.step() }
+  expect game.play is :shot(_) and not pitch.is_in_box(game.runner(:away, 3).body.position)
+}
+
+test "the keeper stays on his line for a penalty" {
+  var game = even_match(1, Style.two_banks.tactic(), Style.high_press.tactic())
+  game.award(:home, :penalty, pitch.penalty_spot)
+  while game.play is :set_piece(_) { game.step() }
+  expect distance(game.runner(:away, keeper).body.position, pitch.target_goal) < 1.0
+}
