@@ -499,3 +499,58 @@ test "the keeper stays on his line for a penalty" {
   while game.play is :set_piece(_) { game.step() }
   expect distance(game.runner(:away, keeper).body.position, pitch.target_goal) < 1.0
 }
+
+test "wherever play had got to, a penalty is between the taker and a keeper on his line" (
+  seed: Int,
+  home: Tactic,
+  away: Tactic,
+  ticks: u8,
+  side: Side,
+) {
+  set_time_limit(120s)
+  var game = even_match(seed, home, away)
+  for _ in 0..ticks { game.step() }
+  game.award(side, :penalty, side.view(pitch.penalty_spot))
+  while game.play is :set_piece(_) { game.step() }
+
+  picture = game.picture(side)
+  expect distance(picture.them[keeper].position, pitch.target_goal) < 0.1
+  expect picture.us.count(body => is_near_penalty(body.position)) == 1
+  expect picture.them.count(body => is_near_penalty(body.position)) == 1
+}
+
+fn is_near_penalty(spot: Point) -> Bool {
+  pitch.is_in_box(spot) or spot.x > 41.5 or distance(spot, pitch.penalty_spot) < 9.1
+}
+
+test "no restart is taken with one of the other side too near the ball" (
+  seed: Int,
+  home: Tactic,
+  away: Tactic,
+) {
+  set_time_limit(120s)
+  var game = even_match(seed, home, away)
+  while game.tick < half_ticks - 1 {
+    before = copy game.play
+    game.step()
+    if before is :set_piece(set_piece) and game.play is not :set_piece(_) {
+      picture = game.picture(game.possession)
+      expect reach.clearance(picture.them, picture.ball)
+        > if set_piece.kind is :throw_in { 1.99 } else { 9.14 }
+    }
+  }
+}
+
+test "a crowd round a free kick stands back, and stays on the pitch" (along: u8, across: u8) {
+  ball = point(-52.5 * fraction(along).abs(), each(34.0, -34.0, 34.0 * fraction(across)))
+  var game = even_match(1, Style.two_banks.tactic(), Style.two_banks.tactic())
+  game.award(:home, :free_kick, ball)
+  for slot in 0..side_size {
+    offset = point(F64(slot % 3 - 1), F64(slot / 3 - 1))
+    game.runner(:away, slot).body.position = pitch.inside(ball + offset, 0.0)
+  }
+
+  game.take_set_piece(SetPiece { kind: :free_kick, taker: 9, due: 0 })
+  expect game.picture(:home).them
+    .all(body => distance(body.position, ball) > 9.14 and pitch.is_in_play(body.position))
+}
