@@ -79,24 +79,13 @@ fn Match.put_out(edit self, culprit: Side, mistake: Mistake?) {
   }
 }
 
-// Sends the taker to the ball, and keeps the others as far off as the laws say.
+// Sends the taker to the ball, and the others only where the laws let them stand.
 fn Match.line_up(edit self, set_piece: SetPiece) {
   for side in Side.all {
     for slot in 0..side_size {
-      here = @runner(side, slot).body.position
-      var target = if set_piece.kind is :kick_off { here } else { @runner(side, slot).run.target }
-      if set_piece.kind is :penalty and slot != keeper {
-        spot = @possession.view(target)
-        target =
-          @possession.view(point(min(spot.x, pitch.half_length - pitch.box_depth - 1.0), spot.y))
-      }
-
-      if side != @possession
-          and slot != keeper
-          and distance(target, @ball) < set_piece.kind.distance {
-        target = pitch.inside(@ball + pitch.direction(@ball, here) * set_piece.kind.distance, 0.0)
-      }
-
+      runner = @runner(side, slot)
+      wanted = if set_piece.kind is :kick_off { runner.body.position } else { runner.run.target }
+      target = @lawful_spot(set_piece.kind, side, slot, wanted)
       @runner(side, slot).run = Run { target, effort: movement.jog }
     }
   }
@@ -104,7 +93,38 @@ fn Match.line_up(edit self, set_piece: SetPiece) {
   @runner(@possession, set_piece.taker).run = Run { target: @ball, effort: movement.stride }
 }
 
+// Where a player who wants to be at `wanted` may stand for a restart that he isn't taking.
+fn Match.lawful_spot(self, kind: Restart, side: Side, slot: Slot, wanted: Point) -> Point {
+  if kind is :penalty {
+    if side != @possession and slot == keeper { return @possession.view(pitch.target_goal) }
+    seen = @possession.view(wanted)
+    outside_box =
+      @possession.view(point(min(seen.x, pitch.half_length - pitch.box_depth - 1.0), seen.y))
+    return @stand_off(kind, outside_box, outside_box)
+  }
+
+  if side == @possession { return wanted }
+  @stand_off(kind, @runner(side, slot).body.position, wanted)
+}
+
+// If `wanted` is too near the ball, a player backs straight off from `here`, or toward his goal if
+// there's no room for that.
+fn Match.stand_off(self, kind: Restart, here: Point, wanted: Point) -> Point {
+  if distance(wanted, @ball) >= kind.distance { return wanted }
+  backed_off = @ball + pitch.direction(@ball, here) * kind.distance
+  if backed_off != @ball and pitch.is_in_play(backed_off) { return backed_off }
+  toward(@ball, @possession.view(pitch.target_goal), kind.distance)
+}
+
+// Play doesn't wait for stragglers, so the taker and anybody who's in the way are put in place.
 fn Match.take_set_piece(edit self, set_piece: SetPiece) {
+  for side in Side.all {
+    for slot in 0..side_size {
+      spot = @lawful_spot(set_piece.kind, side, slot, @runner(side, slot).body.position)
+      @runner(side, slot).body.position = spot
+    }
+  }
+
   @runner(@possession, set_piece.taker).body.position = @ball
   if set_piece.kind is :penalty {
     @thought = none
