@@ -554,3 +554,18 @@ test "a crowd round a free kick stands back, and stays on the pitch" (along: u8,
   expect game.picture(:home).them
     .all(body => distance(body.position, ball) > 9.14 and pitch.is_in_play(body.position))
 }
+
+// A shot of this side's is blocked at `spot`, as that side sees it.
+fn block_shot(edit game: Match, side: Side, spot: Point) {
+  (game.possession, game.ball) = (side, side.view(spot))
+  game.fly(Shot { shooter: 9, target: game.ball, outcome: :blocked })
+}
+
+test "a shot that's blocked over the goal line is a corner" {
+  var game = even_match(1, Style.two_banks.tactic(), Style.two_banks.tactic())
+  clear_the_way(edit game)
+  block_shot(edit game, :home, point(52.0, 10.0))
+  game.ball_velocity = point(3.0, 0.0)
+  while game.play is :loose(_) { game.step() }
+  expect game.possession is :home and game.play is :set_piece(SetPiece { kind: :corner, .. })
+}
