@@ -569,3 +569,37 @@ test "a shot that's blocked over the goal line is a corner" {
   while game.play is :loose(_) { game.step() }
   expect game.possession is :home and game.play is :set_piece(SetPiece { kind: :corner, .. })
 }
+
+test "a ball that goes out is given against the side that touched it last, however it did" (
+  seed: Int,
+  side: Side,
+  along: u8,
+) {
+  var game = even_match(seed, Style.two_banks.tactic(), Style.two_banks.tactic())
+  clear_the_way(edit game)
+  (spot, outward) = each(
+    (point(52.0 * fraction(along), 33.5), point(0.0, 1.0)),
+    (point(52.0, 19.0 + 14.0 * fraction(along)), point(1.0, 0.0)),
+  )
+  (game.possession, game.ball) = (side, side.view(spot))
+  how = each("pass", "poor touch", "block")
+  match how {
+    "pass" => game.pass(
+      9,
+      Option { action: :to_feet(8), target: spot + outward, chance: 50, gain: 0, risk: 0 },
+      game.picture(side),
+      :open_play,
+    )
+    "poor touch" => game.spill(9, pitch.center, :poor_touch)
+    else => block_shot(edit game, side, spot)
+  }
+
+  game.ball_velocity = side.view(outward * 10.0)
+  game.step()
+
+  is_ours = how == "block"
+  kind: Restart = if outward.y > 0.0 { :throw_in } else if is_ours { :corner } else { :goal_kick }
+  expect game.possession == if is_ours { side } else { side.other() }
+  expect game.play is :set_piece(set_piece) and set_piece.kind == kind
+  expect game.team(side).tally.losses.size == if is_ours { 0 } else { 1 }
+}
