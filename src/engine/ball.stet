@@ -26,6 +26,9 @@ pub data Flight {
   restart: Restart? = none,
 }
 
+// Whether it has come off a defender, who blocked a shot.
+fn Flight.is_rebound(self) -> Bool { @mistake is none }
+
 pub fn Match.is_ball_in_air(self) -> Bool { @play is :loose(flight) and @tick < flight.lands_at }
 
 // The play is what the player in this slot chose: a dribble, a shot, or a ball to that man and
@@ -246,7 +249,7 @@ fn Match.cross_line(edit self, flight: Flight) {
   is_in_net = @ball.y.abs() < pitch.half_goal_width and @tick > flight.lands_at
   is_own_net = side.view(@ball).x < 0.0
   if not is_in_net or not can_score(flight.restart, is_own_net) {
-    return @put_out(side, flight.mistake)
+    return @put_out(if flight.is_rebound() { side.other() } else { side }, flight.mistake)
   }
 
   scorer = @kicker_or(flight.meant_for)
