@@ -603,3 +603,36 @@ test "a ball that goes out is given against the side that touched it last, howev
   expect game.play is :set_piece(set_piece) and set_piece.kind == kind
   expect game.team(side).tally.losses.size == if is_ours { 0 } else { 1 }
 }
+
+// The home side's number 10 slot is alone behind the defense, and everybody else is on the center
+// spot.
+fn with_man_offside() -> Match {
+  var game = even_match(1, Style.two_banks.tactic(), Style.two_banks.tactic())
+  clear_the_way(edit game)
+  game.runner(:home, 10).body.position = point(40.0, 0.0)
+  game
+}
+
+// Whether he's given offside if the loose ball comes to him.
+fn is_flagged(take game: Match) -> Bool {
+  :loose(flight) = game.play else panic("the ball is loose")
+  _ = game.touch(:home, 10, point(40.0, 0.0), flight)
+  game.incidents.any(incident => incident.what == :offside(game.team(:home).id_at(10)))
+}
+
+test "a man can be offside from a keeper's ball, but not from a goal kick, throw-in or corner" {
+  kind = each(Restart.keepers_ball, :free_kick, :goal_kick, :throw_in, :corner)
+  var game = with_man_offside()
+  game.award(:home, kind, point(-45.0, 0.0))
+  game.take_set_piece(SetPiece { kind, taker: keeper, due: 0 })
+  expect is_flagged(game) == (kind is :keepers_ball | :free_kick)
+}
+
+test "a man who was offside when a shot was struck can't take the rebound" {
+  var game = with_man_offside()
+  game.shoot(9, 0.0)
+  game.runner(:home, 10).body.position = pitch.center
+  if edit game.play is :shot(shot) { shot.outcome = :blocked }
+  while game.play is :shot(_) { game.step() }
+  expect is_flagged(game)
+}
