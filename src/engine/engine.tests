@@ -636,3 +636,52 @@ test "a man who was offside when a shot was struck can't take the rebound" {
   while game.play is :shot(_) { game.step() }
   expect is_flagged(game)
 }
+
+// Those of the side in possession who are in the other half, and ahead of the ball and of all but
+// one opponent.
+fn standing_offside(game: Match, but: Slot) -> List<PlayerId> {
+  picture = game.picture(game.possession)
+  List
+    .filled_by(side_size, slot => slot)
+    .filter(slot => {
+      x = picture.us[slot].position.x
+      slot != but
+        and x > 0.0
+        and x > picture.ball.x
+        and picture.them.count(body => body.position.x >= x) < 2
+    })
+    .map(slot => game.team(game.possession).id_at(slot))
+}
+
+test "the flag goes up for a man who was offside when a team-mate played it, and nobody else" (
+  seed: Int,
+  home: Style,
+  away: Style,
+) {
+  set_time_limit(120s)
+  var game = even_match(seed, home.tactic(), away.tactic()), offenders = List<PlayerId>()
+  while game.tick < half_ticks - 1 {
+    (before, side, reported) = (copy game.play, game.possession, game.incidents.size)
+    game.step()
+    for incident in game.incidents[reported..] {
+      if incident.what is :offside(id) { expect offenders.has(id) }
+      if incident.what is :poor_touch(id) { expect not offenders.has(id) }
+    }
+
+    is_exempt = before is :set_piece(SetPiece { kind: :throw_in | :goal_kick | :corner, .. })
+    match game.play {
+      :at_feet(dribble) => if before is :loose(_) and game.possession == side {
+        expect not offenders.has(game.team(side).id_at(dribble.slot))
+      }
+      :shot(shot) => if before is not :shot(_) { offenders = standing_offside(game, shot.shooter) }
+      :loose(flight) if flight.kicked_at == game.tick and before is not :shot(_) => {
+        kicker = game.team(side).sheet.eleven.slot_of(game.kicker_or(0)) else panic("he's playing")
+        offenders = if is_exempt { [] } else { standing_offside(game, kicker) }
+        for slot in 0..side_size {
+          expect flight.offside[slot] == offenders.has(game.team(side).id_at(slot))
+        }
+      }
+      else => {}
+    }
+  }
+}
