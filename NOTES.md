@@ -26,6 +26,7 @@ None.
 - A player runs faster with the ball once he's past the last defender.
 - A loose ball that rolls between the posts is a goal, or an own goal, for whoever kicked it last. One that's still in the air goes over the bar. Nobody scores straight from a throw-in, or against himself straight from a dead ball.
 - There are offsides, fouls, penalties, corners, throw-ins and goal kicks, but no cards, injuries, home advantage or changes of ends.
+- A man is offside from any ball that a team-mate plays, including the keeper's and a blocked shot, but not from a goal kick, throw-in or corner.
 - A restart is taken after a few seconds, and anybody who's still too near is moved back. At a penalty, the keeper is on his line and all but the taker are outside the box.
 - Substitutions and changes of role take effect at once, without waiting for a stoppage.
 - A skipped match has no substitutions of mine unless the assistant is on. He acts in watched matches too.

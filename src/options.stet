@@ -30,6 +30,7 @@ const carry_directions: [Point; 6] = [
 pub table Allowance | can_carry: Bool | can_shoot: Bool | has_offside: Bool | range: F64 {
   open_play         | true            | true            | true              | 55.0
   free_kick         | false           | true            | true              | 55.0
+  from_the_hands    | false           | false           | true              | 60.0
   from_the_line     | false           | false           | false             | 60.0
   throw             | false           | false           | false             | 25.0
 }

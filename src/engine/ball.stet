@@ -13,6 +13,18 @@ const tackle_range = 1.7
 // `target` is where he's taking the ball, and `think_at` is when he next weighs his options.
 pub data Dribble { slot: Slot, target: Point, received_at: Tick, think_at: Tick }
 
+// By slot, who can't be the next to play the ball.
+pub type Offside = [Bool; side_size]
+
+const nobody_offside: Offside = [false; side_size]
+
+// Who's offside if the player in this slot plays the ball now.
+fn Match.offside_for(self, kicker: Slot) -> Offside {
+  picture = @picture(@possession)
+  line = picture.offside_line()
+  fixed.filled_by(slot => slot != kicker and picture.us[slot].position.x > line)
+}
+
 pub data Flight {
   kicked_at: Tick,
   // Until this tick the ball is in the air.
@@ -21,7 +33,7 @@ pub data Flight {
   meant_for: Slot,
   // What it counts as if the other side ends up with the ball. A rebound from a shot is no mistake.
   mistake: Mistake?,
-  offside: [Bool; side_size] = [false; side_size],
+  offside: Offside = nobody_offside,
   // The restart that it has come straight from, if any.
   restart: Restart? = none,
 }
@@ -110,7 +122,6 @@ fn Match.pass(edit self, slot: Slot, choice: Option, picture: Picture, allowance
 
   speed = if kick.is_lofted { kick.length / (F64(flight_ticks) * tick_seconds) } else { kick.speed }
 
-  line = picture.offside_line()
   @ball_velocity = side.view(pitch.direction(kick.from, kick.to) * speed)
   @runner(side, slot).recovers_at = @tick + 3
   @kicker = @team(side).id_at(slot)
@@ -121,7 +132,7 @@ fn Match.pass(edit self, slot: Slot, choice: Option, picture: Picture, allowance
     target: side.view(choice.target),
     meant_for: choice.action.receiver() else slot,
     mistake: :bad_pass,
-    offside: fixed.map(picture.us, body => allowance.has_offside and body.position.x > line),
+    offside: if allowance.has_offside { @offside_for(slot) } else { nobody_offside },
   })
 
   if choice.action.receiver() == keeper { @cue(:keeper_has_it) }
@@ -312,7 +323,7 @@ fn Match.touch(edit self, side: Side, slot: Slot, spot: Point, flight: Flight) -
     @report(side, :poor_touch(id))
     @kicker = id
     @runner(side, slot).recovers_at = @tick + 3
-    @spill(slot, @ball_velocity * 0.3 + @scatter(4.0), :poor_touch)
+    @spill(slot, @ball_velocity * 0.3 + @scatter(4.0), :poor_touch, @offside_for(slot))
     @cue(:poor_touch)
   } else {
     @gain_ball(side, slot, none)
@@ -323,8 +334,9 @@ fn Match.touch(edit self, side: Side, slot: Slot, spot: Point, flight: Flight) -
 }
 
 // The ball runs loose from a player, to nobody in particular.
-fn Match.spill(edit self, slot: Slot, velocity: Point, mistake: Mistake?) {
+fn Match.spill(edit self, slot: Slot, velocity: Point, mistake: Mistake?, offside: Offside) {
   @ball_velocity = velocity
   target = pitch.inside(@ball + velocity * 0.7, 0.0)
-  @play = :loose(Flight { kicked_at: @tick, lands_at: @tick, target, meant_for: slot, mistake })
+  @play =
+    :loose(Flight { kicked_at: @tick, lands_at: @tick, target, meant_for: slot, mistake, offside })
 }

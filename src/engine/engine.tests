@@ -462,6 +462,7 @@ test "a rolling ball is judged by where it crosses the line, at any speed and an
     9,
     side.view(pitch.direction(pitch.center, way) * (2.0 + F64(pace) / 10.0)),
     :poor_touch,
+    nobody_offside,
   )
   game.step()
 
@@ -590,7 +591,7 @@ test "a ball that goes out is given against the side that touched it last, howev
       game.picture(side),
       :open_play,
     )
-    "poor touch" => game.spill(9, pitch.center, :poor_touch)
+    "poor touch" => game.spill(9, pitch.center, :poor_touch, nobody_offside)
     else => block_shot(edit game, side, spot)
   }
 

@@ -9,7 +9,7 @@ pub table Restart | wait: Tick | allowance: Allowance | distance: F64 {
   kick_off        | 8          | :from_the_line       | 9.15
   throw_in        | 8          | :throw               | 2.0
   goal_kick       | 16         | :from_the_line       | 14.0
-  keepers_ball    | 10         | :from_the_line       | 9.15
+  keepers_ball    | 10         | :from_the_hands      | 9.15
   corner          | 20         | :from_the_line       | 9.15
   free_kick       | 12         | :free_kick           | 9.15
   penalty         | 20         | :free_kick           | 9.15

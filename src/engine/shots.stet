@@ -6,7 +6,8 @@ const celebration_ticks = 20
 
 pub type Outcome = scored | held | tipped_wide | off_target | blocked
 
-pub data Shot { shooter: Slot, target: Point, outcome: Outcome }
+// `offside` is for the rebound, if there is one.
+pub data Shot { shooter: Slot, target: Point, outcome: Outcome, offside: Offside = nobody_offside }
 
 // `chance` is the chance of scoring past an average keeper.
 fn Match.shoot(edit self, slot: Slot, chance: F64) {
@@ -38,7 +39,7 @@ fn Match.shoot(edit self, slot: Slot, chance: F64) {
 
   @runner(attack, slot).recovers_at = @tick + 4
   @runner(defense, keeper).run = Run { target: goal * 0.98 + post * 0.5, effort: movement.sprint }
-  @play = :shot(Shot { shooter: slot, target, outcome })
+  @play = :shot(Shot { shooter: slot, target, outcome, offside: @offside_for(slot) })
 }
 
 fn Match.fly(edit self, shot: Shot) {
@@ -63,7 +64,7 @@ fn Match.fly(edit self, shot: Shot) {
     }
     :blocked => {
       @report(attack, :blocked(shooter))
-      @spill(shot.shooter, attack.view(point(-7.0, 0.0)) + @scatter(6.0), none)
+      @spill(shot.shooter, attack.view(point(-7.0, 0.0)) + @scatter(6.0), none, shot.offside)
     }
   }
 }
