@@ -265,9 +265,10 @@ test "the user's side plays just as a rival's would, given the same substitution
 }
 
 // How many of a side's outfield players have just been sent somewhere that NOTES.md doesn't allow
-// them to go, leaving aside the press and the last ditch.
-fn strays(game: Match, side: Side, carrier: Slot) -> Int {
-  (picture, tactic) = (game.picture(side), game.team(side).tactic)
+// them to go, leaving aside the press, the last ditch and the chase. Zones slide with `focus`.
+fn strays(game: Match, side: Side, carrier: Slot?, focus: Point) -> Int {
+  picture = Picture { ..game.picture(side), ball: side.view(focus) }
+  tactic = game.team(side).tactic
   phase: tactics.Phase = if side == game.possession { :with_ball } else { :without_ball }
   var count = 0
   for slot in 1..side_size {
@@ -287,7 +288,9 @@ fn strays(game: Match, side: Side, carrier: Slot) -> Int {
       stays_onside or runs_in_behind
     } else {
       behind_ball = point(max(min(middle.x, picture.ball.x - 5.0), -48.5), middle.y)
-      zone.column == tactic.back_line() and distance(target, behind_ball) <= radius
+      stands_off = game.play is :set_piece(set_piece)
+        and (distance(target, picture.ball) - set_piece.kind.distance).abs() < 0.001
+      stands_off or (zone.column == tactic.back_line() and distance(target, behind_ball) <= radius)
     }
 
     if distance(target, middle) > radius and not is_excused { count += 1 }
@@ -305,16 +308,22 @@ test "in a real match, both sides are sent to their own zones" (
   var game = even_match(seed, home, away), checked = 0
   while game.tick < half_ticks {
     game.step()
-    :at_feet(dribble) = game.play else continue
+    (carrier, focus, chasers): (Slot?, Point, Int) = match game.play {
+      :at_feet(dribble) => (dribble.slot, game.ball, 0)
+      :loose(flight) if game.tick > flight.kicked_at + 1 => (none, flight.target, 1)
+      :set_piece(set_piece) if set_piece.kind is not :kick_off | :penalty =>
+        (set_piece.taker, game.ball, 0)
+      else => continue
+    }
 
     // The runs are planned again, so that they're for where the ball is now.
     game.plan_runs()
     checked += 1
-    expect strays(game, game.possession, dribble.slot) == 0
+    expect strays(game, game.possession, carrier, focus) <= chasers
     if game.tick % 2 != 0 { continue }
 
     defense = game.possession.other()
-    is_last_ditch = distance(defense.view(game.ball), pitch.own_goal) < 28.0
+    is_last_ditch = distance(defense.view(focus), pitch.own_goal) < 28.0
     hunters = if game.team(defense).is_pressing(game.tick) {
       4
     } else if is_last_ditch {
@@ -323,7 +332,7 @@ test "in a real match, both sides are sent to their own zones" (
       0
     }
 
-    expect strays(game, defense, dribble.slot) <= hunters
+    expect strays(game, defense, carrier, focus) <= hunters + chasers
   }
 
   expect checked > 0
