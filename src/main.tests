@@ -121,3 +121,23 @@ test "it says so if there's no terminal" with scenarios {
     expect result.exit_code == 1 and result.stderr.contains("can't use the terminal")
   })
 }
+
+fn saved_app() -> App {
+  save.decode(read_file_bytes(save_path) else []) else panic("there's a save")
+}
+
+test "a seed counts after a run that quit before choosing a club" with scenarios {
+  scenarios.run(main, autostart: false, () => {
+    first = start_command("--data game", has_terminal: true)
+    first.type_text("q")
+    expect first.wait_for_exit(1s) == 0
+
+    second = start_game()
+    second.type_text("\rq")
+    expect second.wait_for_exit(1s) == 0
+    var wanted = App.new(5)
+    wanted.press(:enter)
+    is_from_seed = saved_app() == wanted
+    expect is_from_seed
+  })
+}
