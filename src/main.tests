@@ -141,3 +141,26 @@ test "a seed counts after a run that quit before choosing a club" with scenarios
     expect is_from_seed
   })
 }
+
+test "whatever the last run left, a seed makes the next season and replaces none" with scenarios {
+  set_time_limit(120s)
+  scenarios.run(main, autostart: false, () => {
+    first = start_command("--data game --seed 4", has_terminal: true)
+    first.type_text(each("", "\x1b[B", "\r", "\rN", "\rNy", "\rNy\r") + "q")
+    expect first.wait_for_exit(1s) == 0
+    left = saved_app()
+
+    seed: u64? = each(some(u64(5)), none)
+    option = if seed is some(number) { " --seed {number}" } else { "" }
+    second = start_command("--data game{option}", has_terminal: true)
+    second.type_text("q")
+    expect second.wait_for_exit(1s) == 0
+
+    is_right = match (left, seed) {
+      (:choosing(_, club), some(number)) => saved_app() == :choosing(number, club)
+      else => saved_app() == left
+    }
+
+    expect is_right
+  })
+}
