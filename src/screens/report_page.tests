@@ -1,4 +1,5 @@
 import /src/engine/engine { Incident }
+import /src/tactics { Tactic, Zone }
 import /src/tally { Goal }
 import ./commentary
 
@@ -21,4 +22,16 @@ test "the report and the commentary put an own goal down to the other side's man
 
   incident = Incident { tick: 0, side: :home, what: :own_goal(3) }
   expect commentary.describe(game, report.fixture, incident).contains("{name} puts it in his own")
+}
+
+test "after a rout, the report doesn't pass off some of the scorers as all of them" {
+  var season = Season.new(1, 0), frame = Frame.new((80, 22))
+  season.set_tactic(Tactic { ..season.tactic(), zones: [[Zone { column: 11, lane: 0 }; 11]; 2] })
+  season.finish_round()
+  draw(edit frame, paint.whole(frame), season)
+
+  (scored, conceded) = season.reports_of(0)[0].score().seen_by(0)
+  expect conceded > 6
+  listed = frame.text().count("' ") + frame.text().count("',") + frame.text().count("'\n")
+  expect listed == scored + conceded or frame.text().contains("…")
 }
