@@ -98,3 +98,15 @@ pub fn ordinal(place: Int) -> Text {
 }
 
 expect rgb(0, 100, 200).mix(rgb(100, 100, 100), 0.25) == rgb(25, 100, 175)
+
+test "a paragraph is shown whole, or ends in an ellipsis" (words: u8, width: u8, height: u8) {
+  (columns, rows) = (8 + Int(width) % 40, 1 + Int(height) % 6)
+  text = List.filled_by(words % 40, at => "w{at * at}").join(" ")
+  var frame = Frame.new((columns, rows))
+  var area = whole(frame)
+  area.paragraph(edit frame, text)
+
+  shown = frame.text().words().list().join(" ")
+  expect shown == text
+    or (shown.strip_suffix("…") is some(start) and text.starts_with(start.trim_end()))
+}
