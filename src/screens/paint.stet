@@ -78,10 +78,14 @@ pub fn Area.write(edit self, edit frame: Frame, text: Str, style: Style = plain)
 
 pub fn Area.skip_row(edit self) { (@top, @rows) = (@top + 1, @rows - 1) }
 
-// Like `write`, but wraps the text over as many rows as it needs.
+// Like `write`, but wraps the text over as many rows as it needs. If there are too few, the last
+// ends in an ellipsis.
 pub fn Area.paragraph(edit self, edit frame: Frame, text: Str, style: Style = plain) {
-  for row in tui.wrap([tui.Run { text }], max(@columns, 1)) {
-    @write(edit frame, row.map(run => run.text).join("").trim_end(), style)
+  lines =
+    tui.wrap([tui.Run { text }], max(@columns, 1)).map(row => row.map(run => run.text).join(""))
+  for at, line in lines {
+    shown = if @rows == 1 { lines[at..].join("") } else { line }
+    @write(edit frame, shown.trim_end(), style)
   }
 }
 
