@@ -112,10 +112,25 @@ spec fn is_same_moment(after: Season, before: Season) -> Bool {
   identical(after.rounds, before.rounds) and after.live?.tick == before.live?.tick
 }
 
+// Nor does it touch a rival's plans, anybody's abilities or legs, or a match's score and figures.
+spec fn is_fair_order(after: Season, before: Season) -> Bool {
+  every club in 0..club_count {
+    identical(after.camps[club].players, before.camps[club].players)
+      and (club == before.user or identical(after.camps[club], before.camps[club]))
+  }
+    and if before.live is some(was) {
+      after.live is some(game) and every at in 0..2 {
+        identical(game.teams[at].tally, was.teams[at].tally)
+          and identical(game.teams[at].players, was.teams[at].players)
+          and identical(game.teams[at].energy, was.teams[at].energy)
+      }
+    }
+}
+
 // What a key may do to the season. Most only look, and leave it as it was.
 spec fn Career.allows(self, key: Key, after: Season) -> Bool {
   identical(after, @season)
-    or (@is_order(key) and is_same_moment(after, @season))
+    or (@is_order(key) and is_same_moment(after, @season) and is_fair_order(after, @season))
     or (@plays_on(key) and identical(after.course(), @season.course()))
     or (@may_end_round(key) and is_a_round_on(after, @season))
 }

@@ -64,6 +64,9 @@ pub fn fitness_after_rest(at_full_time: Percent, stamina: Rating) -> Percent {
   // Rest always helps a tired player.
   claim result > at_full_time or result == 100
 
+  // One week never brings back a player who has lost a quarter of his legs.
+  claim at_full_time > 75 or result < 100
+
   min(at_full_time + 8 + stamina / 2 + (100 - at_full_time) / 4, 100)
 }
 

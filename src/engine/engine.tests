@@ -17,6 +17,8 @@ test "any two tactics play a whole match, and the ball is never lost or stuck" (
     expect game.ball.x.abs() < 60.0 and game.ball.y.abs() < 40.0
   }
 
+  // The proofs take `is_over` on trust, so this is what says that a match lasts 90 minutes.
+  expect game.tick >= 90 * 60 and game.incidents.count(incident => incident.what is :half_time) == 1
   for side in Side.all {
     expect game.goals(side)
       == game.incidents.count(incident => incident.side == side and incident.what.is_goal())
