@@ -1,7 +1,12 @@
 # Notes
 
 ## Open questions
-None.
+1. **May a tactic that takes a long search to find beat all six styles?** This one does, between equal squads. It goes 1398-1110 against the 3-2-5 over 4,000 matches, and wins over three for every two that it loses against each of the others. It's far from any style, so it breaks none of the points under rule 4, and only a studious coach's copy is its match. The alternative is to add or redraw a style to hold it, though another search may then find the next.
+   - It passes direct, and presses on a back pass and a pass out wide. Its zones are written as in src/styles.stet.
+   - With the ball: `2:3f 4:2n 4:7t 1:1t 1:5f 1:4n 2:2n 1:4n 4:4n 8:5t 3:3n`
+   - Without it: `1:4t 4:1n 6:3f 2:4t 2:5n 2:7t 3:3n 3:5n 2:4t 9:4f 4:4n`
+2. **Should a match wait while the terminal is too small to show it?** Today it plays on, and keys still act. The alternative is to pause it, and take no key but `q`.
+3. **Should the scout follow a change of shape during a match?** Today the Opponents page shows how they started, and only the commentary tells of a change.
 
 ## Rules that must always hold
 1. **Watching changes nothing.** Every score in the league comes from the same simulation. If I give the same orders, a match ends the same whether I watch it, pause it or skip it. My side has no hidden handicap, even if its tactic is home-made or winning.
@@ -28,7 +33,8 @@ None.
 - There are offsides, fouls, penalties, corners, throw-ins and goal kicks, but no cards, injuries, home advantage or changes of ends.
 - A man is offside from any ball that a team-mate plays, including the keeper's and a blocked shot, but not from a goal kick, throw-in or corner.
 - A restart is taken after a few seconds, and anybody who's still too near is moved back. At a penalty, the keeper is on his line and all but the taker are outside the box.
-- Substitutions and changes of role take effect at once, without waiting for a stoppage.
+- At a kick-off both sides stand in their shape without the ball, pressed into their own half. The man who takes a restart may be the next to play the ball.
+- Substitutions and changes of role take effect at once, without waiting for a stoppage. A player takes over where the other stood, even on the ball.
 - A skipped match has no substitutions of mine unless the assistant is on. He acts in watched matches too.
 - A tactic that's changed in a match is kept for the next one. A substitution isn't.
 - A match pauses at half time, when another page is opened, and when a saved game is resumed. Leaving it at full time ends the round.
@@ -37,4 +43,5 @@ None.
 - Ties in the table go by goal difference, then goals scored, then the alphabet.
 - A stubborn coach never changes shape. A restless one reacts to the score from the 55th minute, and a studious one from the 75th. A studious coach also counters the tactic that his opponent ended its last match with, or copies it if it's home-made and the club has won twice running.
 - If a style has been redrawn since a season was saved, my copy keeps its zones and counts as home-made. A rival plays his old copy for the round that was saved, when the scout calls it a borrowed shape, and the new one after that.
+- `--seed` counts until a club has been chosen, and is ignored once there's a season.
 - A kill or a power cut can lose the last three seconds. Only one run can have a season open, and a damaged save is refused and left alone.
