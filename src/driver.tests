@@ -16,10 +16,12 @@ pub fn start(size: (Int, Int) = (80, 24), seed: u64 = 1) -> Driver {
   Driver { app: App.new(seed), session: ui.Session.new(size) }
 }
 
-// Starts as the coach of the first club.
-pub fn coaching(size: (Int, Int) = (80, 24), seed: u64 = 1) -> Driver {
+pub const cinder_vale = 2
+
+// Starts as the coach of a club, which is the first unless another is named.
+pub fn coaching(size: (Int, Int) = (80, 24), seed: u64 = 1, club: Int = 0) -> Driver {
   var driver = start(size, seed)
-  driver.press("\r")
+  driver.press(down.repeat(club) + "\r")
   driver
 }
 

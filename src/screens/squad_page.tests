@@ -1,4 +1,5 @@
 import /src/driver { down }
+import /src/pitch
 
 // The keys that exchange the players in two rows, starting and ending at the top row.
 fn exchange(first: Int, second: Int) -> Text {
@@ -43,4 +44,53 @@ test "the assistant makes substitutions in a skipped match only if he's asked to
   alone.press("sxy")
   helped.press("saxy")
   expect alone.career().season.rounds != helped.career().season.rounds
+}
+
+// Exchanges two players on the Squad page, by their numbers, and goes back to the match.
+fn exchange_shirts(edit user: driver.Driver, first: Int, second: Int) {
+  user.press("s")
+  for shirt in [first, second] {
+    row = roster.order(user.career().season).find(shirt - 1) else panic("everybody is listed")
+    user.press(down.repeat((row - user.career().roster.row).floor_mod(18)) + "\r")
+  }
+
+  user.press("k")
+}
+
+// In this match 8 Joranu is on the ball, and 11 Ingsen is upfield.
+fn with_joranu_on_the_ball() -> driver.Driver {
+  var user = driver.coaching(seed: 11, club: driver.cinder_vale)
+  user.press("k " + "n".repeat(12))
+  user
+}
+
+fn place_of(user: driver.Driver, shirt: Int) -> pitch.Point {
+  ours = user.game().team(user.career().season.user_side())
+  slot = ours.sheet.eleven.slot_of(shirt - 1) else panic("he's playing")
+  ours.runners[slot].body.position
+}
+
+test "two players who swap roles stay where they are, and the same man is on the ball" {
+  var user = with_joranu_on_the_ball()
+  before = user.screen()
+  expect before.contains("8 Joranu weighed") and place_of(user, 8) == user.game().ball
+
+  exchange_shirts(edit user, 8, 11)
+  expect place_of(user, 8) == user.game().ball
+  expect user.screen() == before
+
+  user.press("s")
+  expect user.screen().contains("MF right 11 Ingsen")
+    and user.screen().contains("5 substitutions left")
+}
+
+test "a substitute takes over where the other stood" {
+  var user = with_joranu_on_the_ball()
+  spot = place_of(user, 8)
+  exchange_shirts(edit user, 8, 9)
+  expect place_of(user, 9) == spot
+
+  user.press("s")
+  expect user.screen().contains("MF right  9 Lomov")
+    and user.screen().contains("4 substitutions left")
 }
