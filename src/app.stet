@@ -112,14 +112,15 @@ spec fn is_same_moment(after: Season, before: Season) -> Bool {
   identical(after.rounds, before.rounds) and after.live?.tick == before.live?.tick
 }
 
-// Nor does it touch a rival's plans, anybody's abilities or legs, or a match's score and figures.
+// Nor does it touch a rival's plans, anybody's abilities or legs, or a match's score and figures,
+// or move a player or the ball.
 spec fn is_fair_order(after: Season, before: Season) -> Bool {
   every club in 0..club_count {
     identical(after.camps[club].players, before.camps[club].players)
       and (club == before.user or identical(after.camps[club], before.camps[club]))
   }
     and if before.live is some(was) {
-      after.live is some(game) and every at in 0..2 {
+      after.live is some(game) and game.stands_as(was) and every at in 0..2 {
         identical(game.teams[at].tally, was.teams[at].tally)
           and identical(game.teams[at].players, was.teams[at].players)
           and identical(game.teams[at].energy, was.teams[at].energy)

@@ -22,8 +22,41 @@ pub fn Match.set_tactic(edit self, side: Side, tactic: tactics.Tactic) {
 
 pub fn Match.set_bench(edit self, side: Side, bench: Bench) { @benches[Int(side)] = bench }
 
+spec type Part = takes_restart | has_ball | awaits_ball | has_shot | bystander
+
+// What the man in this slot has to do with the ball, and whether he's offside.
+spec fn Match.part_of(self, at: Int, slot: Slot) -> (Part, Bool) {
+  if at != Int(@possession) { return (:bystander, false) }
+  (part, man, offside): (Part, Slot, Offside) = match @play {
+    :set_piece(set_piece) => (:takes_restart, set_piece.taker, nobody_offside)
+    :at_feet(dribble) => (:has_ball, dribble.slot, nobody_offside)
+    :loose(flight) => (:awaits_ball, flight.meant_for, flight.offside)
+    :shot(shot) => (:has_shot, shot.shooter, shot.offside)
+    :celebration(_) | :full_time => return (:bystander, false)
+  }
+
+  (if man == slot { part } else { :bystander }, offside[slot])
+}
+
+// The ball and every player are where they were, and each has the same part in the play. A
+// substitute has those of the man whose slot he took.
+pub spec fn Match.stands_as(self, before: Match) -> Bool {
+  identical((@ball, @ball_velocity), (before.ball, before.ball_velocity))
+    and @possession == before.possession
+    and every at in 0..2, slot in 0..side_size, was in 0..side_size {
+      (player, eleven) = (@teams[at].id_at(slot), before.teams[at].sheet.eleven.players)
+      if eleven[was] == player or (was == slot and not eleven.has(player)) {
+        identical(@teams[at].runners[slot].body, before.teams[at].runners[was].body)
+          and @teams[at].runners[slot].recovers_at == before.teams[at].runners[was].recovers_at
+          and @part_of(at, slot) == before.part_of(at, was)
+      }
+    }
+}
+
 // Brings a substitute on at once, where the other player stood, or has two players change roles.
 pub fn Match.put_player(edit self, side: Side, slot: Slot, player: PlayerId) {
+  claim @stands_as(old self)
+
   leaving = @team(side).id_at(slot)
   is_substitution = @team(side).sheet.is_on_bench(player)
   @teams[Int(side)].sheet.put(slot, player)

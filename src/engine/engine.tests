@@ -697,3 +697,44 @@ test "the flag goes up for a man who was offside when a team-mate played it, and
     }
   }
 }
+
+fn swap_roles(edit game: Match, side: Side, first: Slot, second: Slot) {
+  game.put_player(side, first, game.team(side).id_at(second))
+}
+
+// The slot of the man who has the ball, or is about to.
+fn on_the_ball(game: Match) -> Slot {
+  match game.play {
+    :set_piece(set_piece) => set_piece.taker
+    :at_feet(dribble) => dribble.slot
+    :loose(flight) => flight.meant_for
+    :shot(shot) => shot.shooter
+    :celebration(_) | :full_time => keeper
+  }
+}
+
+test "a swap that's undone at once changes nothing, at any moment of a match" (
+  seed: Int,
+  home: Style,
+  away: Style,
+) {
+  set_time_limit(120s)
+  var game = even_match(seed, home.tactic(), away.tactic()), rng = random.new(seed)
+  while game.tick < half_ticks {
+    game.step()
+    var meddled = copy game
+    side = Side.all[rng.below(2)]
+    first = if rng.below(2) == 0 { on_the_ball(game) } else { rng.below(side_size) }
+    second = rng.below(side_size)
+    for _ in 0..2 { swap_roles(edit meddled, side, first, second) }
+    is_unchanged = meddled == game
+    expect is_unchanged
+  }
+}
+
+test "a man who was offside still is after a swap, and the other still isn't" {
+  var game = with_man_offside()
+  game.spill(9, pitch.center, :poor_touch, game.offside_for(9))
+  swap_roles(edit game, :home, 10, 4)
+  expect game.play is :loose(flight) and flight.offside[4] and not flight.offside[10]
+}

@@ -94,3 +94,19 @@ test "a substitute takes over where the other stood" {
   expect user.screen().contains("MF right  9 Lomov")
     and user.screen().contains("4 substitutions left")
 }
+
+test "no swap changes the match page, even where numbers crowd each other" (seed: u64, ticks: u8) {
+  set_time_limit(120s)
+  var user = driver.coaching(seed: seed)
+  user.press("k ")
+  if edit user.app is :coaching(career) {
+    for _ in 0..4 * Int(ticks) { career.season.step() }
+  }
+
+  before = user.screen()
+  starters = user.career().season.eleven().players
+  for slot in 0..5 {
+    exchange_shirts(edit user, starters[slot] + 1, starters[10 - slot] + 1)
+    expect user.screen() == before
+  }
+}
