@@ -20,6 +20,7 @@
 5. **My orders count.** Players keep to the zones that I set, and only the triggers that I chose set off the press. Each of those does set it off, unless we're pressing already.
 6. **The league is fair.** Every club meets every other once at home and once away, and the table adds up.
 7. **Nobody cheats on team sheets.** A side has eleven different players and five substitutions, and a player who has come off stays off.
+8. **Swapping two players' roles never moves a player or the ball,** or changes who has it.
 
 ## Other rules
 - Zones are set for a ball on the center spot, and slide with it. Without the ball the team stands a tenth narrower than it's drawn, and narrower still near its own goal. The keeper's stays in front of his goal.
@@ -32,9 +33,10 @@
 - A loose ball that rolls between the posts is a goal, or an own goal, for whoever kicked it last. One that's still in the air goes over the bar. Nobody scores straight from a throw-in, or against himself straight from a dead ball.
 - There are offsides, fouls, penalties, corners, throw-ins and goal kicks, but no cards, injuries, home advantage or changes of ends.
 - A man is offside from any ball that a team-mate plays, including the keeper's and a blocked shot, but not from a goal kick, throw-in or corner.
-- A restart is taken after a few seconds, and anybody who's still too near is moved back. At a penalty, the keeper is on his line and all but the taker are outside the box.
+- A restart is taken after a few seconds. The taker is then put on the ball, however far off he is, and anybody who's still too near is moved back. At a penalty, the keeper is on his line and all but the taker are outside the box.
 - At a kick-off both sides stand in their shape without the ball, pressed into their own half. The man who takes a restart may be the next to play the ball.
-- Substitutions and changes of role take effect at once, without waiting for a stoppage. A player takes over where the other stood, even on the ball.
+- Substitutions and changes of role take effect at once, without waiting for a stoppage. A substitute takes over where the other stood, even on the ball.
+- Two players who swap roles swap only their orders. Each stays where he is, even the keeper, and runs to his new zone when play goes on. The same man has the ball, takes a restart that's been given, is offside, or has a pass on its way to him.
 - A skipped match has no substitutions of mine unless the assistant is on. He acts in watched matches too.
 - A tactic that's changed in a match is kept for the next one. A substitution isn't.
 - A match pauses at half time, when another page is opened, and when a saved game is resumed. Leaving it at full time ends the round.

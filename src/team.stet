@@ -49,6 +49,12 @@ pub fn Team.id_at(self, slot: Slot) -> PlayerId { @sheet.eleven.players[slot] }
 
 pub fn Team.player_at(self, slot: Slot) -> read Player { @players[@id_at(slot)] }
 
+// Two players have changed slots. Each takes his body with him, and is given the other's run.
+pub fn Team.swap_bodies(edit self, a: Slot, b: Slot) {
+  (@runners[a], @runners[b]) =
+    (Runner { ..@runners[b], run: @runners[a].run }, Runner { ..@runners[a], run: @runners[b].run })
+}
+
 pub fn Team.fitness(self, player: PlayerId) -> Percent {
   (@energy[player] * 100.0).round().to_int_clamped(0, 100)
 }

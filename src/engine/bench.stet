@@ -53,14 +53,41 @@ pub spec fn Match.stands_as(self, before: Match) -> Bool {
     }
 }
 
-// Brings a substitute on at once, where the other player stood, or has two players change roles.
+// Brings a substitute on at once, where the other player stood, or has two players change roles
+// where they stand.
 pub fn Match.put_player(edit self, side: Side, slot: Slot, player: PlayerId) {
   claim @stands_as(old self)
 
   leaving = @team(side).id_at(slot)
-  is_substitution = @team(side).sheet.is_on_bench(player)
+  former_slot = @team(side).sheet.eleven.slot_of(player)
   @teams[Int(side)].sheet.put(slot, player)
-  if is_substitution { @report(side, :substitution(player, leaving)) }
+  if former_slot is some(other) {
+    @teams[Int(side)].swap_bodies(slot, other)
+    if side == @possession { @play.swap_slots(slot, other) }
+  } else {
+    @report(side, :substitution(player, leaving))
+  }
+}
+
+// Two men have changed slots, and the play goes on being about the same men.
+fn Play.swap_slots(edit self, a: Slot, b: Slot) {
+  match edit self {
+    :set_piece(set_piece) => set_piece.taker = swapped(set_piece.taker, a, b)
+    :at_feet(dribble) => dribble.slot = swapped(dribble.slot, a, b)
+    :loose(flight) => {
+      flight.meant_for = swapped(flight.meant_for, a, b)
+      flight.offside.swap(a, b)
+    }
+    :shot(shot) => {
+      shot.shooter = swapped(shot.shooter, a, b)
+      shot.offside.swap(a, b)
+    }
+    :celebration(_) | :full_time => {}
+  }
+}
+
+fn swapped(slot: Slot, a: Slot, b: Slot) -> Slot {
+  if slot == a { b } else if slot == b { a } else { slot }
 }
 
 // Every few minutes, each bench that the program runs takes stock.

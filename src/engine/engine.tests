@@ -738,3 +738,22 @@ test "a man who was offside still is after a swap, and the other still isn't" {
   swap_roles(edit game, :home, 10, 4)
   expect game.play is :loose(flight) and flight.offside[4] and not flight.offside[10]
 }
+
+test "a keeper and a forward who swap roles run to their new zones, and don't leap there" {
+  var game = even_match(1, Style.long_ball.tactic(), Style.two_banks.tactic())
+  while game.play is not :at_feet(_) or game.picture(:home).us[9].position.x < 20.0 { game.step() }
+  before = game.picture(:home).us
+  swap_roles(edit game, :home, keeper, 9)
+  expect game.picture(:home).us[keeper] == before[9] and game.picture(:home).us[9] == before[keeper]
+
+  for _ in 0..20 {
+    was = game.picture(:home).us
+    game.step()
+    expect [keeper, 9].all(
+      slot => distance(game.picture(:home).us[slot].position, was[slot].position) < 2.0
+    )
+  }
+
+  expect game.picture(:home).us[keeper].position.x < before[9].position.x - 10.0
+  expect game.picture(:home).us[9].position.x > before[keeper].position.x + 10.0
+}

@@ -56,9 +56,11 @@ pub fn draw_players(edit turf: Turf, game: Match, us: Side) {
       ink(number, their_color, bold: true)
     }
 
-    for slot in 0..tactics.side_size {
-      body = if side == us { picture.us[slot] } else { picture.them[slot] }
-      turf.label(body.position, shirt_number(team.id_at(slot)), style)
+    // A number moves aside for those that are drawn before it, so the order mustn't go by role.
+    bodies = if side == us { picture.us } else { picture.them }
+    men = List.filled_by(tactics.side_size, slot => (bodies[slot].position, team.id_at(slot)))
+    for (spot, player) in men.sorted_by(((at, id)) => (at.x, at.y, id)) {
+      turf.label(spot, shirt_number(player), style)
     }
   }
 }
