@@ -50,3 +50,9 @@ pub fn Driver.wait(edit self, time: Duration) {
 }
 
 pub fn Driver.game(self) -> Match { @career().season.live else panic("no match is on") }
+
+// Plays some ticks of the match, without the timer or the drawing.
+pub fn Driver.play(edit self, ticks: Int) {
+  :coaching(career) = edit @app else panic("no club has been chosen")
+  for _ in 0..ticks { career.season.step() }
+}

@@ -29,3 +29,29 @@ test "all of the notes fit on a small screen, all season long" {
     }
   }
 }
+
+// Cinder Vale's first match, against Foxhollow, just after they've gone to a low block.
+fn after_their_switch() -> driver.Driver {
+  for seed in 0..20 {
+    var user = driver.coaching(seed: u64(seed), club: driver.cinder_vale)
+    user.press("k ")
+    while not user.game().is_over() {
+      user.play(60)
+      if user.game().incidents.any(incident => incident.what == :new_style(:low_block)) {
+        return user
+      }
+    }
+  }
+
+  panic("they lead late in some match")
+}
+
+test "the scout follows my opponents' change of shape" {
+  set_time_limit(120s)
+  var user = after_their_switch()
+  user.press("o")
+  page = user.screen()
+  expect page.contains("Foxhollow Town, your opponents")
+  expect page.contains("Plan   5-4-1 low block") and page.contains("Press  Never.")
+  expect page.contains("Try    3-2-5 possession")
+}

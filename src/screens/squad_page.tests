@@ -99,10 +99,7 @@ test "no swap changes the match page, even where numbers crowd each other" (seed
   set_time_limit(120s)
   var user = driver.coaching(seed: seed)
   user.press("k ")
-  if edit user.app is :coaching(career) {
-    for _ in 0..4 * Int(ticks) { career.season.step() }
-  }
-
+  user.play(4 * Int(ticks))
   before = user.screen()
   starters = user.career().season.eleven().players
   for slot in 0..5 {
