@@ -1,4 +1,6 @@
 import /src/driver { right }
+import /src/styles
+import /src/team { Team }
 
 test "the scout starts with the next opponents, and visits every rival but not us" {
   var user = driver.coaching()
@@ -54,4 +56,71 @@ test "the scout follows my opponents' change of shape" {
   expect page.contains("Foxhollow Town, your opponents")
   expect page.contains("Plan   5-4-1 low block") and page.contains("Press  Never.")
   expect page.contains("Try    3-2-5 possession")
+}
+
+// The pitch that the page has at 80 by 24 is in its first 38 columns, and the notes in the rest.
+fn pitch_of(screen: Str) -> List<Text> {
+  screen.lines()[2..23]
+    .map(line => line.char_list().first_items(38).map(glyph => "{glyph}").join(""))
+}
+
+fn notes_of(screen: Str) -> Text {
+  screen.lines()[1..23]
+    .map(line => line.pad_end(80).char_list()[38..].map(glyph => "{glyph}").join(""))
+    .join(" ")
+    .words()
+    .list()
+    .join(" ")
+}
+
+// The pitch with a side's men in their zones.
+fn drawn(side: Team, phase: Phase) -> List<Text> {
+  var frame = Frame.new((80, 24)), turf = Turf.new(Area { left: 0, top: 2, columns: 38, rows: 21 })
+  for slot in 0..tactics.side_size {
+    turf.label(-side.tactic.zone(phase, slot).middle(), arena.shirt_number(side.id_at(slot)), faint)
+  }
+
+  turf.draw(edit frame)
+  pitch_of(frame.text() + "\n.")
+}
+
+test "at any moment of a match, the page shows my opponents as they are, and no other club changes" (
+  seed: u64,
+  club: ClubId,
+  minutes_left: u8,
+) {
+  set_time_limit(120s)
+  var user = driver.coaching(seed: seed, club: club)
+  var before = driver.coaching(seed: seed, club: club)
+  user.press("k ")
+  user.play(60 * (89 - minutes_left % 90))
+  user.press("o")
+  before.press("o")
+
+  them = user.game().team(user.career().season.user_side().other())
+  style = styles.exactly(them.tactic) else panic("rivals play styles in the first round")
+  text = notes_of(user.screen())
+  (answer, reason) = styles.nemesis(style)
+  expect text.contains("Plan {style.title},") and text.ends_with("Try {answer.title}. {reason}")
+  expect text.contains("Press Never.") == not them.tactic.triggers.has(true)
+
+  tired = them.sheet.eleven.players.count(id => them.fitness(id) < 85)
+  expect if tired == 0 { not text.contains("tired") } else { text.contains("have {tired} tired") }
+  expect text.count("No. ") == 2
+  for mention in text.split_text("No. ").list()[1..] {
+    shirt = mention.cut(' ').0.to_int() else panic("a number follows")
+    expect them.sheet.eleven.players.has(shirt - 1)
+  }
+
+  expect pitch_of(user.screen()) == drawn(them, :without_ball)
+  user.press("b")
+  before.press("b")
+  expect pitch_of(user.screen()) == drawn(them, :with_ball)
+
+  // The first row has the tabs, which say whether a match is on.
+  for _ in 0..6 {
+    user.press(right)
+    before.press(right)
+    expect user.screen().lines()[1..] == before.screen().lines()[1..]
+  }
 }
