@@ -6,7 +6,6 @@
    - With the ball: `2:3f 4:2n 4:7t 1:1t 1:5f 1:4n 2:2n 1:4n 4:4n 8:5t 3:3n`
    - Without it: `1:4t 4:1n 6:3f 2:4t 2:5n 2:7t 3:3n 3:5n 2:4t 9:4f 4:4n`
 2. **Should a match wait while the terminal is too small to show it?** Today it plays on, and keys still act. The alternative is to pause it, and take no key but `q`.
-3. **Should the scout follow a change of shape during a match?** Today the Opponents page shows how they started, and only the commentary tells of a change.
 
 ## Rules that must always hold
 1. **Watching changes nothing.** Every score in the league comes from the same simulation. If I give the same orders, a match ends the same whether I watch it, pause it or skip it. My side has no hidden handicap, even if its tactic is home-made or winning.
@@ -44,6 +43,7 @@
 - A week restores only part of what a hard match takes from a player's legs.
 - Ties in the table go by goal difference, then goals scored, then the alphabet.
 - A stubborn coach never changes shape. A restless one reacts to the score from the 55th minute, and a studious one from the 75th. A studious coach also counters the tactic that his opponent ended its last match with, or copies it if it's home-made and the club has won twice running.
+- During a match, the Opponents page shows my opponents as they are now: their shape, plan and press, the men on the pitch and their legs, and what to try against that. A substitute counts as a starter there. Goals and losses are those of finished matches.
 - If a style has been redrawn since a season was saved, my copy keeps its zones and counts as home-made. A rival plays his old copy for the round that was saved, when the scout calls it a borrowed shape, and the new one after that.
 - `--seed` counts until a club has been chosen, and is ignored once there's a season.
 - A kill or a power cut can lose the last three seconds. Only one run can have a season open, and a damaged save is refused and left alone.

@@ -14,7 +14,7 @@ const weary = 85
 pub data Note { topic: Text, text: Text }
 
 pub fn notes(season: Season, club: ClubId) -> List<Note> {
-  camp = season.camps[club]
+  camp = season.camp_now(club)
   profile = clubs.all[club]
   var found: List<Note> = [
     Note { topic: "Coach", text: "{profile.coach} {profile.temperament.habit}." },

@@ -158,6 +158,18 @@ pub fn Season.goals_by_player(self, club: ClubId) -> [Int; squad.squad_size] {
   goals
 }
 
+// A club as it is now. If it's in the user's match, that's its tactic, men and legs on the pitch.
+pub fn Season.camp_now(self, club: ClubId) -> Camp {
+  var camp = copy @camps[club]
+  if @live is some(game) and @next_fixture() is some(fixture) and fixture.involves(club) {
+    side = game.team(side_of(fixture, club))
+    (camp.eleven, camp.tactic) = (side.sheet.eleven, side.tactic)
+    for id in 0..squad.squad_size { camp.players[id].fitness = side.fitness(id) }
+  }
+
+  camp
+}
+
 fn Season.bench_of(self, club: ClubId) -> Bench {
   if club != @user { return :coach(clubs.all[club].temperament) }
   if @has_assistant { :assistant } else { :user }

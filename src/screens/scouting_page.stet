@@ -1,4 +1,4 @@
-// The scout's notes on a rival, beside the shape that it's training in.
+// The scout's notes on a rival, beside the shape that it's training in, or playing in against us.
 import extra/tui { Frame }
 import /src/clubs
 import /src/league { ClubId }
@@ -19,7 +19,7 @@ pub fn draw(edit frame: Frame, whole: Area, season: Season, club: ClubId, phase:
   var (caption, field) = left.split_at_row(1)
   caption.write(edit frame, " {phase.title}, attacking left", faint)
 
-  camp = season.camps[club]
+  camp = season.camp_now(club)
   var turf = Turf.new(field)
   for slot, player in camp.eleven.players {
     turf.label(

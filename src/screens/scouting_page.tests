@@ -58,19 +58,17 @@ test "the scout follows my opponents' change of shape" {
   expect page.contains("Try    3-2-5 possession")
 }
 
-// The pitch that the page has at 80 by 24 is in its first 38 columns, and the notes in the rest.
-fn pitch_of(screen: Str) -> List<Text> {
-  screen.lines()[2..23]
-    .map(line => line.char_list().first_items(38).map(glyph => "{glyph}").join(""))
+// Some columns of some rows of an 80 by 24 screen.
+fn cut_out(screen: Str, top: Int, left: Int, width: Int) -> List<Text> {
+  screen.lines()[top..23].map(line => {
+    line.pad_end(80).char_list()[left..left + width].map(glyph => "{glyph}").join("")
+  })
 }
 
+fn pitch_of(screen: Str) -> List<Text> { cut_out(screen, 2, 0, 38) }
+
 fn notes_of(screen: Str) -> Text {
-  screen.lines()[1..23]
-    .map(line => line.pad_end(80).char_list()[38..].map(glyph => "{glyph}").join(""))
-    .join(" ")
-    .words()
-    .list()
-    .join(" ")
+  cut_out(screen, 1, 38, 42).join(" ").words().list().join(" ")
 }
 
 // The pitch with a side's men in their zones.
