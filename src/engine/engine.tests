@@ -1,5 +1,7 @@
 import /src/balance { even_match }
 import /src/decision { Action }
+import /src/driver
+import /src/season { Season }
 import /src/tactics { Tactic }
 
 // Generated tactics include absurd ones, such as ten players in one corner.
@@ -756,4 +758,40 @@ test "a keeper and a forward who swap roles run to their new zones, and don't le
 
   expect game.picture(:home).us[keeper].position.x < before[9].position.x - 10.0
   expect game.picture(:home).us[9].position.x > before[keeper].position.x + 10.0
+}
+
+// If the next tick ends a shot with a save, how far the keeper then is from the ball.
+fn gap_at_save(game: Match) -> F64? {
+  if game.play is not :shot(_) { return none }
+
+  // This copy has no half time, whose kick-off would move everybody before they could be seen.
+  var next = copy game
+  next.is_second_half = true
+  next.step()
+  if not next.incidents[game.incidents.size..].any(incident => incident.what is :saved(_)) {
+    return none
+  }
+
+  distance(next.runner(game.possession.other(), keeper).body.position, next.ball)
+}
+
+test "in Cinder Vale's first match on 200 seeds, the keeper is at the ball for every save" {
+  set_time_limit(300s)
+  var saves = [0, 0]
+  for seed in 1..=200 {
+    var season = Season.new(u64(seed), driver.cinder_vale)
+    season.kick_off()
+    var game = season.live else panic("it has kicked off")
+    while not game.is_over() {
+      if gap_at_save(game) is some(gap) {
+        expect gap <= 3.0
+        saves[Int(game.possession)] += 1
+      }
+
+      game.step()
+    }
+  }
+
+  // Keepers still make most of the saves that they did, which was about seven a match.
+  expect saves.sum() > 1200 and saves.all(count => count > 400)
 }
