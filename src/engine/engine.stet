@@ -152,6 +152,10 @@ fn Match.send(edit self, side: Side, slot: Slot, run: Run) {
 }
 
 fn Match.report(edit self, side: Side, what: Happening) {
+  // Nothing is called a save unless the ball is within 3 m of the keeper whom it was shot at.
+  proved require what is not :saved(_)
+    or distance(@teams[1 - Int(side)].runners[keeper].body.position, @ball) <= 3.0
+
   @incidents.push(Incident { tick: @tick, side, what })
 }
 
