@@ -29,6 +29,8 @@
 - A press lasts about five seconds. Up to four players hunt the ball, and the rest step up 5 m.
 - Patient passing makes fewer errors on the ground, and direct passing fewer in the air. Any side grows bolder the longer it has had the ball.
 - A player runs faster with the ball once he's past the last defender.
+- A save, held or tipped wide, happens within 3 m of the keeper, where he meets the shot in his box. A ball that he tips goes on behind the goal before the corner is given.
+- A shot's odds are its chance of scoring, and already allow for where the keeper is. So one that doesn't score, and that he can't reach, goes wide. That holds if another man is made keeper while it's on its way.
 - A loose ball that rolls between the posts is a goal, or an own goal, for whoever kicked it last. One that's still in the air goes over the bar. Nobody scores straight from a throw-in, or against himself straight from a dead ball.
 - There are offsides, fouls, penalties, corners, throw-ins and goal kicks, but no cards, injuries, home advantage or changes of ends.
 - A man is offside from any ball that a team-mate plays, including the keeper's and a blocked shot, but not from a goal kick, throw-in or corner.

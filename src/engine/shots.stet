@@ -4,7 +4,11 @@ part of engine
 const shot_speed = 26.0
 const celebration_ticks = 20
 
-pub type Outcome = scored | held | tipped_wide | off_target | blocked
+// How far from the keeper a save can be, in meters.
+const keeper_reach = 3.0
+
+// A shot that's to be `tipped_wide` is `going_behind` once the keeper has touched it.
+pub type Outcome = scored | held | tipped_wide | off_target | blocked | going_behind
 
 // `offside` is for the rebound, if there is one.
 pub data Shot { shooter: Slot, target: Point, outcome: Outcome, offside: Offside = nobody_offside }
@@ -26,20 +30,37 @@ fn Match.shoot(edit self, slot: Slot, chance: F64) {
     })
 
   post = point(0.0, if @happens(0.5) { pitch.half_goal_width } else { -pitch.half_goal_width })
-  behind = goal * 1.02
+  (behind, goal_mouth) = (goal * 1.02, goal * 0.98 + post * 0.5)
   (outcome, target): (Outcome, Point) = if is_goal {
     (:scored, behind + post * 0.7)
   } else if blocker is some(position) and @happens(0.5) {
     (:blocked, pitch.inside(position, 0.5))
-  } else if @happens(0.45) {
-    (:off_target, behind + post * 1.8)
+  } else if not @happens(0.45) and @keeper_meets(goal_mouth) is some(spot) {
+    (if @happens(0.6) { :held } else { :tipped_wide }, spot)
   } else {
-    (if @happens(0.6) { :held } else { :tipped_wide }, goal * 0.98 + post * 0.5)
+    (:off_target, @wide_of_post(post.y))
   }
 
+  dive = if outcome is :held | :tipped_wide { target } else { goal_mouth }
   @runner(attack, slot).recovers_at = @tick + 4
-  @runner(defense, keeper).run = Run { target: goal * 0.98 + post * 0.5, effort: movement.sprint }
+  @runner(defense, keeper).run = Run { target: dive, effort: movement.sprint }
   @play = :shot(Shot { shooter: slot, target, outcome, offside: @offside_for(slot) })
+}
+
+// Where the keeper would meet a shot on its way to `aim`, if he can get there in time and in his
+// box.
+fn Match.keeper_meets(self, aim: Point) -> Point? {
+  var body = copy @runner(@possession.other(), keeper).body
+  spot = pitch.nearest_on_path(@ball, aim, body.heading_for())
+  if not pitch.is_in_box(@possession.view(spot)) { return none }
+  ticks = (distance(@ball, spot) / (shot_speed * tick_seconds)).ceil().to_int_clamped(1, 100)
+  for _ in 0..ticks { body.run(spot, movement.sprint) }
+  if distance(body.position, spot) <= keeper_reach { spot } else { none }
+}
+
+// A spot behind the goal that's being attacked, outside the post on the same side as `y`.
+fn Match.wide_of_post(self, y: F64) -> Point {
+  @possession.view(pitch.target_goal) * 1.02 + point(0.0, pitch.half_goal_width.copysign(y)) * 1.8
 }
 
 fn Match.fly(edit self, shot: Shot) {
@@ -48,16 +69,21 @@ fn Match.fly(edit self, shot: Shot) {
 
   (attack, defense) = (@possession, @possession.other())
   shooter = @kicker_or(shot.shooter)
+  is_in_reach = distance(@runner(defense, keeper).body.position, @ball) <= keeper_reach
   match shot.outcome {
     :scored => @score(shooter)
-    :held => {
+    :held if is_in_reach => {
       @report(attack, :saved(shooter))
       @award(defense, :keepers_ball, @ball)
     }
-    :tipped_wide => {
+    :tipped_wide if is_in_reach => {
       @report(attack, :saved(shooter))
-      @award_corner(attack)
+      @play = :shot(Shot { ..shot, target: @wide_of_post(@ball.y), outcome: :going_behind })
     }
+    // He hasn't got there after all, as when another man has been made keeper since it was struck.
+    :held | :tipped_wide =>
+      @play = :shot(Shot { ..shot, target: @wide_of_post(@ball.y), outcome: :off_target })
+    :going_behind => @award_corner(attack)
     :off_target => {
       @report(attack, :missed(shooter))
       @put_out(attack, none)
