@@ -56,3 +56,8 @@ pub fn Driver.play(edit self, ticks: Int) {
   :coaching(career) = edit @app else panic("no club has been chosen")
   for _ in 0..ticks { career.season.step() }
 }
+
+pub fn Driver.resize(edit self, size: (Int, Int)) {
+  @session.resize(size)
+  _ = @frame()
+}

@@ -125,3 +125,40 @@ test "no keys break a page, at any size, and the last hint always fits" (
     expect is_modal or user.screen().contains("q quit")
   }
 }
+
+test "a match waits while the terminal is too small, and then waits for Space" {
+  var user = driver.coaching(), skipper = driver.coaching()
+  user.press("k+++")
+  user.wait(1s)
+  tick = user.game().tick
+  user.resize(each((79, 24), (80, 23)))
+  user.wait(5s)
+  expect user.game().tick == tick
+
+  user.press(" nxy")
+  user.resize((80, 24))
+  user.wait(1s)
+  expect user.game().tick == tick
+    and user.screen().contains("Paused")
+    and not user.screen().contains("(y/n)")
+
+  user.press(" ")
+  user.wait(1s)
+  expect user.game().tick > tick
+
+  user.press("xy")
+  skipper.press("xy")
+  is_same = user.career().season == skipper.career().season
+  expect is_same
+}
+
+test "no club is chosen in a terminal that's too small, and q still leaves" {
+  var user = driver.start((79, 24))
+  user.press("\r")
+  user.resize((80, 24))
+  expect user.screen() == driver.start().screen()
+
+  user.resize((79, 24))
+  user.press("q")
+  expect user.session.has_quit()
+}
