@@ -164,3 +164,21 @@ test "whatever the last run left, a seed makes the next season and replaces none
     expect is_right
   })
 }
+
+test "a terminal that shrinks holds the match up, and q or Ctrl-C still saves it" with scenarios {
+  scenarios.run(main, autostart: false, () => {
+    game = start_game()
+    press(game, "\rk", "Speed 2x")
+    _ = tasks.sleep(1050ms)
+    game.resize(79, 24)
+    _ = tasks.sleep(5s)
+    game.type_text(" nxy\x1a")
+    _ = tasks.sleep(1s)
+
+    (key, exit_code) = each(("q", 0), ("\x03", 130))
+    game.type_text(key)
+    expect game.wait_for_exit(1s) == exit_code
+    :coaching(career) = saved_app() else panic("a club was chosen")
+    expect career.season.live?.tick == 10 and career.playback.is_paused and career.question is none
+  })
+}

@@ -162,3 +162,39 @@ test "no club is chosen in a terminal that's too small, and q still leaves" {
   user.press("q")
   expect user.session.has_quit()
 }
+
+// The first keys are typed at a terminal that's large enough, and the rest at one that isn't.
+test "whatever was on the screen, a terminal that's too small pauses it and changes nothing else" (
+  seen: Presses,
+  unseen: Presses,
+  is_narrow: Bool,
+  shortfall: u8,
+  other_way: u8,
+) {
+  set_time_limit(120s)
+  var user = driver.coaching()
+  user.press("k")
+  for press in seen.first_items(8) { user.press(every_key[press % every_key.size]) }
+  var wanted = copy user.app
+  wanted.pause()
+
+  // The shrinking, a key and the timer's next beat all arrive together.
+  user.session.resize(
+    if is_narrow {
+      (79 - shortfall % 79, 1 + other_way)
+    } else {
+      (1 + other_way, 23 - shortfall % 23)
+    }
+  )
+  user.session.advance(1s)
+  for press in unseen {
+    user.press(every_key[press % every_key.size])
+    user.wait(100ms)
+  }
+
+  user.wait(100ms)
+  user.resize((80, 24))
+  user.wait(500ms)
+  is_as_it_was = user.app == wanted
+  expect is_as_it_was and not user.session.has_quit()
+}
