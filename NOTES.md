@@ -5,10 +5,9 @@
    - It passes direct, and presses on a back pass and a pass out wide. Its zones are written as in src/styles.stet.
    - With the ball: `2:3f 4:2n 4:7t 1:1t 1:5f 1:4n 2:2n 1:4n 4:4n 8:5t 3:3n`
    - Without it: `1:4t 4:1n 6:3f 2:4t 2:5n 2:7t 3:3n 3:5n 2:4t 9:4f 4:4n`
-2. **Should a match wait while the terminal is too small to show it?** Today it plays on, and keys still act. The alternative is to pause it, and take no key but `q`.
 
 ## Rules that must always hold
-1. **Watching changes nothing.** Every score in the league comes from the same simulation. If I give the same orders, a match ends the same whether I watch it, pause it or skip it. My side has no hidden handicap, even if its tactic is home-made or winning.
+1. **Watching changes nothing.** Every score in the league comes from the same simulation. If I give the same orders, a match ends the same whether I watch it, pause it, skip it, resize the terminal, or quit and resume. My side has no hidden handicap, even if its tactic is home-made or winning.
 2. **The options I see are the real ones.** When I pause, I see the options that the player weighed, and he took the one that he rated best.
 3. **A saved season resumes exactly where I left it,** even in the middle of a match, and a save is never lost to a crash or written over because it couldn't be read. A season that an older release saved still opens, with its results, its squads and my zones.
 4. **No single tactic beats every opponent,** on average, between equal squads.
@@ -41,6 +40,7 @@
 - A skipped match has no substitutions of mine unless the assistant is on. He acts in watched matches too.
 - A tactic that's changed in a match is kept for the next one. A substitution isn't.
 - A match pauses at half time, when another page is opened, and when a saved game is resumed. Leaving it at full time ends the round.
+- While the terminal is under 80 by 24, a match is paused, and no key acts but `q` and Ctrl-C, not even Ctrl-Z. Once it's large enough, the same page is back, with any question or help that was showing, and the match waits for Space.
 - A lost pass is mapped where the other side got it, or where it went out. A shot isn't a loss.
 - A week restores only part of what a hard match takes from a player's legs.
 - Ties in the table go by goal difference, then goals scored, then the alphabet.

@@ -168,7 +168,7 @@ test "whatever the last run left, a seed makes the next season and replaces none
 test "a terminal that shrinks holds the match up, and q or Ctrl-C still saves it" with scenarios {
   scenarios.run(main, autostart: false, () => {
     game = start_game()
-    press(game, "\rk", "Speed 2x")
+    game.type_text("\rk")
     _ = tasks.sleep(1050ms)
     game.resize(79, 24)
     _ = tasks.sleep(5s)

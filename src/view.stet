@@ -19,35 +19,45 @@ const min_rows = 24
 const bar_color = paint.rgb(38, 46, 58)
 const bar = ink(paint.white, bar_color)
 
-// This runs again after every key or timer, so it changes the state only inside a handler.
+fn is_too_small(columns: Int, rows: Int) -> Bool { columns < min_columns or rows < min_rows }
+
+// This runs again after every key, timer or resize. So apart from pausing, which can be repeated,
+// it changes the state only inside a handler.
 pub fn show(edit app: App, warning: Text? = none) {
-  ui.intercept_keys(event => {
-    key: tui.Key = match event {
-      :key(plain_key, :plain) => plain_key
-      :key(:tab, :shift) => :char(',')  // Both go back a player.
-      else => return false
+  ui.with_size((columns, rows) => {
+    is_hidden = is_too_small(columns, rows)
+    if is_hidden { app.pause() }
+
+    ui.intercept_keys(event => {
+      key: tui.Key = match event {
+        :key(plain_key, :plain) => plain_key
+        :key(:tab, :shift) => :char(',')  // Both go back a player.
+        // This suspends the program, unless it's taken.
+        :key(:char('z'), :ctrl) => return is_hidden
+        else => return false
+      }
+
+      if key == :char('q') { ui.quit() } else if not is_hidden { app.press(key) }
+      true
+    })
+
+    if edit app is :coaching(career) and career.is_playing() {
+      if ui.every("play", career.playback.speed.period) { career.advance() }
     }
 
-    if key == :char('q') { ui.quit() } else { app.press(key) }
-    true
-  })
-
-  if edit app is :coaching(career) and career.is_playing() {
-    if ui.every("play", career.playback.speed.period) { career.advance() }
-  }
-
-  ui.canvas((edit frame) => {
-    draw(edit frame, app)
-    if warning is some(text) {
-      frame.put(0, frame.rows - 2, text, ink(paint.night, paint.pink, bold: true))
-    }
+    ui.canvas((edit frame) => {
+      draw(edit frame, app)
+      if warning is some(text) {
+        frame.put(0, frame.rows - 2, text, ink(paint.night, paint.pink, bold: true))
+      }
+    })
   })
 }
 
 fn draw(edit frame: Frame, app: App) {
   whole = paint.whole(frame)
   whole.fill(edit frame, paint.plain)
-  if frame.columns < min_columns or frame.rows < min_rows {
+  if is_too_small(frame.columns, frame.rows) {
     frame.put(0, 0, "Touchline needs {min_columns} by {min_rows}.", paint.plain)
     frame.put(0, 1, "Enlarge it, or press q.", paint.plain)
     return

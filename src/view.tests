@@ -178,7 +178,7 @@ test "whatever was on the screen, a terminal that's too small pauses it and chan
   var wanted = copy user.app
   wanted.pause()
 
-  // The shrinking, a key and the timer's next beat all arrive together.
+  // The first key arrives together with the new size, before anything is drawn.
   user.session.resize(
     if is_narrow {
       (79 - shortfall % 79, 1 + other_way)
@@ -186,13 +186,13 @@ test "whatever was on the screen, a terminal that's too small pauses it and chan
       (1 + other_way, 23 - shortfall % 23)
     }
   )
-  user.session.advance(1s)
   for press in unseen {
     user.press(every_key[press % every_key.size])
     user.wait(100ms)
   }
 
-  user.wait(100ms)
+  _ = user.frame()
+  user.wait(500ms)
   user.resize((80, 24))
   user.wait(500ms)
   is_as_it_was = user.app == wanted

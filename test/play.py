@@ -4,6 +4,7 @@ import fcntl
 import os
 import pty
 import select
+import signal
 import struct
 import subprocess
 import termios
@@ -22,6 +23,10 @@ class Game:
         )
         os.close(terminal)
         self.press("", "quit")
+
+    def resize(self, columns, rows):
+        fcntl.ioctl(self.keyboard, termios.TIOCSWINSZ, struct.pack("4H", rows, columns, 0, 0))
+        self.process.send_signal(signal.SIGWINCH)
 
     def read(self):
         try:
@@ -48,12 +53,20 @@ class Game:
 
 
 def season(home, interrupted):
-    """Returns the save at the end of a season, whose first match may be cut in two by a quit."""
+    """Returns the save at the end of a season, whose first match may be cut up by a small
+    terminal and a quit."""
     os.mkdir(home)
     game = Game(home)
     game.press("\rk", "Speed 2x")
     if interrupted:
         time.sleep(1)
+        game.resize(79, 24)
+        game.press("", "Enlarge it")
+        game.press(" nxy", "Enlarge it")
+        time.sleep(1)
+        game.resize(80, 24)
+        game.press("", "Paused")
+        game.press(" ", "Speed 2x")
         game.quit()
         game = Game(home, columns=250, rows=70)
         game.press("", "Paused")
