@@ -107,3 +107,35 @@ test "no swap changes the match page, even where numbers crowd each other" (seed
     expect user.screen() == before
   }
 }
+
+test "a match ends the same after two players are swapped and at once swapped back" {
+  var user = driver.coaching(seed: 11, club: driver.cinder_vale)
+  us = user.career().season.user_side()
+  moment = each("at his feet", "on its way to him", "at a restart")
+  user.press("k ")
+  var slot: tactics.Slot? = none
+  while slot is none {
+    user.play(1)
+    game = user.game()
+    expect not game.is_over()
+    slot = match (moment, game.play) {
+      _ if game.possession != us or game.tick < 60 => none
+      ("at his feet", :at_feet(dribble)) => dribble.slot
+      ("on its way to him", :loose(flight)) => flight.meant_for
+      ("at a restart", :set_piece(set_piece)) => set_piece.taker
+      else => none
+    }
+  }
+
+  players = user.career().season.eleven().players
+  at = slot else panic("the loop found one")
+  for _ in 0..2 {
+    exchange_shirts(edit user, players[at] + 1, players[(at + 5) % 11] + 1)
+  }
+
+  var skipper = driver.coaching(seed: 11, club: driver.cinder_vale)
+  user.press("xy")
+  skipper.press("xy")
+  is_same = user.career().season == skipper.career().season
+  expect is_same
+}
