@@ -1,20 +1,21 @@
 # Notes
 
 ## Open questions
-1. **May a tactic that takes a long search to find beat all six styles?** This one does, between equal squads. It goes 1398-1110 against the 3-2-5 over 4,000 matches, and wins over three for every two that it loses against each of the others. It's far from any style, so it breaks none of the points under rule 4, and only a studious coach's copy is its match. The alternative is to add or redraw a style to hold it, though another search may then find the next.
-   - It passes direct, and presses on a back pass and a pass out wide. Its zones are written as in src/styles.stet.
-   - With the ball: `2:3f 4:2n 4:7t 1:1t 1:5f 1:4n 2:2n 1:4n 4:4n 8:5t 3:3n`
-   - Without it: `1:4t 4:1n 6:3f 2:4t 2:5n 2:7t 3:3n 3:5n 2:4t 9:4f 4:4n`
+None.
 
 ## Rules that must always hold
 1. **Watching changes nothing.** Every score in the league comes from the same simulation. If I give the same orders, a match ends the same whether I watch it, pause it, skip it, resize the terminal, or quit and resume. My side has no hidden handicap, even if its tactic is home-made or winning.
 2. **The options I see are the real ones.** When I pause, I see the options that the player weighed, and he took the one that he rated best.
 3. **A saved season resumes exactly where I left it,** even in the middle of a match, and a save is never lost to a crash or written over because it couldn't be read. A season that an older release saved still opens, with its results, its squads and my zones.
-4. **No single tactic beats every opponent,** on average, between equal squads.
+4. **No single tactic beats every opponent,** on average, between equal squads, as far as these points go.
    - Every near tactic, as README.md defines it, is held by a ready-made style that a rival plays. A copy of my own tactic doesn't count.
    - So is every style with one trigger switched, and the 5-4-1 with any triggers.
    - Every style loses to the one that the scout says to try against it.
    - A high line and direct passing are each still worth choosing against some opponents, and matches average two to four goals.
+   - The limit: there's no promise that a style holds any other tactic, and a long search can find one that beats all six. That's accepted, and no style is redrawn or added for it. It plays with no handicap, and the studious coaches copy it if it keeps winning.
+     - One such passes direct, and presses on a back pass and a pass out wide. Its zones are written as in src/styles.stet.
+     - With the ball: `2:3f 4:2n 4:7t 1:1t 1:5f 1:4n 2:2n 1:4n 4:4n 8:5t 3:3n`
+     - Without it: `1:4t 4:1n 6:3f 2:4t 2:5n 2:7t 3:3n 3:5n 2:4t 9:4f 4:4n`
 5. **My orders count.** Players keep to the zones that I set, and only the triggers that I chose set off the press. Each of those does set it off, unless we're pressing already.
 6. **The league is fair.** Every club meets every other once at home and once away, and the table adds up.
 7. **Nobody cheats on team sheets.** A side has eleven different players and five substitutions, and a player who has come off stays off.
