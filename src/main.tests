@@ -175,6 +175,9 @@ test "a terminal that shrinks holds the match up, and q or Ctrl-C still saves it
     game.type_text(" nxy\x1a")
     _ = tasks.sleep(1s)
 
+    // Ctrl-Z would have gone back to the shell's screen.
+    expect not game.terminal_output().contains("\x1b[?1049l")
+
     (key, exit_code) = each(("q", 0), ("\x03", 130))
     game.type_text(key)
     expect game.wait_for_exit(1s) == exit_code
