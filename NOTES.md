@@ -4,7 +4,7 @@
 None.
 
 ## Rules that must always hold
-1. **Watching changes nothing.** Every score in the league comes from the same simulation. If I give the same orders, a match ends the same whether I watch it, pause it, skip it, resize the terminal, or quit and resume. My side has no hidden handicap, even if its tactic is home-made or winning.
+1. **Watching changes nothing.** Every score in the league comes from the same simulation. If I give the same orders, by hand or standing, a match ends the same whether I watch it, pause it, skip it, resize the terminal, or quit and resume. My side has no hidden handicap, even if its tactic is home-made or winning.
 2. **The options I see are the real ones.** When I pause, I see the options that the player weighed, and he took the one that he rated best.
 3. **A saved season resumes exactly where I left it,** even in the middle of a match, and a save is never lost to a crash or written over because it couldn't be read. A season that an older release saved still opens, with its results, its squads and my zones.
 4. **No single tactic beats every opponent,** on average, between equal squads, as far as these points go.
@@ -20,6 +20,8 @@ None.
 6. **The league is fair.** Every club meets every other once at home and once away, and the table adds up.
 7. **Nobody cheats on team sheets.** A side has eleven different players and five substitutions, and a player who has come off stays off.
 8. **Swapping two players' roles never moves a player or the ball,** or changes who has it.
+9. **My side's tactic changes only by my hand or as my standing orders say.** Neither a match nor the board ever alters a saved plan, and no standing order alters my own tactic.
+10. **With no standing orders, a match plays out as it would with no playbook.**
 
 ## Other rules
 - Zones are set for a ball on the center spot, and slide with it. Without the ball the team stands a tenth narrower than it's drawn, and narrower still near its own goal. The keeper's stays in front of his goal.
@@ -39,13 +41,22 @@ None.
 - Substitutions and changes of role take effect at once, without waiting for a stoppage. A substitute takes over where the other stood, even on the ball.
 - Two players who swap roles swap only their orders. Each stays where he is, even the keeper, and runs to his new zone when play goes on. The same man has the ball, takes a restart that's been given, is offside, or has a pass on its way to him.
 - A skipped match has no substitutions of mine unless the assistant is on. He acts in watched matches too.
-- A tactic that's changed in a match is kept for the next one. A substitution isn't.
+- A change by hand to my own tactic in a match is kept for the next one. A substitution isn't. A change to a plan that an order called for, even putting another plan on the board, lasts until the next switch or the final whistle.
+- The Playbook holds six plans. A name is 1 to 16 printable ASCII characters, without its outer spaces, and capitals count. A key that wouldn't fit in one is ignored, and the page says why. While I type, `q` is a letter, unless the terminal is too small.
+- Replacing or deleting a plan asks first, and one that an order names can't be deleted. Saving or replacing takes what's on the board, which in a match is what we're playing.
+- The first of my four standing orders that fits calls for its plan, and if none does, my own tactic is called for. "Behind" and "ahead" are by any number of goals.
+- My side switches as soon as the clock or the score calls for something else, and before any kick-off is lined up. An order that fits at the start is a switch at 1'. Edits to the orders count when play goes on, so they don't redo a kick-off that's lined up already.
+- A plan is known by its name. Passing from one order to another that names the same plan is no switch, and a plan that's deleted and saved again under its name is the same plan.
+- `u` never reaches back past a switch. It undoes changes to the board, and not to plans or orders.
+- A switch is announced at the right of the commentary line, in place of the figures, so that it hides no goal. The Report lists my switches, or as many of the latest as fit.
+- Plans and orders come with me to a new season. An older save opens with none.
 - A match pauses at half time, when another page is opened, and when a saved game is resumed. Leaving it at full time ends the round.
 - While the terminal is under 80 by 24, a match is paused, and no key acts but `q` and Ctrl-C, not even Ctrl-Z. Once it's large enough, the same page is back, with any question or help that was showing, and the match waits for Space.
 - A lost pass is mapped where the other side got it, or where it went out. A shot isn't a loss.
 - A week restores only part of what a hard match takes from a player's legs.
 - Ties in the table go by goal difference, then goals scored, then the alphabet.
 - A stubborn coach never changes shape. A restless one reacts to the score from the 55th minute, and a studious one from the 75th. A studious coach also counters the tactic that his opponent ended its last match with, or copies it if it's home-made and the club has won twice running.
+- Against me, he goes by whichever was called for longest in my last match, my own tactic or one plan, as I last played it. Its spells are added up, to the second and with added time, and a tie goes to the one played later. A change by hand that was never played doesn't count.
 - During a match, the Opponents page shows my opponents as they are now: their shape, plan and press, the men on the pitch and their legs, and what to try against that. A substitute counts as a starter there. Goals and losses are those of finished matches.
 - If a style has been redrawn since a season was saved, my copy keeps its zones and counts as home-made. A rival plays his old copy for the round that was saved, when the scout calls it a borrowed shape, and the new one after that.
 - `--seed` counts until a club has been chosen, and is ignored once there's a season.
