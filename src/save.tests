@@ -120,3 +120,17 @@ test "after a round of an old season, rivals play their styles as they're drawn 
     expect styles.exactly(season.camps[id].tactic) == club.favorite
   }
 }
+
+// The release before the playbook wrote this, from seed 3 as Cinder Vale, 0-1 down after 70 minutes
+// of the first match.
+const before_playbook: [u8] = embed "before_playbook.season"
+
+test "a match that was saved before there was a playbook ends as it would have" {
+  var user = driver.start()
+  user.app = decode(before_playbook) else panic("it opens")
+  expect user.game().minute() == 71
+
+  user.press("xy")
+  tallies = user.career().season.rounds[0].map(report => report.tallies)
+  expect crc.crc32(0, "{tallies}") == 3776845455
+}

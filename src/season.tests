@@ -1,3 +1,4 @@
+import crc
 import ./styles { Style }
 
 test "a match ends the same whether it's skipped, watched in part or watched to the end" (
@@ -130,4 +131,18 @@ test "an own goal counts in the table, and for none of the club's players" {
   season.rounds[0][0].tallies[0].goals = [tally.Goal { minute: 1, scorer: 3, is_own_goal: true }]
   expect season.standings()[season.place_of(0) - 1].scored == 1
   expect season.goals_by_player(0).sum() == 0
+}
+
+// The checksums are from the release before the playbook. A change to the simulation changes them.
+test "with no standing orders, a whole season plays out as it did before there were any" {
+  set_time_limit(120s)
+  (seed, user, has_assistant, checksum) = each((3, 2, false, 3583406616), (4, 7, true, 2474776674))
+  var season = Season.new(u64(seed), user), text = ""
+  if has_assistant { season.toggle_assistant() }
+  for _ in 0..round_count { season.finish_round() }
+  for reports in season.rounds {
+    for report in reports { text.add("{report.tallies} {report.tactics}") }
+  }
+
+  expect crc.crc32(0, text) == checksum
 }
