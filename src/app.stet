@@ -5,6 +5,7 @@ import ./board { Board }
 import ./keys { cycle, horizontal, vertical }
 import ./league { ClubId, Round, club_count, round_count }
 import ./loss_map { Scope }
+import ./playbook { Playbook }
 import ./roster { Roster }
 import ./season { Season }
 import ./tactics { Phase }
@@ -62,7 +63,11 @@ pub data Career {
   round_shown: Round = 0,
 }
 
-pub type App = choosing(seed: u64, club: ClubId) | coaching(Career)
+// `moving_on` is choosing a club too, with the playbook from the season before.
+pub type App =
+  | choosing(seed: u64, club: ClubId)
+  | moving_on(seed: u64, club: ClubId, book: Playbook)
+  | coaching(Career)
 
 pub App is Bytes { is_saved = true }
 
@@ -144,13 +149,13 @@ pub fn App.press(edit self, key: Key) {
   }
 
   match edit self {
-    :choosing(seed, club) => if key is :enter {
+    :choosing(seed, club) if key is :enter =>
       self = :coaching(Career { season: Season.new(seed, club) })
-    } else {
-      club = cycle(club, vertical(key), club_count)
-    }
+    :moving_on(seed, club, book) if key is :enter =>
+      self = :coaching(Career { season: Season.new(seed, club, book) })
+    :choosing(_, club) | :moving_on(_, club, _) => club = cycle(club, vertical(key), club_count)
     :coaching(career) => if career.question == :new_season and key == :char('y') {
-      self = :choosing(career.season.next_seed(), career.season.user)
+      self = :moving_on(career.season.next_seed(), career.season.user, career.season.playbook)
     } else {
       career.press(key)
     }

@@ -69,7 +69,10 @@ fn resume_or_begin(path: Path, seed: u64?) -> App {
   var app = saved else App.new(seed else Random.bytes(8).load_le64(0))
 
   // A run that stopped at the list of clubs left a save, but no season.
-  if app is :choosing(_, club) and seed is some(given) { app = :choosing(given, club) }
+  if seed is some(given) and edit app is :choosing(next_seed, _) | :moving_on(next_seed, _, _) {
+    next_seed = given
+  }
+
   app.pause()
   app
 }

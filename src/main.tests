@@ -2,6 +2,10 @@
 // time.
 import tasks
 import extra/tui
+import ./playbook
+import ./season { Season }
+import ./styles { Style }
+import ./app { Career }
 import server/scenarios {
   HostProcess, becomes_true, read_file_bytes, run_command, start_command, write_file,
 }
@@ -158,6 +162,7 @@ test "whatever the last run left, a seed makes the next season and replaces none
 
     is_right = match (left, seed) {
       (:choosing(_, club), some(number)) => saved_app() == :choosing(number, club)
+      (:moving_on(_, club, book), some(number)) => saved_app() == :moving_on(number, club, book)
       else => saved_app() == left
     }
 
@@ -183,5 +188,27 @@ test "a terminal that shrinks holds the match up, and q or Ctrl-C still saves it
     expect game.wait_for_exit(1s) == exit_code
     :coaching(career) = saved_app() else panic("a club was chosen")
     expect career.season.live?.tick == 10 and career.playback.is_paused and career.question is none
+  })
+}
+
+test "the playbook comes with me to a new season, even if I quit at the list of clubs"
+    with scenarios {
+  scenarios.run(main, autostart: false, () => {
+    var book = playbook.empty
+    book.add("Park", Style.low_block.tactic())
+    book.add("Chase", Style.long_ball.tactic())
+    write_file(save_path, save.encode(:coaching(Career { season: Season.new(3, 2, book) })))
+
+    first = start_game()
+    press(first, "Ny", "Whose coach")
+    first.type_text("q")
+    expect first.wait_for_exit(1s) == 0
+
+    second = start_command("--data game{each("", " --seed 5")}", has_terminal: true)
+    second.type_text("\x1b[A".repeat(3) + "\rq")
+    expect second.wait_for_exit(1s) == 0
+    :coaching(career) = saved_app() else panic("a club was chosen")
+    expect career.season.user == 7 and career.season.playbook == book
+    expect career.season.tactic() == Style.two_banks.tactic()
   })
 }

@@ -2,6 +2,7 @@ import system { FakeDisk }
 import ./clubs
 import ./league
 import ./driver { right }
+import ./playbook
 import ./season { Season }
 import ./styles
 import ./tally { Tally }
@@ -128,7 +129,7 @@ const before_playbook: [u8] = embed "before_playbook.season"
 test "a match that was saved before there was a playbook ends as it would have" {
   var user = driver.start()
   user.app = decode(before_playbook) else panic("it opens")
-  expect user.game().minute() == 71
+  expect user.game().minute() == 71 and user.career().season.playbook == playbook.empty
 
   user.press("xy")
   tallies = user.career().season.rounds[0].map(report => report.tallies)

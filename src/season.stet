@@ -9,6 +9,7 @@ import ./league {
   ClubId, Fixture, Game, Round, Score, Standing, club_count, games_per_round, round_count,
 }
 import ./lineup { Eleven }
+import ./playbook { Playbook }
 import ./selection
 import ./squad { Percent, PlayerId, Squad }
 import ./tactics { Slot, Tactic }
@@ -52,6 +53,7 @@ pub type Season {
   // The user's match, from kick-off until the round is finished.
   pub readonly live: Match? = none,
   pub readonly has_assistant: Bool = false,
+  pub readonly playbook: Playbook = playbook.empty,
 }
   claim @rounds.size <= round_count
   claim @live is none or @rounds.size < round_count
@@ -74,7 +76,7 @@ pub type Season {
 
 pub Season is Bytes
 
-pub fn Season.new(seed: u64, user: ClubId) -> Season {
+pub fn Season.new(seed: u64, user: ClubId, take book: Playbook = playbook.empty) -> Season {
   var rng = random.new(seed)
   camps = fixed.map(clubs.all, club => {
     var players = squad.invent(edit rng, club.level)
@@ -86,7 +88,7 @@ pub fn Season.new(seed: u64, user: ClubId) -> Season {
     Camp { players, eleven: selection.best_eleven(players, tactic), tactic }
   })
 
-  Season { seed, user, camps }
+  Season { seed, user, camps, playbook: book }
 }
 
 // A seed for the season after this one.
@@ -395,6 +397,8 @@ pub fn Season.set_tactic(edit self, tactic: Tactic) {
   @camps[@user].tactic = tactic
   if edit @live is some(game) { game.set_tactic(side, tactic) }
 }
+
+pub fn Season.set_playbook(edit self, book: Playbook) { @playbook = book }
 
 pub fn Season.eleven(self) -> Eleven {
   if @live is some(game) { game.team(@user_side()).sheet.eleven } else { @camps[@user].eleven }

@@ -65,7 +65,7 @@ fn draw(edit frame: Frame, app: App) {
 
   (above, footer) = whole.split_at_row(whole.rows - 1)
   match app {
-    :choosing(_, club) => {
+    :choosing(_, club) | :moving_on(_, club, _) => {
       welcome.draw(edit frame, above, club)
       draw_keys(edit frame, footer, welcome.keys)
     }
