@@ -5,6 +5,7 @@ import ./board { Board }
 import ./keys { cycle, horizontal, vertical }
 import ./league { ClubId, Round, club_count, round_count }
 import ./loss_map { Scope }
+import ./planner { Planner }
 import ./playbook { Playbook }
 import ./roster { Roster }
 import ./season { Season }
@@ -15,6 +16,7 @@ pub table Page | key: Char | title: Str {
   league       | 'l'       | "League"
   squad        | 's'       | "Squad"
   tactics      | 't'       | "Tactics"
+  playbook     | 'g'       | "Playbook"
   opponents    | 'o'       | "Opponents"
   report       | 'r'       | "Report"
   maps         | 'm'       | "Maps"
@@ -25,6 +27,8 @@ pub table Page | key: Char | title: Str {
 pub table Question | prompt: Str {
   skip             | "Play the match out without watching?"
   new_season       | "Throw this season away and start another?"
+  replace_plan     | "Replace this plan with what's on the tactics board?"
+  delete_plan      | "Delete this plan?"
 }
 
 // How often a watched match moves on, and by how many ticks.
@@ -55,6 +59,7 @@ pub data Career {
   playback: Playback = Playback {},
   board: Board = Board {},
   roster: Roster = Roster {},
+  planner: Planner = Planner {},
   map: Scope = :match_lost,
   scouted: ClubId = 0,
   scouted_phase: Phase = :without_ball,
@@ -83,12 +88,28 @@ pub fn App.pause(edit self) {
 
 pub fn App.new(seed: u64) -> App { :choosing(seed, 0) }
 
-// The keys that can change the tactic or the team.
+// While a plan's name is being typed, no key has its usual meaning.
+pub fn App.is_typing(self) -> Bool { self is :coaching(career) and career.is_typing() }
+
+fn Career.is_typing(self) -> Bool { @page is :playbook and @planner.typed is not none }
+
+// The keys that save, replace or delete a plan.
+spec fn Career.changes_plans(self, key: Key) -> Bool {
+  if @question is some(question) {
+    return question is :replace_plan | :delete_plan and key == :char('y')
+  }
+
+  @is_typing() and key is :enter
+}
+
+// The keys that can change the tactic, the team or the playbook.
 spec fn Career.is_order(self, key: Key) -> Bool {
-  if @shows_help or @question is not none { return false }
+  if @changes_plans(key) { return true }
+  if @shows_help or @question is not none or @is_typing() { return false }
   match @page {
     :tactics => key is :up | :down | :left | :right | :char('z' | 'p' | 'f' | 'u' | '1'..='5')
     :squad => key is :enter | :char(' ' | 'p' | 'a')
+    :playbook => key is :enter | :char('u')
     else => false
   }
 }
@@ -101,7 +122,7 @@ spec fn Career.plays_on(self, key: Key) -> Bool {
 
 // A round ends only if the user agrees to skip it, or leaves the match at full time.
 spec fn Career.may_end_round(self, key: Key) -> Bool {
-  leaves = key is :enter | :escape | :char('l' | 's' | 't' | 'o' | 'r' | 'm' | 'k')
+  leaves = key is :enter | :escape | :char('l' | 's' | 't' | 'g' | 'o' | 'r' | 'm' | 'k')
   (@question == :skip and key == :char('y')) or (leaves and is_full_time(@season))
 }
 
@@ -166,11 +187,13 @@ fn Career.press(edit self, key: Key) {
   claim (old self).allows(key, @season)
 
   if replace(edit @shows_help, false) { return }
+  @planner.notice.clear()
   if @question.take() is some(question) {
-    if question is :skip and key == :char('y') { @finish_round() }
+    if key == :char('y') { @agree_to(question) }
     return
   }
 
+  if @is_typing() { return @press_on_playbook(key) }
   match key {
     :char('x') => if @season.round() is not none { @question = :skip }
     :char('?') => @shows_help = true
@@ -181,12 +204,25 @@ fn Career.press(edit self, key: Key) {
       :league => @press_on_league(key)
       :squad => @roster.press(key, edit @season)
       :tactics => @press_on_tactics(key)
+      :playbook => @press_on_playbook(key)
       :opponents => @press_on_opponents(key)
       :report => if key is :enter { @open(:league) }
       :maps => @map = Scope.all[cycle(Int(@map), horizontal(key) + vertical(key), Scope.all.size)]
       :live => @press_on_match(key)
     }
   }
+}
+
+fn Career.agree_to(edit self, question: Question) {
+  var book = copy @season.playbook
+  match question {
+    :skip => return @finish_round()
+    :new_season => return  // App.press does this, since it ends the career.
+    :replace_plan => book.replace(@planner.row, @season.tactic())
+    :delete_plan => @planner.delete_plan(edit book)
+  }
+
+  @season.set_playbook(book)
 }
 
 // The match waits while the user is on another page, and until they start it again.
@@ -219,6 +255,23 @@ fn Career.press_on_league(edit self, key: Key) {
 fn Career.press_on_tactics(edit self, key: Key) {
   tactic = @board.press(key, @season.tactic())
   if tactic != @season.tactic() { @season.set_tactic(tactic) }
+}
+
+fn Career.press_on_playbook(edit self, key: Key) {
+  var book = copy @season.playbook
+  match (key, @planner.plan(book)) {
+    _ if @is_typing() => @planner.type_name(key, edit book, @season.tactic())
+    (:enter, some(plan)) => {
+      @board.note_change(@season.tactic(), plan.tactic)
+      @season.set_tactic(plan.tactic)
+    }
+    (:char('u'), _) => @press_on_tactics(key)
+    (:char('w'), some(_)) => @question = :replace_plan
+    (:char('d'), some(_)) => @question = :delete_plan
+    else => @planner.press(key, book)
+  }
+
+  if book != @season.playbook { @season.set_playbook(book) }
 }
 
 fn Career.press_on_opponents(edit self, key: Key) {

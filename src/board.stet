@@ -38,8 +38,12 @@ pub fn Board.press(edit self, key: Key, before: Tactic) -> Tactic {
     else => {}
   }
 
-  if tactic != before { @history.push(before) }
+  @note_change(before, tactic)
   tactic
+}
+
+pub fn Board.note_change(edit self, before: Tactic, after: Tactic) {
+  if after != before { @history.push(before) }
 }
 
 fn Board.select(edit self, step: Int) {

@@ -7,6 +7,7 @@ import ./screens/help_page
 import ./screens/maps_page
 import ./screens/match_page
 import ./screens/paint { Area, ink }
+import ./screens/playbook_page
 import ./screens/report_page
 import ./screens/scouting_page
 import ./screens/squad_page
@@ -31,13 +32,14 @@ pub fn show(edit app: App, warning: Text? = none) {
     ui.intercept_keys(event => {
       key: tui.Key = match event {
         :key(plain_key, :plain) => plain_key
-        :key(:tab, :shift) => :char(',')  // Both go back a player.
+        :key(:tab, :shift) if not app.is_typing() => :char(',')  // Both go back a player.
         // This suspends the program, unless it's taken.
         :key(:char('z'), :ctrl) => return is_hidden
         else => return false
       }
 
-      if key == :char('q') { ui.quit() } else if not is_hidden { app.press(key) }
+      is_letter = app.is_typing() and not is_hidden
+      if key == :char('q') and not is_letter { ui.quit() } else if not is_hidden { app.press(key) }
       true
     })
 
@@ -78,6 +80,8 @@ fn draw(edit frame: Frame, app: App) {
       if career.question is some(question) {
         footer.fill(edit frame, paint.selected)
         frame.put(1, footer.top, "{question.prompt} (y/n)", paint.selected)
+      } else if app.is_typing() {
+        draw_keys(edit frame, footer, playbook_page.typing_keys)
       } else {
         draw_keys(edit frame, footer, "{keys}  ? help  q quit")
       }
@@ -117,6 +121,10 @@ fn draw_page(edit frame: Frame, area: Area, career: Career) -> Text {
       tactics_page.draw(edit frame, body, season, career.board)
       tactics_page.keys
     }
+    :playbook => {
+      playbook_page.draw(edit frame, body, season, career.planner)
+      playbook_page.keys(season.playbook, career.planner)
+    }
     :league => {
       table_page.draw(edit frame, body, career.season, career.round_shown)
       table_page.keys(career.season)
@@ -124,22 +132,32 @@ fn draw_page(edit frame: Frame, area: Area, career: Career) -> Text {
   }
 }
 
+// Below this width there's no room for margins, and neighboring tabs share the space between them.
+const roomy_columns = 89
+
 fn draw_tabs(edit frame: Frame, area: Area, career: Career) {
   area.fill(edit frame, bar)
+  margin = if area.columns >= roomy_columns { 1 } else { 0 }
   name = clubs.all[career.season.user].short
-  frame.put(area.right() - name.size - 1, area.top, name, ink(paint.sky, bar_color, bold: true))
+  frame.put(
+    area.right() - name.size - margin,
+    area.top,
+    name,
+    ink(paint.sky, bar_color, bold: true),
+  )
 
-  var column = area.left
+  var column = area.left + margin
   for page in Page.all {
-    is_open = page == career.page
     if page is :live and career.season.round() is none { continue }
     title = if page is :live and career.season.live is not none { "Match" } else { page.title }
-    frame.put(column, area.top, " {page.key} {title} ", if is_open { paint.selected } else { bar })
-    if not is_open {
-      frame.put(column + 1, area.top, "{page.key}", ink(paint.gold, bar_color, bold: true))
+    if page == career.page {
+      frame.put(column - 1, area.top, " {page.key} {title} ", paint.selected)
+    } else {
+      frame.put(column, area.top, "{page.key} {title}", bar)
+      frame.put(column, area.top, "{page.key}", ink(paint.gold, bar_color, bold: true))
     }
 
-    column += title.size + 4
+    column += title.size + 3 + margin
   }
 }
 

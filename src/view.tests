@@ -14,6 +14,13 @@ test "the user chooses a club, and sees its first fixture" {
   expect user.screen().contains("Next, you're away to Alderport Royal")
 }
 
+test "every tab and the club's name fit, whichever page is open" {
+  var user = driver.coaching((each(80, 81, 88, 89, 120), 24), club: driver.cinder_vale)
+  user.press(each("l", "g", "m"))
+  expect user.screen().lines()[0].words().list().join(" ")
+    == "l League s Squad t Tactics g Playbook o Opponents r Report m Maps k Kick off CIN"
+}
+
 test "a match is skipped only after a yes" {
   var user = driver.coaching()
   user.press("xn")
@@ -57,6 +64,7 @@ test "looking around in the middle of a match leaves the season as it was" {
     "l" + left,
     "s" + down,
     "t\t\x1b[Z,.ab",
+    "gbaxy\x1b",
     "ob" + left,
     "r",
     "m" + left,
@@ -79,6 +87,13 @@ const every_key = [
   "r",
   "m",
   "k",
+  "g",
+  "ga",
+  "gaP\r",
+  "w",
+  "d",
+  "\x1b",
+  "\x7f",
   "x",
   "xy",
   "N",
@@ -122,7 +137,8 @@ test "no keys break a page, at any size, and the last hint always fits" (
     user.press(every_key[press % every_key.size])
     user.wait(100ms)
     is_modal = user.app is :coaching(career) and (career.shows_help or career.question is not none)
-    expect is_modal or user.screen().contains("q quit")
+    expect is_modal
+      or user.screen().contains(if user.app.is_typing() { "Esc cancel" } else { "q quit" })
   }
 }
 

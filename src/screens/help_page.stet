@@ -11,6 +11,7 @@ const everywhere: List<(Text, Text)> = [
   ("", "Anywhere"),
   ("l s t", "league, squad, tactics"),
   ("o r m", "opponents, report, maps"),
+  ("g", "playbook and standing orders"),
   ("k", "kick off, or go to the match"),
   ("x", "skip to the final whistle"),
   ("N", "start a new season"),
@@ -22,9 +23,13 @@ const everywhere: List<(Text, Text)> = [
   ("↑ ↓", "trace an option on the grass"),
   ("c", "shade by who's there first"),
   ("+ -", "faster, slower"),
-  ("", ""),
   ("● ○", "ball on the ground, in the air"),
   ("gold 7", "his side is pressing"),
+  ("", ""),
+  ("", "In the squad"),
+  ("Enter", "on two players swaps them"),
+  ("p", "pick the best eleven for me"),
+  ("a", "let the assistant make subs"),
 ]
 
 const planning: List<(Text, Text)> = [
@@ -39,10 +44,12 @@ const planning: List<(Text, Text)> = [
   ("f", "the next ready-made style"),
   ("u", "undo"),
   ("", ""),
-  ("", "In the squad"),
-  ("Enter", "on two players swaps them"),
-  ("p", "pick the best eleven for me"),
-  ("a", "let the assistant make subs"),
+  ("", "In the playbook"),
+  ("↑ ↓", "choose a row"),
+  ("Enter u", "put a plan on the board, undo"),
+  ("a w", "save the board: add, replace"),
+  ("d", "delete the plan"),
+  ("b", "with or without the ball"),
 ]
 
 fn draw_list(edit frame: Frame, whole: Area, rows: [(Text, Text)]) {

@@ -1,18 +1,19 @@
 // The tactics board: the zones on a pitch, and the team's other orders beside it.
 import extra/tui { Frame }
 import /src/board { Board }
+import /src/lineup { Eleven }
 import /src/pitch
 import /src/season { Season }
 import /src/squad { Ability }
 import /src/styles
-import /src/tactics { Trigger, side_size }
+import /src/tactics { Phase, Slot, Tactic, Trigger, side_size }
 import ./arena
 import ./paint { Area, faint, heading, ink, plain }
 import ./turf { Turf }
 
 pub const keys = "←↑↓→ zone  Tab player  a all  b with/without ball  u undo"
 
-const panel_columns = 28
+pub const panel_columns = 28
 const held_zone = paint.rgb(210, 170, 0)
 const other_zone = paint.rgb(0, 120, 150)
 
@@ -22,32 +23,41 @@ pub fn draw(edit frame: Frame, area: Area, season: Season, board: Board) {
   draw_orders(edit frame, panel, season, board)
 }
 
-fn draw_zones(edit frame: Frame, area: Area, season: Season, board: Board) {
-  tactic = season.tactic()
-  var turf = Turf.new(area)
-
+// Shades each zone, and puts its player's number on it.
+pub fn mark_zones(
+  edit turf: Turf,
+  tactic: Tactic,
+  phase: Phase,
+  eleven: Eleven,
+  holds: fn(Slot) -> Bool,
+) {
   // Grass that no zone covers stays green, which shows up the gaps.
   turf.shade((spot, grass) => {
     var color = copy grass
     for slot in 0..side_size {
-      zone = tactic.zone(board.phase, slot)
+      zone = tactic.zone(phase, slot)
       if pitch.distance(spot, zone.middle()) > zone.freedom.radius { continue }
-      is_held = board.holds(slot)
+      is_held = holds(slot)
       color = color.mix(if is_held { held_zone } else { other_zone }, 0.55)
     }
 
     color
   })
 
-  for slot, player in season.eleven().players {
-    is_held = board.holds(slot)
+  for slot, player in eleven.players {
+    is_held = holds(slot)
     turf.label(
-      tactic.zone(board.phase, slot).middle(),
+      tactic.zone(phase, slot).middle(),
       arena.shirt_number(player),
       if is_held { paint.selected } else { arena.our_shirt() },
     )
   }
+}
 
+fn draw_zones(edit frame: Frame, area: Area, season: Season, board: Board) {
+  tactic = season.tactic()
+  var turf = Turf.new(area)
+  mark_zones(edit turf, tactic, board.phase, season.eleven(), slot => board.holds(slot))
   if not board.moves_whole_team {
     here = tactic.zone(board.phase, board.slot).middle()
     there = tactic.zone(board.phase.other(), board.slot).middle()
@@ -65,16 +75,17 @@ fn setting(edit frame: Frame, edit area: Area, key: Str, text: Str, is_on: Bool 
   frame.put(area.left, row, key, heading)
 }
 
+pub fn write_phase(edit frame: Frame, edit area: Area, phase: Phase) {
+  color = if phase is :with_ball { paint.mint } else { paint.pink }
+  area.write(edit frame, phase.title.upper_ascii(), ink(color, bold: true))
+}
+
 fn draw_orders(edit frame: Frame, whole: Area, season: Season, board: Board) {
   var area = whole.padded()
   tactic = season.tactic()
   id = season.eleven().players[board.slot]
   player = season.camps[season.user].players[id]
-  area.write(
-    edit frame,
-    board.phase.title.upper_ascii(),
-    ink(if board.phase is :with_ball { paint.mint } else { paint.pink }, bold: true),
-  )
+  write_phase(edit frame, edit area, board.phase)
   area.write(
     edit frame,
     "× is his zone {if board.phase is :with_ball { "without it" } else { "with it" }}",
