@@ -48,6 +48,6 @@ pub fn Planner.type_name(edit self, key: Key, edit book: Playbook, tactic: Tacti
 }
 
 pub fn Planner.delete_plan(edit self, edit book: Playbook) {
-  book.delete(@row)
+  book.delete(@row) catch refusal { return @notice.add(refusal.message) }
   if @row == book.plans.size and @row > 0 { @row -= 1 }
 }

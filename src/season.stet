@@ -204,6 +204,7 @@ fn Season.new_match(self, round: Round, game: Game) -> Match {
     Team.new(home.players, home.eleven, home.tactic),
     Team.new(away.players, away.eleven, away.tactic),
     @seed_for(round * games_per_round + game),
+    if fixture.involves(@user) { (side_of(fixture, @user), @playbook) } else { none },
   )
   started.set_bench(:home, @bench_of(fixture.home))
   started.set_bench(:away, @bench_of(fixture.away))
@@ -398,7 +399,11 @@ pub fn Season.set_tactic(edit self, tactic: Tactic) {
   if edit @live is some(game) { game.set_tactic(side, tactic) }
 }
 
-pub fn Season.set_playbook(edit self, book: Playbook) { @playbook = book }
+pub fn Season.set_playbook(edit self, book: Playbook) {
+  side = @user_side()
+  @playbook = book
+  if edit @live is some(game) { game.set_playbook(side, book) }
+}
 
 pub fn Season.eleven(self) -> Eleven {
   if @live is some(game) { game.team(@user_side()).sheet.eleven } else { @camps[@user].eleven }

@@ -16,9 +16,7 @@ spec fn keeps_to_his_job(bench: Bench, before: Team, after: Team) -> Bool {
 
 const ticks_between_reviews = 5 * ticks_per_minute
 
-pub fn Match.set_tactic(edit self, side: Side, tactic: tactics.Tactic) {
-  @teams[Int(side)].tactic = tactic
-}
+pub fn Match.set_tactic(edit self, side: Side, tactic: Tactic) { @teams[Int(side)].tactic = tactic }
 
 pub fn Match.set_bench(edit self, side: Side, bench: Bench) { @benches[Int(side)] = bench }
 
@@ -103,9 +101,8 @@ fn Match.review(edit self) {
     bench = @benches[Int(side)]
     if bench is :user { continue }
 
-    lead = @goals(side) - @goals(side.other())
     if bench is :coach(temperament)
-        and coach.reaction(temperament, @minute(), lead) is some(style)
+        and coach.reaction(temperament, @minute(), @lead(side)) is some(style)
         and style.tactic() != @team(side).tactic {
       @set_tactic(side, style.tactic())
       @report(side, :new_style(style))

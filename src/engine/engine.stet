@@ -2,7 +2,7 @@
 // on a timer, and a skipped one in a loop. It uses no clock, and no dice but the match's own.
 //
 // Positions are stored as the home side sees them.
-part ball, bench, restarts, shots
+part ball, bench, restarts, shots, sideline
 
 import bytes { Bytes }
 import random { Rng }
@@ -12,10 +12,11 @@ import /src/fixed
 import /src/movement { Run }
 import /src/options { Allowance, Situation }
 import /src/pitch { Point, distance, point, toward }
+import /src/playbook { Name, Playbook }
 import /src/reach { Body, Picture, ramp, tick_seconds }
 import /src/squad { PlayerId }
 import /src/styles { Style }
-import /src/tactics { Slot, Trigger, keeper, side_size }
+import /src/tactics { Slot, Tactic, Trigger, keeper, side_size }
 import /src/tally { Mistake }
 import /src/team { Team, Tick }
 
@@ -83,6 +84,9 @@ pub type Match {
   pub readonly ball: Point = pitch.center,
   pub readonly thought: Thought? = none,
   pub readonly incidents: List<Incident> = [],
+
+  // Only the user has a playbook.
+  pub readonly sideline: Sideline? = none,
   spell_began: Tick = 0,
   ball_velocity: Point = pitch.center,
 
@@ -113,15 +117,18 @@ spec fn presses_as_told(before: Team, after: Team) -> Bool {
 
 pub Match is Bytes
 
-pub fn Match.new(home: Team, away: Team, seed: u64) -> Match {
+pub fn Match.new(home: Team, away: Team, seed: u64, user: (Side, Playbook)? = none) -> Match {
   var game = Match { teams: [home, away], dice: seed }
-  game.kick_off(:home)
+  if user is some((side, book)) { game.set_playbook(side, book) }
+  game.start_play(:home)
   game
 }
 
 pub fn Match.team(self, side: Side) -> read Team { @teams[Int(side)] }
 
 pub fn Match.goals(self, side: Side) -> Size { @team(side).tally.goals.size }
+
+fn Match.lead(self, side: Side) -> Int { @goals(side) - @goals(side.other()) }
 
 pub fn Match.is_over(self) -> Bool { @play is :full_time }
 
@@ -174,6 +181,9 @@ pub fn Match.step(edit self) {
   claim every at in 0..2 { keeps_to_his_job(@benches[at], (old @teams)[at], @teams[at]) }
 
   if @is_over() { return }
+
+  // The orders may have been edited since the last tick.
+  @follow_orders()
   @tick += 1
   @plan_runs()
   for edit side in @teams { side.run(@tick) }
@@ -184,11 +194,12 @@ pub fn Match.step(edit self) {
     :at_feet(dribble) => @dribble(dribble)
     :loose(flight) => @roll(flight)
     :shot(shot) => @fly(shot)
-    :celebration(until) => if @tick >= until { @kick_off(@possession.other()) }
+    :celebration(until) => if @tick >= until { @start_play(@possession.other()) }
     :full_time => {}
   }
 
   @check_watch()
+  @follow_orders()
   @review()
 }
 
@@ -228,7 +239,7 @@ fn Match.check_watch(edit self) {
     if @tick >= 2 * half_ticks { @play = :full_time }
   } else if @tick >= half_ticks {
     @is_second_half = true
-    @kick_off(:away)
+    @start_play(:away)
     @report(:away, :half_time)
   }
 }

@@ -1,0 +1,166 @@
+// Standing orders in real matches. "Park" and "Chase" are saved as plans.
+import ./driver { cinder_vale }
+import ./engine/engine { Match, Side }
+import ./league
+import ./playbook { Minute, Order, Playbook, Scoreline }
+import ./season { Season }
+import ./styles { Style }
+
+pub const park = Style.low_block.tactic()
+pub const chase = Style.long_ball.tactic()
+pub const wing_traps = Style.wing_backs.tactic()
+
+pub fn order(from: Minute, score: Scoreline, plan: Str) -> Order { Order { from, score, plan } }
+
+pub fn book_with(orders: [Order]) -> Playbook {
+  var book = playbook.empty
+  {
+    book.add("Park", park)
+    book.add("Chase", chase)
+  } catch _ {
+    panic("there's room")
+  }
+
+  for id, given in orders { book.set_order(id, given) }
+  book
+}
+
+// Cinder Vale's new season.
+pub fn season_with(seed: u64, orders: [Order]) -> Season {
+  Season.new(seed, cinder_vale, book_with(orders))
+}
+
+pub fn live(season: Season) -> Match { season.live else panic("no match is on") }
+
+pub fn play_until(edit season: Season, minute: Int) {
+  season.kick_off()
+  while live(season).minute() < minute and not live(season).is_over() { season.step() }
+}
+
+fn first_match(seed: u64, orders: [Order]) -> Match {
+  var season = season_with(seed, orders)
+  play_until(edit season, 91)
+  live(season)
+}
+
+pub fn switches(game: Match) -> List<Text> {
+  game.switches().map(switch => "{switch.minute}' {switch.plan else "own"}")
+}
+
+fn goals(game: Match) -> Text {
+  game.incidents
+    .filter_map(incident => if incident.what is :goal(id) {
+      "{game.team(incident.side).players[id].name} {incident.tick / 60 + 1}'"
+    } else {
+      none
+    })
+    .join(", ")
+}
+
+test "plans that no order calls for change nothing" {
+  game = first_match(3, each(List<Order>(), [order(60, :two_behind, "Chase")]))
+  expect goals(game) == "Novara 67'" and switches(game).is_empty()
+}
+
+test "an order waits for both its minute and its score" {
+  (from, first) = each((60, "67' Chase"), (70, "70' Chase"))
+  game = first_match(3, [order(from, :behind, "Chase")])
+  expect goals(game).starts_with("Novara 67'") and switches(game)[0] == first
+}
+
+test "an order from the first minute plays just as its plan would on the board" {
+  expect goals(first_match(3, [order(1, :any_score, "Park")]))
+    == "Rossen 7', Corer 43', Corer 61', Novard 65'"
+}
+
+test "my own tactic is back as soon as no order fits" {
+  game = first_match(3, [order(1, :level, "Park")])
+  expect goals(game).starts_with("Rossen 7'") and switches(game)[..2] == ["1' Park", "7' own"]
+}
+
+test "the first order that fits is the one that's followed" {
+  (parking, chasing) = (order(22, :two_behind, "Park"), order(22, :behind, "Chase"))
+  expect switches(first_match(4, [parking, chasing]))[0] == "22' Park"
+
+  other_way = switches(first_match(4, [chasing, parking]))
+  expect other_way[0] == "22' Chase" and not other_way.any(text => text.contains("Park"))
+}
+
+test "passing from one order to another for the same plan is no switch" {
+  game = first_match(3, [order(50, :any_score, "Park"), order(20, :any_score, "Park")])
+  expect switches(game) == ["20' Park"]
+}
+
+test "an edit in a pause counts when play goes on, and only as it was left" {
+  var season = season_with(3, [])
+  play_until(edit season, 30)
+  var by_hand = copy season
+  by_hand.set_tactic(chase)
+  season.set_playbook(book_with([order(1, :any_score, "Park")]))
+  season.set_playbook(book_with([order(1, :any_score, "Chase")]))
+  expect switches(live(season)).is_empty()
+
+  play_until(edit season, 35)
+  play_until(edit by_hand, 35)
+  expect switches(live(season)) == ["30' Chase"] and live(season).teams == live(by_hand).teams
+}
+
+// What the ticket says is called for, worked out without the playbook's help.
+fn wanted(orders: [Order], game: Match, us: Side) -> Text {
+  (ours, theirs) = (game.goals(us), game.goals(us.other()))
+  fitting = orders.filter(
+    given => given.from <= game.minute() and match given.score {
+      :any_score => true
+      :level => ours == theirs
+      :behind => ours < theirs
+      :ahead => ours > theirs
+      :two_behind => ours + 1 < theirs
+      :two_ahead => ours > theirs + 1
+    }
+  )
+
+  if fitting.is_empty() { "own" } else { fitting[0].plan }
+}
+
+test "at every tick, and for every kick-off, my side plays what's called for" (
+  seed: u64,
+  club: league.ClubId,
+  has_assistant: Bool,
+  drawn: [(Minute, Scoreline, Bool); 3],
+) {
+  set_time_limit(120s)
+  var orders =
+    drawn.map(((from, score, parks)) => order(from, score, if parks { "Park" } else { "Chase" }))
+
+  // This one falls due at the second half's kick-off.
+  orders.push(order(46, :any_score, "Park"))
+  var season = Season.new(seed, club, book_with(orders)), playing = "own", expected = List<Text>()
+  if has_assistant { season.toggle_assistant() }
+  (us, own) = (season.user_side(), copy season.tactic())
+  season.kick_off()
+  var game = live(season)
+  loop {
+    called = wanted(orders, game, us)
+    if called != playing { expected.push("{game.minute()}' {called}") }
+    playing = called
+    tactic = if called == "own" { own } else if called == "Park" { park } else { chase }
+    expect game.team(us).tactic == tactic
+
+    if game.play is :set_piece(restart)
+        and restart.kind is :kick_off
+        and restart.due == game.tick + restart.kind.wait {
+      for slot, runner in game.team(us).runners {
+        expect us.view(runner.body.position).y == tactic.zone(:without_ball, slot).middle().y
+      }
+    }
+
+    if game.is_over() { break }
+    game.step()
+  }
+
+  expect switches(game) == expected
+
+  season.finish_round()
+  expect season.reports_of(club)[0].tally_of(club) == game.team(us).tally
+  expect season.tactic() == own and season.playbook == book_with(orders)
+}
