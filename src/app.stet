@@ -188,6 +188,7 @@ fn Career.press(edit self, key: Key) {
 
   if replace(edit @shows_help, false) { return }
   @planner.notice.clear()
+  @board.catch_up(@season.switch_count())
   if @question.take() is some(question) {
     if key == :char('y') { @agree_to(question) }
     return

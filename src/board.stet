@@ -9,8 +9,16 @@ pub data Board {
   phase: Phase = :with_ball,
   moves_whole_team: Bool = false,
 
-  // The tactic before each change since the last match, for undo.
+  // The tactic before each change since the last match or switch, for undo.
   history: List<Tactic> = [],
+
+  // How many switches the match had had when that history was made.
+  switch_count: Size = 0,
+}
+
+// Once a standing order has put another tactic on the board, earlier changes can't be undone.
+pub fn Board.catch_up(edit self, switch_count: Size) {
+  if switch_count != @switch_count { (@history, @switch_count) = ([], switch_count) }
 }
 
 pub fn Board.holds(self, slot: Slot) -> Bool {

@@ -1,5 +1,6 @@
 // Standing orders in real matches. "Park" and "Chase" are saved as plans.
-import ./driver { cinder_vale }
+import ./app { Career }
+import ./driver { Driver, cinder_vale }
 import ./engine/engine { Match, Side }
 import ./league
 import ./playbook { Minute, Order, Playbook, Scoreline }
@@ -28,6 +29,18 @@ pub fn book_with(orders: [Order]) -> Playbook {
 // Cinder Vale's new season.
 pub fn season_with(seed: u64, orders: [Order]) -> Season {
   Season.new(seed, cinder_vale, book_with(orders))
+}
+
+pub fn coach_with(seed: u64, orders: [Order]) -> Driver {
+  var user = driver.start()
+  user.app = :coaching(Career { season: season_with(seed, orders) })
+  user
+}
+
+// Kicks off if need be, and plays without the timer or the drawing.
+pub fn watch_until(edit user: Driver, minute: Int) {
+  user.press("k")
+  if edit user.app is :coaching(career) { play_until(edit career.season, minute) }
 }
 
 pub fn live(season: Season) -> Match { season.live else panic("no match is on") }

@@ -9,7 +9,7 @@ import ./league {
   ClubId, Fixture, Game, Round, Score, Standing, club_count, games_per_round, round_count,
 }
 import ./lineup { Eleven }
-import ./playbook { Playbook }
+import ./playbook { Name, Playbook }
 import ./selection
 import ./squad { Percent, PlayerId, Squad }
 import ./tactics { Slot, Tactic }
@@ -373,7 +373,17 @@ fn Season.answer_to(self, club: ClubId) -> Tactic {
 
 // The user's orders. These apply at once during a match, and otherwise to the next one.
 
-pub fn Season.tactic(self) -> read Tactic { @camps[@user].tactic }
+// What's on the tactics board: what we're playing, or between matches the user's own tactic.
+pub fn Season.tactic(self) -> read Tactic {
+  if @live is some(game) { game.team(@user_side()).tactic } else { @camps[@user].tactic }
+}
+
+// The plan that we're playing, if an order called for one.
+pub fn Season.plan(self) -> Name? { (try @live).plan() }
+
+pub fn Season.switch_count(self) -> Size {
+  if @live is some(game) { game.switches().size } else { 0 }
+}
 
 // The user's figures for the match in progress, or else for the last one.
 pub fn Season.latest_tally(self) -> Tally? {
@@ -382,10 +392,11 @@ pub fn Season.latest_tally(self) -> Tally? {
   (try reports.last()).tally_of(@user)
 }
 
-// A tactic outlasts the match that it was set in.
+// A change to the user's own tactic outlasts the match. One to a plan that he's playing doesn't.
 pub fn Season.set_tactic(edit self, tactic: Tactic) {
   spec ours = Int((old self).user_side())
-  claim @camps[@user].tactic == tactic
+  claim @camps[@user].tactic
+    == if (old self).plan() is none { tactic } else { old @camps[@user].tactic }
 
   // In a match it's my side that gets the order, and the other side is left alone.
   claim if old @live is some(before) {
@@ -395,7 +406,7 @@ pub fn Season.set_tactic(edit self, tactic: Tactic) {
   }
 
   side = @user_side()
-  @camps[@user].tactic = tactic
+  if @plan() is none { @camps[@user].tactic = tactic }
   if edit @live is some(game) { game.set_tactic(side, tactic) }
 }
 

@@ -130,11 +130,17 @@ fn draw_orders(edit frame: Frame, whole: Area, season: Season, board: Board) {
 
   area.skip_row()
   setting(edit frame, edit area, "p", "Passing: {tactic.passing.name}")
-  setting(edit frame, edit area, "f", styles.exactly(tactic)?.title else "Your own tactic")
+  home_made = if season.plan() is none { "Your own tactic" } else { "Home-made" }
+  setting(edit frame, edit area, "f", styles.exactly(tactic)?.title else home_made)
   area.skip_row()
-  area.paragraph(
-    edit frame,
-    "Zones slide with the ball. A press pulls four men out of theirs, and tires them.",
-    faint,
-  )
+  if season.plan() is some(name) {
+    area.write(edit frame, "Playing {name}", heading)
+    area.paragraph(edit frame, "An order called for it. Changes to it aren't kept.", faint)
+  } else {
+    area.paragraph(
+      edit frame,
+      "Zones slide with the ball. A press pulls four men out of theirs, and tires them.",
+      faint,
+    )
+  }
 }
