@@ -6,7 +6,7 @@ import ./keys { cycle, horizontal, vertical }
 import ./league { ClubId, Round, club_count, round_count }
 import ./loss_map { Scope }
 import ./planner { Planner }
-import ./playbook { Playbook }
+import ./playbook { Playbook, Refusal }
 import ./roster { Roster }
 import ./season { Season }
 import ./tactics { Phase }
@@ -109,7 +109,7 @@ spec fn Career.is_order(self, key: Key) -> Bool {
   match @page {
     :tactics => key is :up | :down | :left | :right | :char('z' | 'p' | 'f' | 'u' | '1'..='5')
     :squad => key is :enter | :char(' ' | 'p' | 'a')
-    :playbook => key is :enter | :char('u')
+    :playbook => key is :enter | :char('u' | 'd' | '+' | '=' | '-' | '0'..='9')
     else => false
   }
 }
@@ -187,7 +187,7 @@ fn Career.press(edit self, key: Key) {
   claim (old self).allows(key, @season)
 
   if replace(edit @shows_help, false) { return }
-  @planner.notice.clear()
+  @planner.forget(key)
   @board.catch_up(@season.switch_count())
   if @question.take() is some(question) {
     if key == :char('y') { @agree_to(question) }
@@ -268,8 +268,10 @@ fn Career.press_on_playbook(edit self, key: Key) {
     }
     (:char('u'), _) => @press_on_tactics(key)
     (:char('w'), some(_)) => @question = :replace_plan
+    (:char('d'), some(plan)) if book.is_in_use(plan.name) =>
+      @planner.notice = Refusal.in_use.message
     (:char('d'), some(_)) => @question = :delete_plan
-    else => @planner.press(key, book)
+    else => @planner.press(key, edit book)
   }
 
   if book != @season.playbook { @season.set_playbook(book) }

@@ -90,6 +90,7 @@ const every_key = [
   "g",
   "ga",
   "gaP\r",
+  "gaO\r" + down + "\r1",
   "w",
   "d",
   "\x1b",

@@ -50,6 +50,11 @@ const planning: List<(Text, Text)> = [
   ("a w", "save the board: add, replace"),
   ("d", "delete the plan"),
   ("b", "with or without the ball"),
+  ("", ""),
+  ("", "On a standing order"),
+  ("Enter d", "write it, empty it"),
+  ("← → + -", "choose a part, change it"),
+  ("0 to 9", "type its minute"),
 ]
 
 fn draw_list(edit frame: Frame, whole: Area, rows: [(Text, Text)]) {

@@ -1,4 +1,6 @@
 import /src/driver { Driver, cinder_vale, down, left, right, up }
+import /src/orders { book_with, coach_with, order, switches, watch_until }
+import /src/playbook
 import /src/save
 import /src/styles { Style }
 
@@ -113,7 +115,89 @@ test "the page draws the chosen plan with or without the ball, and not the board
 
   user.press("btffgaPress\r")
   expect user.screen().contains("■ Back pass") and user.screen().contains("Passing: mixed")
-  user.press(down)
+  user.press(up)
   expect user.screen().contains("□ Back pass") and user.screen().contains("Passing: patient")
   expect drawing(edit user)[4..] == wings[4..]
+}
+
+test "an order is written a part at a time, and reads as a sentence" {
+  var user = coach_with(3, [])
+  user.press("g" + down.repeat(3) + "\r" + left + "+")
+  expect user.screen().contains("2 From 60', if behind, play Chase")
+  expect user.screen().contains("1 Empty") and user.screen().contains("■ Poor touch")
+
+  user.press(left + "++" + "22" + "-")
+  expect user.career().season.playbook.orders == [none, order(21, :two_behind, "Chase"), none, none]
+
+  user.press("d")
+  expect user.career().season.playbook == book_with([])
+}
+
+test "a minute is typed or stepped, and stays from 1 to 90" {
+  (keys, minute) = each(
+    ("7", 7),
+    ("07", 7),
+    ("85", 85),
+    ("857", 7),
+    ("8bb5", 5),
+    ("91", 9),
+    ("0", 60),
+    ("90+", 1),
+    ("1-", 90),
+  )
+  var user = coach_with(3, [])
+  user.press("g" + up + "\r" + keys)
+  expect user.career().season.playbook.orders[3]?.from == minute
+  expect user.screen().contains("from 1 to 90") == (keys is "91" | "0")
+}
+
+test "there's no order without a plan" {
+  var user = driver.coaching()
+  user.press("g\r")
+  expect user.screen().contains("save one first")
+  expect user.career().season.playbook == playbook.empty
+}
+
+test "deleting a plan is refused until its order is emptied" {
+  var user = coach_with(4, [order(22, :behind, "Chase"), order(22, :two_behind, "Park")])
+  user.press("gd")
+  expect user.screen().contains("can't be deleted") and not user.screen().contains("(y/n)")
+
+  user.press("y" + down.repeat(3) + "d" + up.repeat(3) + "dy")
+  expect names(user) == ["Chase"] and user.screen().contains("1 From 22', if behind, play Chase")
+}
+
+test "an order that's written in a match counts as play goes on, and stands for the next" {
+  var user = coach_with(3, [])
+  watch_until(edit user, 68)
+  user.press("g" + down + down + "\rk")
+  expect switches(user.game()).is_empty()
+
+  user.press("n")
+  expect switches(user.game()) == ["68' Park"]
+
+  user.press("xy")
+  expect user.career().season.playbook == book_with([order(60, :behind, "Park")])
+}
+
+test "a plan that's deleted in a pause is left as soon as play goes on" {
+  var user = coach_with(3, [order(1, :any_score, "Park")])
+  watch_until(edit user, 3)
+  user.press("g" + down + down + "d" + up + up + "dyt")
+  expect names(user) == ["Chase"] and user.screen().contains("Playing Park")
+
+  user.press("kn")
+  expect switches(user.game()) == ["1' Park", "3' own"]
+}
+
+test "the longest names and orders fit the smallest terminal, and so does the help" {
+  var user = driver.coaching()
+  user.press("g")
+  for number in 1..=6 { user.press("a0123456789abcde{number}\r") }
+  user.press((down + "\r" + right + "++" + right + "-").repeat(4))
+  expect user.screen().count("From 60', if behind by two or more, play 0123456789abcde6") == 4
+  expect user.screen().contains("Passing: patient") and not user.screen().contains("…")
+
+  user.press("?")
+  expect user.screen().contains("type its minute") and user.screen().contains("assistant make subs")
 }
