@@ -1,6 +1,6 @@
 // Words for what happens in a match.
 import /src/clubs
-import /src/engine/engine { Incident, Match, Restart, Side }
+import /src/engine/engine { Incident, Match, Restart, Side, Switch }
 import /src/league { Fixture }
 
 pub fn club_name(fixture: Fixture, side: Side) -> Text {
@@ -54,4 +54,24 @@ pub fn latest(game: Match) -> Incident? {
 
   incident = try recent.max_by(each => each.tick + staying_power(each))
   if game.tick < incident.tick + staying_power(incident) + 12 { incident } else { none }
+}
+
+// How many ticks a switch stays on the screen, and how few if another follows it. The second is
+// more than a beat at top speed.
+const switch_stays = 72
+const switch_stays_at_least = 13
+
+// The user's switch to be announcing now. Each has its turn, however soon the next one comes.
+pub fn latest_switch(game: Match) -> Switch? {
+  var shown: Switch? = none, turn = -switch_stays_at_least
+  for switch in game.switches() {
+    turn = max(switch.tick, turn + switch_stays_at_least)
+    if turn <= game.tick < turn + switch_stays { shown = switch }
+  }
+
+  shown
+}
+
+pub fn announce(switch: Switch) -> Text {
+  if switch.plan is some(name) { "We switch to {name}." } else { "We switch to your own tactic." }
 }

@@ -87,10 +87,17 @@ fn draw_scoreboard(
 
 fn draw_ticker(edit frame: Frame, area: Area, game: Match, fixture: Fixture, us: Side) {
   (ours, theirs) = (game.team(us).tally, game.team(us.other()).tally)
-  figures = "Shots {ours.shots}-{theirs.shots}  Ball {ours.share_of_ball(theirs)}%"
-  frame.put(area.right() - figures.size, area.top, figures, paint.faint)
 
-  var line = Area { ..area, columns: area.columns - figures.size - 1 }
+  // A switch often comes with a goal or half time, so it takes the place of the figures.
+  (aside, aside_style) = if commentary.latest_switch(game) is some(switch) {
+    (commentary.announce(switch), paint.heading)
+  } else {
+    ("Shots {ours.shots}-{theirs.shots}  Ball {ours.share_of_ball(theirs)}%", paint.faint)
+  }
+
+  frame.put(area.right() - aside.size, area.top, aside, aside_style)
+
+  var line = Area { ..area, columns: area.columns - aside.size - 1 }
   if commentary.latest(game) is some(incident) {
     style =
       ink(if incident.side == us { paint.sky } else { paint.pink }, bold: incident.what.is_goal())

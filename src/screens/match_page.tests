@@ -1,4 +1,5 @@
 import /src/driver
+import /src/orders { book_with, coach_with, order, watch_until }
 
 test "a match plays at the chosen speed, and waits while it's paused or out of sight" {
   var user = driver.coaching()
@@ -47,4 +48,48 @@ test "the grass is shaded for whoever would reach it first" {
   rows = user.frame().runs()
   expect rows[4][0].style.background is :rgb(red, _, blue) and blue > red
   expect rows[4][rows[4].size - 1].style.background is :rgb(red, _, blue) and red > blue
+}
+
+test "a switch is announced beside the goal that brought it, and the match plays on" {
+  var user = coach_with(3, [order(60, :behind, "Chase")])
+  watch_until(edit user, 67)
+  while user.game().switches().is_empty() {
+    expect not user.screen().contains("We switch")
+    user.wait(100ms)
+  }
+
+  expect user.screen().contains("GOAL! Novara scores for Foxhollow Town!")
+  expect user.screen().contains("We switch to Chase.")
+
+  user.wait(8s)
+  expect user.career().is_playing() and user.screen().contains("Shots")
+}
+
+test "two switches in one tick are both announced, even at top speed" {
+  var user = coach_with(3, [])
+  user.press("k+++")
+  user.play(59)
+  if edit user.app is :coaching(career) {
+    career.season.set_playbook(book_with([
+      order(2, :any_score, "Chase"),
+      order(1, :any_score, "Park"),
+    ]))
+  }
+
+  for name in ["Park", "Chase"] {
+    user.wait(50ms)
+    expect user.screen().contains("We switch to {name}.")
+  }
+}
+
+test "a switch at kick-off or half time, or back to my own tactic, is announced too" {
+  var user = coach_with(3, [order(46, :any_score, "Chase"), order(1, :level, "Park")])
+  user.press("k")
+  expect user.screen().contains("We switch to Park.") and user.screen().contains("You're in blue")
+
+  watch_until(edit user, 8)
+  expect user.screen().contains("We switch to your own tactic.")
+
+  watch_until(edit user, 46)
+  expect user.screen().contains("half time") and user.screen().contains("We switch to Chase.")
 }
