@@ -4,7 +4,7 @@ import random
 import ./fixed
 import ./clubs
 import ./coach
-import ./engine/engine { Bench, Match, Side }
+import ./engine/engine { Bench, Match, Side, Switch }
 import ./league {
   ClubId, Fixture, Game, Round, Score, Standing, club_count, games_per_round, round_count,
 }
@@ -20,7 +20,14 @@ import ./team { Team }
 pub data Camp { players: Squad, eleven: Eleven, tactic: Tactic }
 
 // A finished match, and the tactics that it ended with. Each pair has the home side first.
-pub data Report { fixture: Fixture, tallies: [Tally; 2], tactics: [Tactic; 2] }
+pub data Report {
+  fixture: Fixture,
+  tallies: [Tally; 2],
+  tactics: [Tactic; 2],
+
+  // The user's, if he played in it.
+  switches: List<Switch> = [],
+}
 
 spec fn is_score_of(score: Score, report: Report) -> Bool {
   score.fixture == report.fixture
@@ -323,6 +330,7 @@ fn Season.record(edit self, round: Round, games: [Match; games_per_round]) {
     fixture: league.fixture(round, game),
     tallies: fixed.map(games[game].teams, side => side.tally),
     tactics: fixed.map(games[game].teams, side => side.tactic),
+    switches: games[game].switches(),
   })
 
   for game, report in reports {

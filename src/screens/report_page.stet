@@ -1,7 +1,8 @@
 // The report on the user's last match, with the round's other results.
 import extra/tui { Frame }
 import /src/clubs
-import /src/league { ClubId }
+import /src/engine/engine { Switch }
+import /src/league { ClubId, games_per_round }
 import /src/season { Report, Season }
 import /src/tally { Tally }
 import ./arena
@@ -9,6 +10,9 @@ import ./paint { Area, faint, heading, ink, ordinal, plain }
 import ./table_page
 
 pub const keys = "Enter league table  m where the ball was lost"
+
+// The round's results and the user's place, with their titles and the gaps above them.
+const rows_below_switches = games_per_round + 4
 
 // One side's figures, each with its title, its size for a bar, and its text.
 fn figures(tally: Tally, other: Tally) -> List<(Str, F64, Text)> {
@@ -68,6 +72,7 @@ pub fn draw(edit frame: Frame, whole: Area, season: Season) {
 
   area = copy rest
   draw_figures(edit frame, edit area, report.tally_of(us), report.tally_of(them))
+  draw_switches(edit frame, edit area, report.switches, area.rows - rows_below_switches)
   area.skip_row()
   table_page.draw_round(edit frame, edit area, season, season.rounds.size - 1)
   area.skip_row()
@@ -87,5 +92,19 @@ fn draw_figures(edit frame: Frame, edit area: Area, ours: Tally, theirs: Tally) 
     frame.put(left, top, "■".repeat(blocks), ink(arena.our_color))
     frame.put(left + blocks, top, "■".repeat(bar_width - blocks), ink(arena.their_color))
     frame.put(left + bar_width + 1, top, their_text, plain)
+  }
+}
+
+// Lists as many of the latest switches as fit in this many rows, with their title.
+fn draw_switches(edit frame: Frame, edit area: Area, switches: [Switch], rows: Int) {
+  texts =
+    switches.map(switch => "{paint.figure(switch.minute, 2)}' {switch.plan else "own tactic"}  ")
+  width = texts.map(text => text.size).max() else return
+  across = (area.columns - 4) / width
+  shown = texts.last_items(across * (rows - 1))
+  cut = if shown.size < texts.size { ", the last {shown.size} of {texts.size}" } else { "" }
+  area.write(edit frame, "    Switches{cut}", faint)
+  for row in shown.chunks(across) {
+    area.write(edit frame, "    " + row.map(text => text.pad_end(width)).join(""), ink(paint.sky))
   }
 }

@@ -1,4 +1,7 @@
+import /src/driver
 import /src/engine/engine { Incident }
+import /src/orders { coach_with, order, watch_until, wing_traps }
+import /src/save
 import /src/tactics { Tactic, Zone }
 import /src/tally { Goal }
 import ./commentary
@@ -34,4 +37,49 @@ test "after a rout, the report doesn't pass off some of the scorers as all of th
   expect conceded > 6
   listed = frame.text().count("' ") + frame.text().count("',") + frame.text().count("'\n")
   expect listed == scored + conceded or frame.text().contains("…")
+}
+
+test "with no orders, the report lists no switch" {
+  var user = coach_with(3, [])
+  user.press("xy")
+  expect user.screen().contains("Cinder Vale   0 - 1   Foxhollow Town")
+  expect user.screen().contains("Novara 67'") and not user.screen().contains("Switches")
+}
+
+test "the report lists my switches, and is the same if I watch, or quit while a plan is played" {
+  set_time_limit(120s)
+  orders = [order(60, :behind, "Chase")]
+  var skipper = coach_with(3, orders), watcher = coach_with(3, orders)
+  skipper.press("xy")
+  expect skipper.screen().contains("Switches") and skipper.screen().contains("67' Chase")
+
+  watch_until(edit watcher, 69)
+  if each(false, true) {
+    saved = save.encode(watcher.app)
+    watcher = driver.start()
+    watcher.app = save.decode(saved) else panic("a save reads back")
+  }
+
+  watcher.press("+++")
+  while not watcher.game().is_over() { watcher.wait(1s) }
+  watcher.press("\r")
+  is_same = watcher.career().season == skipper.career().season
+  expect is_same and watcher.screen() == skipper.screen()
+  expect watcher.career().season.tactic() == wing_traps
+}
+
+test "if my switches don't all fit, the report has the latest, and everything else" {
+  (rows, room) = each((24, 6), (26, 12))
+  var user = driver.coaching((80, rows))
+  user.press("ga0123456789abcdef\r" + driver.down + "\r1" + driver.right + "--kn")
+  for minute in 2..=15 {
+    watch_until(edit user, minute)
+    user.press(if minute % 2 == 0 { "gdkn" } else { "g\r1" + driver.right + "--kn" })
+  }
+
+  user.press("xy")
+  text = user.screen()
+  expect text.contains("Switches, the last {room} of 15") and text.contains("in the league")
+  expect text.count("' own tactic") == room / 2 and text.count("' 0123456789abcdef") == room / 2
+  expect text.contains("14' own tactic") and text.contains("15' 0123456789abcdef")
 }
