@@ -2,7 +2,7 @@
 // time.
 import tasks
 import extra/tui
-import ./playbook
+import ./playbook { Order }
 import ./season { Season }
 import ./styles { Style }
 import ./app { Career }
@@ -197,6 +197,7 @@ test "the playbook comes with me to a new season, even if I quit at the list of 
     var book = playbook.empty
     book.add("Park", Style.low_block.tactic())
     book.add("Chase", Style.long_ball.tactic())
+    book.set_order(0, Order { from: 60, score: :behind, plan: "Chase" })
     write_file(save_path, save.encode(:coaching(Career { season: Season.new(3, 2, book) })))
 
     first = start_game()

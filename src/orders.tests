@@ -6,6 +6,7 @@ import ./league
 import ./playbook { Minute, Order, Playbook, Scoreline }
 import ./season { Season }
 import ./styles { Style }
+import ./tactics { Tactic }
 
 pub const park = Style.low_block.tactic()
 pub const chase = Style.long_ball.tactic()
@@ -176,4 +177,64 @@ test "at every tick, and for every kick-off, my side plays what's called for" (
   season.finish_round()
   expect season.reports_of(club)[0].tally_of(club) == game.team(us).tally
   expect season.tactic() == own and season.playbook == book_with(orders)
+}
+
+test "a whole season with Park ordered from the start has the table of one with Park on the board" {
+  set_time_limit(120s)
+  var ordered = season_with(3, [order(1, :any_score, "Park")]), by_hand = season_with(3, [])
+  by_hand.set_tactic(park)
+  for _ in 0..league.round_count {
+    ordered.finish_round()
+    by_hand.finish_round()
+  }
+
+  expect ordered.standings() == by_hand.standings() and ordered.tactic() == wing_traps
+}
+
+test "a late order doesn't fool a studious coach, and an early one is what he prepares for" {
+  (from, answer) = each((85, Style.two_banks), (30, Style.possession))
+  var season = season_with(3, [order(from, :any_score, "Park")])
+  for _ in 0..2 { season.finish_round() }
+  harrow_mill = 7
+  expect season.next_fixture()?.involves(harrow_mill) == true
+  expect season.camps[harrow_mill].tactic == answer.tactic()
+}
+
+// Finishes the round, and returns the tactic of mine that a studious coach will go by.
+pub fn studied(edit season: Season) -> Tactic {
+  us = season.user_side()
+  season.finish_round()
+  season.reports_of(season.user)[0].tactics[Int(us)]
+}
+
+test "of two that were called for as long, he takes the later" {
+  (from, expected) = each((46, park), (47, wing_traps))
+  var season = season_with(3, [order(from, :any_score, "Park")])
+  play_until(edit season, 46)
+  expect live(season).tick == 45 * 60
+  play_until(edit season, 91)
+  expect live(season).tick == 90 * 60 and studied(edit season) == expected
+}
+
+test "he adds up a plan's spells, and takes it as I last played it" {
+  // Park has 20 minutes and then 21, and Chase has 35 between them.
+  orders = [
+    order(70, :any_score, "Park"),
+    order(35, :any_score, "Chase"),
+    order(15, :any_score, "Park"),
+  ]
+  var season = season_with(3, orders), changed = copy park
+  changed.cycle_passing()
+  minute = each(20, 80)
+  play_until(edit season, minute)
+  season.set_tactic(changed)
+  expect studied(edit season) == if minute == 80 { changed } else { park }
+}
+
+test "he doesn't see a change to my own tactic that I never played" {
+  var season = season_with(3, [])
+  play_until(edit season, 80)
+  season.set_tactic(chase)
+  season.set_playbook(book_with([order(1, :any_score, "Park")]))
+  expect studied(edit season) == wing_traps and season.tactic() == chase
 }

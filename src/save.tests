@@ -2,6 +2,7 @@ import system { FakeDisk }
 import ./clubs
 import ./league
 import ./driver { right }
+import ./orders { book_with, order, studied, wing_traps }
 import ./playbook
 import ./season { Season }
 import ./styles
@@ -134,4 +135,13 @@ test "a match that was saved before there was a playbook ends as it would have" 
   user.press("xy")
   tallies = user.career().season.rounds[0].map(report => report.tallies)
   expect crc.crc32(0, "{tallies}") == 3776845455
+}
+
+test "orders can be given in a match from before the playbook, and its first 70 minutes count" {
+  :coaching(career) = decode(before_playbook) else panic("it opens")
+  var season = copy career.season
+  season.set_playbook(book_with([order(1, :any_score, "Park")]))
+  season.step()
+  expect season.plan() == "Park"
+  expect studied(edit season) == wing_traps and season.tactic() == wing_traps
 }

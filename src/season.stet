@@ -19,7 +19,8 @@ import ./team { Team }
 // A club between matches.
 pub data Camp { players: Squad, eleven: Eleven, tactic: Tactic }
 
-// A finished match, and the tactics that it ended with. Each pair has the home side first.
+// A finished match, and the tactics that a studious coach will go by. Each pair has the home side
+// first.
 pub data Report {
   fixture: Fixture,
   tallies: [Tally; 2],
@@ -270,13 +271,15 @@ pub fn Season.step(edit self) {
   if edit @live is some(game) { game.step() }
 }
 
-// A report has the goals, figures and tactics that a match ends with, the right way round.
+// A report has the goals, figures, switches and main tactics that a match ends with, the right way
+// round.
 spec fn is_report_of(report: Report, game: Match) -> Bool {
   game.ending() is some(end)
     and identical(report.tallies[0], end.teams[0].tally)
     and identical(report.tallies[1], end.teams[1].tally)
-    and report.tactics[0] == end.teams[0].tactic
-    and report.tactics[1] == end.teams[1].tactic
+    and report.tactics[0] == end.main_tactic(:home)
+    and report.tactics[1] == end.main_tactic(:away)
+    and report.switches == end.switches()
 }
 
 // Plays whatever is left of the user's match, and the round's other matches, and lets a week pass.
@@ -329,7 +332,7 @@ fn Season.record(edit self, round: Round, games: [Match; games_per_round]) {
   reports: [Report; games_per_round] = fixed.filled_by(game => Report {
     fixture: league.fixture(round, game),
     tallies: fixed.map(games[game].teams, side => side.tally),
-    tactics: fixed.map(games[game].teams, side => side.tactic),
+    tactics: [games[game].main_tactic(:home), games[game].main_tactic(:away)],
     switches: games[game].switches(),
   })
 

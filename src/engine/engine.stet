@@ -185,6 +185,7 @@ pub fn Match.step(edit self) {
   // The orders may have been edited since the last tick.
   @follow_orders()
   @tick += 1
+  @count_usage()
   @plan_runs()
   for edit side in @teams { side.run(@tick) }
   @teams[Int(@possession)].tally.ticks_in_possession += 1
