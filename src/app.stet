@@ -80,6 +80,14 @@ spec fn App.season(self) -> Season? {
   if self is :coaching(career) { career.season } else { none }
 }
 
+spec fn App.book(self) -> Playbook {
+  match self {
+    :choosing(_, _) => playbook.empty
+    :moving_on(_, _, book) => book
+    :coaching(career) => career.season.playbook
+  }
+}
+
 pub fn App.pause(edit self) {
   claim identical(@season(), (old self).season())
 
@@ -169,6 +177,10 @@ pub fn App.press(edit self, key: Key) {
     @season() is some(after) and before.allows(key, after)
   }
 
+  // Nothing but saving, replacing or deleting one changes my plans, not even a new season.
+  claim @book().plans == (old self).book().plans
+    or (old self is :coaching(before) and before.changes_plans(key))
+
   match edit self {
     :choosing(seed, club) if key is :enter =>
       self = :coaching(Career { season: Season.new(seed, club) })
@@ -185,6 +197,7 @@ pub fn App.press(edit self, key: Key) {
 
 fn Career.press(edit self, key: Key) {
   claim (old self).allows(key, @season)
+  claim (old self).changes_plans(key) or @season.playbook.plans == old @season.playbook.plans
 
   if replace(edit @shows_help, false) { return }
   @planner.forget(key)

@@ -109,8 +109,30 @@ pub fn Playbook.set_order(edit self, id: OrderId, order: Order?) {
   @orders[id] = order
 }
 
+spec fn is_due(slot: Order?, minute: Int, lead: Int) -> Bool {
+  order = slot else return false
+  order.from <= minute and match order.score {
+    :any_score => true
+    :level => lead == 0
+    :behind => lead <= -1
+    :ahead => lead >= 1
+    :two_behind => lead < -1
+    :two_ahead => lead > 1
+  }
+}
+
 // The plan of the first order that fits. If none does, the user's own tactic is called for.
 pub fn Playbook.called_for(self, minute: Int, lead: Int) -> Name? {
+  claim if result is some(name) {
+    any id in 0..order_count {
+      is_due(@orders[id], minute, lead)
+        and @orders[id]?.plan == name
+        and every earlier in 0..id { not is_due(@orders[earlier], minute, lead) }
+    }
+  } else {
+    every id in 0..order_count { not is_due(@orders[id], minute, lead) }
+  }
+
   for slot in @orders {
     if slot is some(order) and order.fits(minute, lead) { return order.plan }
   }

@@ -81,6 +81,10 @@ pub type Season {
         and every at in 0..2 { before.teams[at].sheet.leads_to(game.teams[at].sheet) }
     }
   }
+  // No match, and nothing on the board, alters a saved plan or a standing order.
+  claim every method except [set_playbook] { identical(@playbook, old @playbook) }
+  // My own tactic changes only by my hand.
+  claim every method except [set_tactic] { @camps[@user].tactic == old @camps[@user].tactic }
 
 pub Season is Bytes
 
@@ -186,10 +190,11 @@ fn Season.bench_of(self, club: ClubId) -> Bench {
 }
 
 // A side is a club's own players, eleven and tactic, with no goals and all of its substitutions.
-spec fn is_sent_out(side: Team, camp: Camp) -> Bool {
+spec fn is_sent_out(game: Match, at: Int, camp: Camp) -> Bool {
+  side = game.teams[at]
   side.players == camp.players
     and side.sheet.eleven == camp.eleven
-    and side.tactic == camp.tactic
+    and game.own_tactic(at) == camp.tactic
     and side.sheet.withdrawn.is_empty()
     and side.tally.goals.is_empty()
 }
@@ -201,10 +206,24 @@ spec fn Season.is_users_bench(self, bench: Bench) -> Bool {
 // Every match of the league starts here. Its dice depend only on the seed and on which match it is,
 // so nothing that the user looks at, and no other match, can change them.
 fn Season.new_match(self, round: Round, game: Game) -> Match {
-  claim is_sent_out(result.teams[0], @camps[league.fixture(round, game).home])
-  claim is_sent_out(result.teams[1], @camps[league.fixture(round, game).away])
+  claim is_sent_out(result, 0, @camps[league.fixture(round, game).home])
+  claim is_sent_out(result, 1, @camps[league.fixture(round, game).away])
   claim if league.fixture(round, game).home == @user { @is_users_bench(result.benches[0]) }
   claim if league.fixture(round, game).away == @user { @is_users_bench(result.benches[1]) }
+
+  // My side has my playbook, and follows it from the start. No rival has one.
+  claim result.is_as_ordered()
+  claim if result.sideline is some(sideline) {
+    identical(sideline.book, @playbook)
+      and @user
+        == if sideline.side is :home {
+          league.fixture(round, game).home
+        } else {
+          league.fixture(round, game).away
+        }
+  } else {
+    league.fixture(round, game).home != @user and league.fixture(round, game).away != @user
+  }
 
   fixture = league.fixture(round, game)
   (home, away) = (@camps[fixture.home], @camps[fixture.away])
@@ -422,6 +441,11 @@ pub fn Season.set_tactic(edit self, tactic: Tactic) {
 }
 
 pub fn Season.set_playbook(edit self, book: Playbook) {
+  claim identical(@playbook, book)
+  claim if @live is some(game) {
+    game.sideline is some(sideline) and identical(sideline.book, book)
+  }
+
   side = @user_side()
   @playbook = book
   if edit @live is some(game) { game.set_playbook(side, book) }

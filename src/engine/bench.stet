@@ -5,11 +5,12 @@ part of engine
 // Who makes a side's changes. An assistant only makes substitutions.
 pub type Bench = user | assistant | coach(coach.Temperament)
 
-// The match never changes the user's tactic, nor his team unless he has asked the assistant to.
-spec fn keeps_to_his_job(bench: Bench, before: Team, after: Team) -> Bool {
-  match bench {
-    :user => after.tactic == before.tactic and identical(after.sheet, before.sheet)
-    :assistant | :coach(:stubborn) => after.tactic == before.tactic
+// The match never changes the user's own tactic, nor his team unless he has asked the assistant to.
+spec fn keeps_to_his_job(at: Int, before: Match, after: Match) -> Bool {
+  keeps_tactic = after.own_tactic(at) == before.own_tactic(at)
+  match before.benches[at] {
+    :user => keeps_tactic and identical(after.teams[at].sheet, before.teams[at].sheet)
+    :assistant | :coach(:stubborn) => keeps_tactic
     :coach(_) => true
   }
 }
@@ -90,10 +91,9 @@ fn swapped(slot: Slot, a: Slot, b: Slot) -> Slot {
 
 // Every few minutes, each bench that the program runs takes stock.
 fn Match.review(edit self) {
-  claim @benches == old @benches
+  claim @benches == old @benches and @keeps_to_the_book(old self)
   claim every at in 0..2 {
-    keeps_to_his_job(@benches[at], (old @teams)[at], @teams[at])
-      and @teams[at].press == (old @teams)[at].press
+    keeps_to_his_job(at, old self, self) and @teams[at].press == (old @teams)[at].press
   }
 
   if @tick % ticks_between_reviews != 0 or @is_over() { return }

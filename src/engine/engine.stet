@@ -101,7 +101,18 @@ pub type Match {
     every at in 0..2 { (old @teams)[at].sheet.leads_to(@teams[at].sheet) }
   }
   // The play itself changes nobody's orders or team, and presses only as it's been told to.
-  claim every method except [runner, set_tactic, set_bench, put_player, review, step, play_to_end] {
+  claim every method except [
+    runner,
+    set_tactic,
+    set_bench,
+    put_player,
+    review,
+    follow_orders,
+    start_play,
+    check_watch,
+    step,
+    play_to_end,
+  ] {
     @benches == old @benches and every at in 0..2 {
       @teams[at].tactic == (old @teams)[at].tactic
         and identical(@teams[at].sheet, (old @teams)[at].sheet)
@@ -176,9 +187,16 @@ fn Match.cue(edit self, trigger: Trigger, delay: Tick = 0) {
 pub fn Match.step(edit self) {
   // Nothing that happens after the final whistle can change the score.
   claim if (old self).is_over() { identical(self, old self) } else { @tick == old @tick + 1 }
-  claim every at in 0..2 { presses_as_told((old @teams)[at], @teams[at]) }
+  claim (old self).is_over() or @is_as_ordered()
+  claim every at in 0..2 {
+    (old self).is_over()
+      or ((old self).tactic_due(at) is some(tactic)
+        and presses_as_told(Team { ..(old @teams)[at], tactic }, @teams[at]))
+  }
+
   claim @benches == old @benches
-  claim every at in 0..2 { keeps_to_his_job(@benches[at], (old @teams)[at], @teams[at]) }
+  claim every at in 0..2 { keeps_to_his_job(at, old self, self) }
+  claim @keeps_to_the_book(old self)
 
   if @is_over() { return }
 
@@ -223,7 +241,8 @@ pub spec fn Match.ending(self) -> Match? {
 pub fn Match.play_to_end(edit self) {
   claim @is_over()
   claim @benches == old @benches
-  claim every at in 0..2 { keeps_to_his_job(@benches[at], (old @teams)[at], @teams[at]) }
+  claim every at in 0..2 { keeps_to_his_job(at, old self, self) }
+  claim @keeps_to_the_book(old self)
   claim (old self).ending() is some(end) and identical(self, end)
 
   while not @is_over() {
@@ -235,6 +254,13 @@ pub fn Match.play_to_end(edit self) {
 
 // The referee lets a shot or a penalty finish before he ends a half.
 fn Match.check_watch(edit self) {
+  claim @benches == old @benches and @keeps_to_the_book(old self)
+  claim every at in 0..2 {
+    @own_tactic(at) == (old self).own_tactic(at)
+      and identical(@teams[at].sheet, (old @teams)[at].sheet)
+      and (@teams[at].press is none or @teams[at].press == (old @teams)[at].press)
+  }
+
   if @play is :shot(_) | :celebration(_) | :set_piece(SetPiece { kind: :penalty, .. }) { return }
   if @is_second_half {
     if @tick >= 2 * half_ticks { @play = :full_time }

@@ -25,6 +25,8 @@ pub data SetPiece { kind: Restart, taker: Slot, due: Tick }
 
 // Each side lines up in its defensive shape, pressed into its own half.
 fn Match.kick_off(edit self, kicking: Side) {
+  claim every side in @teams { side.press is none }
+
   for side in Side.all {
     @teams[Int(side)].press = none
     for slot in 0..side_size {

@@ -29,8 +29,52 @@ pub fn Match.switches(self) -> [Switch] {
   if @sideline is some(sideline) { sideline.switches } else { [] }
 }
 
+// A side's own tactic, whether or not it's playing it.
+pub spec fn Match.own_tactic(self, at: Int) -> Tactic {
+  if @sideline is some(sideline) and Int(sideline.side) == at and @plan() is not none {
+    sideline.set_aside
+  } else {
+    @teams[at].tactic
+  }
+}
+
+// The user is on whatever his orders call for, at this minute and score.
+pub spec fn Match.is_as_ordered(self) -> Bool {
+  sideline = @sideline else return true
+  @plan() == sideline.book.called_for(@minute(), @lead(sideline.side))
+}
+
+// What a side is to play when play goes on. A change by hand stands until there's a switch.
+spec fn Match.tactic_due(self, at: Int) -> Tactic? {
+  sideline = @sideline else return @teams[at].tactic
+  if Int(sideline.side) != at or @is_as_ordered() { return @teams[at].tactic }
+  name = sideline.book.called_for(@minute(), @lead(sideline.side)) else return @own_tactic(at)
+  sideline.book.plan(name)?.tactic
+}
+
+// The playbook is as it was. The user's tactic has changed only if there's been a switch, and a
+// switch to a plan has brought that plan as it's saved.
+spec fn Match.keeps_to_the_book(self, before: Match) -> Bool {
+  was = before.sideline else return @sideline is none
+  now = @sideline else return false
+  at = Int(was.side)
+  now.side == was.side
+    and identical(now.book, was.book)
+    and now.switches.size >= was.switches.size
+    and if before.benches[at] is :user | :assistant {
+      if now.switches.size == was.switches.size {
+        @plan() == before.plan() and @teams[at].tactic == before.teams[at].tactic
+      } else if @plan() is some(name) {
+        now.book.plan(name)?.tactic == @teams[at].tactic
+      }
+    }
+}
+
 // The orders are first followed when play goes on, so editing them in a pause makes no switch.
 pub fn Match.set_playbook(edit self, side: Side, book: Playbook) {
+  claim @sideline is some(sideline) and identical(sideline.book, book)
+  claim @plan() == (old self).plan()
+
   if edit @sideline is some(sideline) {
     sideline.book = book
   } else {
@@ -43,6 +87,14 @@ pub fn Match.set_playbook(edit self, side: Side, book: Playbook) {
 
 // Switches the user's side if something else has come to be called for.
 fn Match.follow_orders(edit self) {
+  claim @is_as_ordered() and @keeps_to_the_book(old self)
+  claim if (old self).is_as_ordered() { identical(self, old self) }
+  claim every at in 0..2 {
+    (old self).tactic_due(at) == @teams[at].tactic
+      and @own_tactic(at) == (old self).own_tactic(at)
+      and identical(@teams[at], Team { ..(old @teams)[at], tactic: @teams[at].tactic })
+  }
+
   side = @sideline?.side else return
   (playing, minute, lead) = (@plan(), @minute(), @lead(side))
   edit sideline = @sideline else return
@@ -62,6 +114,14 @@ fn Match.follow_orders(edit self) {
 
 // A kick-off puts everybody in his zone, so any switch has to come first.
 fn Match.start_play(edit self, kicking: Side) {
+  claim @is_as_ordered() and @keeps_to_the_book(old self)
+  claim every at in 0..2 {
+    (old self).tactic_due(at) == @teams[at].tactic
+      and @own_tactic(at) == (old self).own_tactic(at)
+      and identical(@teams[at].sheet, (old @teams)[at].sheet)
+      and @teams[at].press is none
+  }
+
   @follow_orders()
   @kick_off(kicking)
 }
@@ -82,6 +142,16 @@ fn Match.count_usage(edit self) {
 // What a studious coach makes of a side's match. For the user that's whatever was called for
 // longest, or of two the later. For a rival it's the tactic that he ended with.
 pub fn Match.main_tactic(self, side: Side) -> Tactic {
+  claim if @sideline is some(sideline) and sideline.side == side {
+    any at, longest in sideline.usage {
+      result == longest.tactic and every other, used in sideline.usage {
+        used.ticks < longest.ticks or (used.ticks == longest.ticks and other <= at)
+      }
+    }
+  } else {
+    result == @teams[Int(side)].tactic
+  }
+
   if @sideline is some(sideline) and sideline.side == side {
     longest = sideline.usage.map(used => used.ticks).max()
     return sideline.usage.last_where(used => used.ticks == longest)?.tactic
