@@ -40,6 +40,7 @@ pub fn Planner.press(edit self, key: Key, edit book: Playbook) {
     :char('b') => @phase = @phase.other()
     :char('a') => if book.is_full() { @notice = Refusal.full.message } else { @typed = "" }
     else => if @order_id(book) is some(id) {
+      // allow(slow-guard): there are at most six plans
       book.set_order(id, @order_after(key, book.orders[id], book.plans))
     }
   }

@@ -33,6 +33,7 @@ pub fn show(edit app: App, warning: Text? = none) {
       key: tui.Key = match event {
         :key(plain_key, :plain) => plain_key
         :key(:tab, :shift) if not app.is_typing() => :char(',')  // Both go back a player.
+        :key(:char('h'), :ctrl) => :backspace                    // Some terminals send this for it.
         // This suspends the program, unless it's taken.
         :key(:char('z'), :ctrl) => return is_hidden
         else => return false

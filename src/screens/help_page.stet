@@ -23,7 +23,7 @@ const everywhere: List<(Text, Text)> = [
   ("↑ ↓", "trace an option on the grass"),
   ("c", "shade by who's there first"),
   ("+ -", "faster, slower"),
-  ("● ○", "ball on the ground, in the air"),
+  ("● ○", "ball on the grass, in the air"),
   ("gold 7", "his side is pressing"),
   ("", ""),
   ("", "In the squad"),

@@ -42,7 +42,7 @@ test "a plan outlasts a ready-made style, a match and a quit, and the board neve
 
 test "while I type, every printable key is a letter, and no other key is" {
   var user = driver.coaching()
-  user.press("gaN?y\x1b[Z\t" + up + "é,qz\x7f")
+  user.press("gaN?y\x1b[Z\t" + up + "é,qz" + each("\x7f", "\x08"))
   expect user.screen().contains("Name: N?y,q▏") and not user.screen().contains("q quit")
 
   user.press("\r")
