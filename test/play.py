@@ -52,12 +52,28 @@ class Game:
         assert self.process.wait() == 0
 
 
-def season(home, interrupted):
+DOWN, RIGHT = "\x1b[B", "\x1b[C"
+
+
+def fill_playbook(game):
+    """Saves six plans with the longest names, and writes four orders that each name another."""
+    for number in range(6):
+        game.press(f"tfgaquick extra one{number}\r", f"one{number}")
+
+    # An order starts as "if behind", and these keys make it ahead, level and at any score.
+    for number, (minute, score) in enumerate([(80, ""), (46, "+"), (20, "-"), (1, "--")]):
+        game.press(f"{DOWN}\r{minute}{RIGHT}{score}{RIGHT}" + "+" * number, f"{minute}'")
+
+
+def season(home, interrupted, has_orders):
     """Returns the save at the end of a season, whose first match may be cut up by a small
     terminal and a quit."""
     os.mkdir(home)
     game = Game(home)
-    game.press("\rk", "Speed 2x")
+    game.press("\r", "Round 1")
+    if has_orders:
+        fill_playbook(game)
+    game.press("k", "We switch to quick extra one3" if has_orders else "Speed 2x")
     if interrupted:
         time.sleep(1)
         game.resize(79, 24)
@@ -76,4 +92,6 @@ def season(home, interrupted):
         return file.read()
 
 
-assert season("straight", interrupted=False) == season("resumed", interrupted=True)
+for has_orders in [False, True]:
+    straight = season(f"straight-{has_orders}", interrupted=False, has_orders=has_orders)
+    assert straight == season(f"resumed-{has_orders}", interrupted=True, has_orders=has_orders)
