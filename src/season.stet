@@ -442,6 +442,13 @@ pub fn Season.set_tactic(edit self, tactic: Tactic) {
 
 pub fn Season.set_playbook(edit self, book: Playbook) {
   claim identical(@playbook, book)
+
+  // It's my side that gets it, if the match is from before there was a playbook.
+  claim if old @live is some(before) {
+    @live is some(game)
+      and game.sideline?.side == (before.sideline?.side else (old self).user_side())
+  }
+
   claim if @live is some(game) {
     game.sideline is some(sideline) and identical(sideline.book, book)
   }

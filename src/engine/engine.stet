@@ -119,6 +119,17 @@ pub type Match {
         and presses_as_told((old @teams)[at], @teams[at])
     }
   }
+  // No change by hand reaches the playbook, or the tactic that's set aside while a plan is played.
+  claim every method except [
+    runner,
+    set_playbook,
+    follow_orders,
+    count_usage,
+    start_play,
+    check_watch,
+    step,
+    play_to_end,
+  ] { identical(@sideline, old @sideline) }
 
 // If a new press has started, its trigger was switched on.
 spec fn presses_as_told(before: Team, after: Team) -> Bool {

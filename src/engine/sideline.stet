@@ -74,6 +74,7 @@ spec fn Match.keeps_to_the_book(self, before: Match) -> Bool {
 pub fn Match.set_playbook(edit self, side: Side, book: Playbook) {
   claim @sideline is some(sideline) and identical(sideline.book, book)
   claim @plan() == (old self).plan()
+  claim every at in 0..2 { @own_tactic(at) == (old self).own_tactic(at) }
 
   if edit @sideline is some(sideline) {
     sideline.book = book
