@@ -1,7 +1,7 @@
 # Notes
 
 ## Open questions
-None.
+- **Should `u` take back a substitution, if play hasn't gone on since?** The ticket on undo wants `u` in a match, for when I hit the wrong row. But a substitution takes effect at once, and rule 7 says that a player who has come off stays off. The ticket doesn't name that rule, so it stands: `u` refuses, and the page says why. To allow it, rule 7 would have to say that a man is off only once play goes on.
 
 ## Rules that must always hold
 1. **Watching changes nothing.** Every score in the league comes from the same simulation. If I give the same orders, by hand or standing, a match ends the same whether I watch it, pause it, skip it, resize the terminal, or quit and resume. My side has no hidden handicap, even if its tactic is home-made or winning.
@@ -22,6 +22,8 @@ None.
 8. **Swapping two players' roles never moves a player or the ball,** or changes who has it.
 9. **My side's tactic changes only by my hand or as my standing orders say.** Neither a match nor the board ever alters a saved plan, and no standing order alters my own tactic.
 10. **With no standing orders, a match plays out as it would with no playbook.**
+11. **A change to the team that's taken back before play goes on leaves no trace.** The match ends as if I had never made it. Kicking off counts as play going on.
+12. **On the Squad page `u` never changes a tactic, and on any other page it never changes the team.**
 
 ## Other rules
 - Zones are set for a ball on the center spot, and slide with it. Without the ball the team stands a tenth narrower than it's drawn, and narrower still near its own goal. The keeper's stays in front of his goal.
@@ -40,6 +42,10 @@ None.
 - At a kick-off both sides stand in their shape without the ball, pressed into their own half. The man who takes a restart may be the next to play the ball.
 - Substitutions and changes of role take effect at once, without waiting for a stoppage. A substitute takes over where the other stood, even on the ball.
 - Two players who swap roles swap only their orders. Each stays where he is, even the keeper, and runs to his new zone when play goes on. The same man has the ball, takes a restart that's been given, is offside, or has a pass on its way to him.
+- On the Squad page `u` takes back my changes to the team, the latest first, but none from an earlier round. A change is one exchange, or all that one `p` did. A key that left the team as it was isn't one, and nor is switching the assistant, or anything that he does.
+- If a player is marked, `u` only lets him go. The page says that a change was undone, or else why nothing was. What I can undo is saved with the season, and an older save opens with nothing to undo.
+- In a match `u` only gives players their roles back, where they stand, and never brings anybody on or off. So it refuses a substitution, a change from before kick-off to who starts, and a swap of a man whom the assistant has since taken off. It doesn't reach past a change that it refuses.
+- A change of roles from before kick-off can be taken back in the match, and is then gone for the next match too.
 - A skipped match has no substitutions of mine unless the assistant is on. He acts in watched matches too.
 - A change by hand to my own tactic in a match is kept for the next one. A substitution isn't. A change to a plan that an order called for, even putting another plan on the board, lasts until the next switch or the final whistle.
 - The Playbook holds six plans. A name is 1 to 16 printable ASCII characters, without its outer spaces, and capitals count. A key that wouldn't fit in one is ignored, and the page says why. While I type, `q` is a letter, unless the terminal is too small.
@@ -47,7 +53,7 @@ None.
 - The first of my four standing orders that fits calls for its plan, and if none does, my own tactic is called for. "Behind" and "ahead" are by any number of goals.
 - My side switches as soon as the clock or the score calls for something else, and before any kick-off is lined up. An order that fits at the start is a switch at 1'. Edits to the orders count when play goes on, so they don't redo a kick-off that's lined up already.
 - A plan is known by its name. Passing from one order to another that names the same plan is no switch, and a plan that's deleted and saved again under its name is the same plan.
-- `u` never reaches back past a switch. It undoes changes to the board, and not to plans or orders.
+- On the Tactics and Playbook pages, `u` never reaches back past a switch. It undoes changes to the board, and not to plans or orders.
 - A switch is announced at the right of the commentary line, in place of the figures, so that it hides no goal. The Report lists my switches, or as many of the latest as fit.
 - Plans and orders come with me to a new season. An older save opens with none.
 - A match pauses at half time, when another page is opened, and when a saved game is resumed. Leaving it at full time ends the round.
