@@ -116,7 +116,7 @@ spec fn Career.is_order(self, key: Key) -> Bool {
   if @shows_help or @question is not none or @is_typing() { return false }
   match @page {
     :tactics => key is :up | :down | :left | :right | :char('z' | 'p' | 'f' | 'u' | '1'..='5')
-    :squad => key is :enter | :char(' ' | 'p' | 'a')
+    :squad => key is :enter | :char(' ' | 'p' | 'a' | 'u')
     :playbook => key is :enter | :char('u' | 'd' | '+' | '=' | '-' | '0'..='9')
     else => false
   }
@@ -250,7 +250,7 @@ fn Career.open(edit self, page: Page) {
 
   // Leaving a match at full time ends the round, so that new orders are for the next one.
   if @season.live is some(game) and game.is_over() { @finish_round() }
-  @roster = Roster { row: @roster.row }
+  @roster = Roster { row: @roster.row, history: @roster.history }
   @playback.is_paused = not (page is :live and @season.live is none)
   if page is :live { @season.kick_off() }
   if page is :opponents {
@@ -360,5 +360,6 @@ fn Career.finish_round(edit self) {
   @round_shown = @season.round() else return
   @season.finish_round()
   @board.history.clear()
+  @roster.history.clear()
   @open(:report)
 }

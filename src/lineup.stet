@@ -38,6 +38,9 @@ pub fn Eleven.pick(edit self, slot: Slot, player: PlayerId) {
   @players[slot] = player
 }
 
+// One change that the user made to his team: an exchange of two players, or a whole new pick.
+pub data Change { before: Eleven, after: Eleven, is_in_match: Bool }
+
 pub table Refusal | message: Str {
   already_off     | "He has come off, and can't go back on."
   none_left       | "You've used all five substitutions."

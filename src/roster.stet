@@ -1,13 +1,22 @@
 // The squad list: which player the user is pointing at, and what each key does to the team.
 import extra/tui { Key }
 import ./keys { cycle, vertical }
+import ./lineup { Change }
 import ./season { Season }
 import ./squad { PlayerId, squad_size }
 
 pub type Row = Int where 0 <= it < squad_size
 
-// `held` is the first of the two players who are about to change places.
-pub data Roster { row: Row = 0, held: PlayerId? = none, notice: Text = "" }
+pub data Roster {
+  row: Row = 0,
+
+  // The first of the two players who are about to change places.
+  held: PlayerId? = none,
+  notice: Text = "",
+
+  // The user's changes to the team in this round, for undo.
+  history: List<Change> = [],
+}
 
 // The eleven in the order of their slots, and then everybody else.
 pub fn order(season: Season) -> List<PlayerId> {
@@ -19,7 +28,9 @@ pub fn order(season: Season) -> List<PlayerId> {
 
 pub fn Roster.press(edit self, key: Key, edit season: Season) {
   @notice.clear()
+  before = season.eleven()
   match key {
+    :char('u') => return @undo(edit season)
     :up | :down => @row = cycle(@row, vertical(key), squad_size)
     :enter | :char(' ') => {
       pointed = order(season)[@row]
@@ -33,6 +44,22 @@ pub fn Roster.press(edit self, key: Key, edit season: Season) {
     :char('a') => season.toggle_assistant()
     else => {}
   }
+
+  after = season.eleven()
+  if after != before {
+    @history.push(Change { before, after, is_in_match: season.live is not none })
+  }
+}
+
+fn Roster.undo(edit self, edit season: Season) {
+  if @held.take() is not none {
+    return @notice.add("That only let go of the player you'd marked.")
+  }
+
+  if season.live is not none { return @notice.add("The match has started.") }
+  change = @history.pop() else return @notice.add("There's nothing to undo in this round.")
+  season.take_back(change)
+  @notice.add("Your last change to the team was undone.")
 }
 
 fn Roster.exchange(edit self, first: PlayerId, second: PlayerId, edit season: Season) {

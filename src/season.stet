@@ -8,7 +8,7 @@ import ./engine/engine { Bench, Match, Side, Switch }
 import ./league {
   ClubId, Fixture, Game, Round, Score, Standing, club_count, games_per_round, round_count,
 }
-import ./lineup { Eleven }
+import ./lineup { Change, Eleven }
 import ./playbook { Name, Playbook }
 import ./selection
 import ./squad { Percent, PlayerId, Squad }
@@ -487,6 +487,9 @@ pub fn Season.pick_best_eleven(edit self) {
   edit camp = @camps[@user]
   camp.eleven = selection.best_eleven(camp.players, camp.tactic)
 }
+
+// Takes back the latest of the user's changes to the team that he's starting with.
+pub fn Season.take_back(edit self, change: Change) { @camps[@user].eleven = change.before }
 
 pub fn Season.toggle_assistant(edit self) {
   claim @has_assistant != old @has_assistant
