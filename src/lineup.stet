@@ -41,6 +41,28 @@ pub fn Eleven.pick(edit self, slot: Slot, player: PlayerId) {
 // One change that the user made to his team: an exchange of two players, or a whole new pick.
 pub data Change { before: Eleven, after: Eleven, is_in_match: Bool }
 
+// Why a change can't be taken back in a match.
+pub table Obstacle | message: Str {
+  substitution     | "A substitution stands: a player who has come off stays off."
+  kicked_off       | "That changed who starts, and we've kicked off. It takes a substitution now."
+  taken_off        | "A player you moved has since come off, and can't go back on."
+}
+
+pub fn Change.touches(self, slot: Slot) -> Bool { @before.players[slot] != @after.players[slot] }
+
+// In a match, a change can be taken back only if that brings nobody on or off.
+pub fn Change.obstacle(self, playing: Eleven) -> Obstacle? {
+  if not @before.players.all(player => @after.players.has(player)) {
+    return if @is_in_match { :substitution } else { :kicked_off }
+  }
+
+  for slot in 0..side_size {
+    if @touches(slot) and playing.players[slot] != @after.players[slot] { return :taken_off }
+  }
+
+  none
+}
+
 pub table Refusal | message: Str {
   already_off     | "He has come off, and can't go back on."
   none_left       | "You've used all five substitutions."

@@ -56,9 +56,9 @@ fn Roster.undo(edit self, edit season: Season) {
     return @notice.add("That only let go of the player you'd marked.")
   }
 
-  if season.live is not none { return @notice.add("The match has started.") }
-  change = @history.pop() else return @notice.add("There's nothing to undo in this round.")
-  season.take_back(change)
+  change = @history.last() else return @notice.add("There's nothing to undo in this round.")
+  season.take_back(change) catch obstacle { return @notice.add(obstacle.message) }
+  _ = @history.pop()
   @notice.add("Your last change to the team was undone.")
 }
 

@@ -1,6 +1,8 @@
 // Undo on the Squad page, through the keys.
 import ./driver { Driver, down }
+import ./engine/engine
 import ./save
+import ./tactics { Slot }
 
 const starters = "Velard Joranu Asho Eskard Belo Okara Fener Maraku Novard Corer Lomanu"
 const with_ington = starters.replace("Corer", "Ington")
@@ -153,4 +155,156 @@ test "an older save opens with nothing to undo" {
   user.app = save.decode(before_undo) else panic("it opens")
   user.fail_to_undo("nothing to undo")
   expect user.eleven() == with_ington
+}
+
+// Kicks off, or goes back to the match, and plays some minutes before opening the Squad page.
+fn Driver.play_on(edit self, minutes: Int) {
+  @press("k")
+  @play(minutes * engine.ticks_per_minute)
+  @press("s")
+}
+
+test "a swap in a match that's undone before play goes on leaves no trace" {
+  var user = on_squad_page()
+  user.play_on(10)
+  before = user.game()
+  user.exchange("Corer", "Asho")
+  if each(false, true) { user.quit_and_come_back() }
+  user.undo()
+  is_same = user.game() == before
+  expect is_same
+
+  user.expect_no_trace()
+}
+
+test "after play has gone on, u gives two players their roles back where they stand" {
+  var user = on_squad_page()
+  user.play_on(10)
+  user.exchange("Corer", "Asho")
+  user.play_on(5)
+  user.press("k")
+  pitch = user.screen()
+  user.press("s")
+  user.undo()
+  expect user.eleven() == starters
+  expect user.line_of("Corer").contains("  FW") and user.line_of("Asho").contains("DF left")
+
+  user.press("k")
+  expect user.screen() == pitch
+}
+
+fn Driver.line_of(edit self, name: Str) -> Text {
+  screen = @screen()
+  screen.lines().first_where(line => line.contains(name)) else panic("he's listed")
+}
+
+test "u doesn't take back a substitution or reach past it, but does undo a later swap" {
+  var user = on_squad_page()
+  user.play_on(10)
+  user.exchange("Asho", "Okara")
+  user.exchange("Corer", "Ington")
+  after_substitution = user.eleven()
+  if each(false, true) { user.play_on(1) }
+  user.exchange("Ington", "Belo")
+  user.undo()
+  for _ in 0..2 { user.fail_to_undo("has come off stays off") }
+  expect user.eleven() == after_substitution and user.line_of("Corer").contains("came off")
+
+  user.press(down)
+  expect user.screen().contains("4 substitutions left")
+}
+
+test "after kick-off, u doesn't change who started" {
+  var user = on_squad_page()
+  user.exchange("Corer", "Ington")
+  user.play_on(each(0, 10))
+  user.fail_to_undo("we've kicked off")
+  expect user.eleven() == with_ington
+}
+
+test "roles that were changed before kick-off can be put back in the match, and stay so" {
+  var user = on_squad_page()
+  user.exchange("Asho", "Okara")
+  user.exchange("Asho", "Corer")
+  user.exchange("Velard", "Lomanu")
+  shuffled = user.eleven()
+  user.press("p")
+  expect user.eleven() == starters
+
+  user.play_on(10)
+  user.undo()
+  expect user.eleven() == shuffled
+
+  undos = each(0, 3)
+  for _ in 0..undos { user.undo() }
+  user.press("xy")
+  expect user.eleven() == if undos == 0 { shuffled } else { starters }
+}
+
+test "u leaves the assistant's substitutions alone, and a swap of a man whom he took off" {
+  var user = on_squad_page()
+  user.press("a")
+  user.play_on(54)
+  user.exchange("Asho", "Eskard")
+  user.exchange("Okara", "Maraku")
+  user.play_on(35)
+  expect user.eleven() == "Velard Joranu Dalard Asho Tavini Maraku Fener Okara Rosez Kelton Ington"
+
+  user.undo()
+  user.fail_to_undo("has since come off")
+  expect user.eleven() == "Velard Joranu Dalard Asho Tavini Okara Fener Maraku Rosez Kelton Ington"
+  expect user.screen().count("came off") == 5 and user.line_of("Eskard").contains("came off")
+}
+
+type Step = exchange(Row, Row) | swap(Slot, Slot) | pick | undo | visit | quit | play(u8)
+type Steps = List<Step> where it.size <= 20
+
+// The model keeps the season from before each change. Those from `fresh_from` on have seen no play.
+test "u agrees with a list of the seasons before each change" (steps: Steps, is_in_match: Bool) {
+  set_time_limit(120s)
+  var user = on_squad_page(), past = List<Season>(), fresh_from = 0
+  if is_in_match { user.play_on(1) }
+
+  // The last steps take back all that can be.
+  for step in steps + List.filled(steps.size, Step.undo) {
+    before = user.career().season
+    rows = order(before)
+    match step {
+      :exchange(first, second) => user.exchange(user.name(rows[first]), user.name(rows[second]))
+      :swap(first, second) => user.exchange(user.name(rows[first]), user.name(rows[second]))
+      :pick => user.press("p")
+      :visit => user.press("lus")
+      :quit => user.quit_and_come_back()
+      :play(ticks) => {
+        user.press("k")
+        user.play(Int(ticks))
+        user.press("s")
+        fresh_from = past.size
+      }
+      :undo => {
+        wanted = past.last() else {
+          user.fail_to_undo("nothing to undo")
+          continue
+        }
+
+        has_other_men = wanted.eleven().players.sorted() != before.eleven().players.sorted()
+        if before.live is not none and has_other_men {
+          user.fail_to_undo("substitution")
+          continue
+        }
+
+        user.undo()
+        after = user.career().season
+        is_right = after.eleven() == wanted.eleven() and after.camps == wanted.camps
+        has_no_trace = after == wanted
+        expect is_right and (has_no_trace or past.size <= fresh_from)
+
+        _ = past.pop()
+        fresh_from = min(fresh_from, past.size)
+        continue
+      }
+    }
+
+    if user.career().season.eleven() != before.eleven() { past.push(before) }
+  }
 }

@@ -12,7 +12,7 @@ import ./lineup { Change, Eleven }
 import ./playbook { Name, Playbook }
 import ./selection
 import ./squad { Percent, PlayerId, Squad }
-import ./tactics { Slot, Tactic }
+import ./tactics { Slot, Tactic, side_size }
 import ./tally { Tally }
 import ./team { Team }
 
@@ -488,8 +488,22 @@ pub fn Season.pick_best_eleven(edit self) {
   camp.eleven = selection.best_eleven(camp.players, camp.tactic)
 }
 
-// Takes back the latest of the user's changes to the team that he's starting with.
-pub fn Season.take_back(edit self, change: Change) { @camps[@user].eleven = change.before }
+// Takes back the latest of the user's changes in this round. In a match, its players get their
+// roles back where they stand.
+pub fn Season.take_back(edit self, change: Change) {
+  side = @user_side()
+  if edit @live is some(game) {
+    if change.obstacle(game.team(side).sheet.eleven) is some(obstacle) { fail obstacle }
+    for slot in 0..side_size {
+      if not change.touches(slot) { continue }
+      game.put_player(side, slot, change.before.players[slot]) catch _ {
+        panic("he's on the pitch")
+      }
+    }
+  }
+
+  if not change.is_in_match { @camps[@user].eleven = change.before }
+}
 
 pub fn Season.toggle_assistant(edit self) {
   claim @has_assistant != old @has_assistant
