@@ -30,6 +30,7 @@ const everywhere: List<(Text, Text)> = [
   ("Enter", "on two players swaps them"),
   ("p", "pick the best eleven for me"),
   ("a", "let the assistant make subs"),
+  ("u", "undo a change to the team"),
 ]
 
 const planning: List<(Text, Text)> = [
@@ -71,7 +72,7 @@ fn draw_list(edit frame: Frame, whole: Area, rows: [(Text, Text)]) {
 }
 
 pub fn draw(edit frame: Frame, whole: Area) {
-  (_, area) = whole.centered(80).padded().split_at_row(max((whole.rows - everywhere.size) / 3, 1))
+  (_, area) = whole.centered(80).padded().split_at_row((whole.rows - everywhere.size + 2) / 3)
   (left, right) = area.split_at_column(40)
   draw_list(edit frame, left, everywhere)
   draw_list(edit frame, right, planning)

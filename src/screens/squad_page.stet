@@ -8,12 +8,12 @@ import /src/tactics
 import ./paint { Area, Rgb, faint, figure, heading, ink, plain }
 
 pub fn keys(season: Season, cursor: Roster) -> Text {
-  if cursor.held is not none { return "↑↓ player  Enter change places with him" }
+  if cursor.held is not none { return "↑↓ player  Enter change places with him  u let go" }
   assistant = "a assistant's subs: {if season.has_assistant { "on" } else { "off" }}"
   if season.live is none {
-    "Enter swap  p pick for me  {assistant}"
+    "Enter swap  p pick for me  u undo  {assistant}"
   } else {
-    "Enter substitute  {assistant}  k match"
+    "Enter substitute  u undo  {assistant}  k match"
   }
 }
 

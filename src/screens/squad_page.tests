@@ -139,3 +139,19 @@ test "a match ends the same after two players are swapped and at once swapped ba
   is_same = user.career().season == skipper.career().season
   expect is_same
 }
+
+test "the footer and the help show u, and fit the smallest terminal" {
+  var user = driver.coaching()
+  (keys, hints) = each(
+    ("s", "Enter swap  p pick for me  u undo  a assistant's subs: off"),
+    ("ks", "Enter substitute  u undo  a assistant's subs: off  k match"),
+    ("s\r", "↑↓ player  Enter change places with him  u let go"),
+  )
+  user.press(keys)
+  expect user.screen().lines()[23].trim() == "{hints}  ? help  q quit"
+
+  user.press("?")
+  help = user.screen()
+  expect help.lines()[0].contains("Anywhere") and not help.contains("…")
+  expect help.lines()[22].trim() == "u        undo a change to the team"
+}
