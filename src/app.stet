@@ -142,13 +142,13 @@ spec fn is_a_round_on(after: Season, before: Season) -> Bool {
 }
 
 // An order doesn't touch the results, or move the match on or back.
-spec fn is_same_moment(after: Season, before: Season) -> Bool {
+pub spec fn is_same_moment(after: Season, before: Season) -> Bool {
   identical(after.rounds, before.rounds) and after.live?.tick == before.live?.tick
 }
 
 // Nor does it touch a rival's plans, anybody's abilities or legs, or a match's score and figures,
 // or move a player or the ball.
-spec fn is_fair_order(after: Season, before: Season) -> Bool {
+pub spec fn is_fair_order(after: Season, before: Season) -> Bool {
   every club in 0..club_count {
     identical(after.camps[club].players, before.camps[club].players)
       and (club == before.user or identical(after.camps[club], before.camps[club]))
@@ -170,6 +170,18 @@ spec fn Career.allows(self, key: Key, after: Season) -> Bool {
     or (@may_end_round(key) and is_a_round_on(after, @season))
 }
 
+// On the Squad page u changes no tactic or plan, and on any other it doesn't change the team.
+spec fn Career.undoes_only_its_page(self, after: Season) -> Bool {
+  (ours, was) = (after.camps[@season.user], @season.camps[@season.user])
+  if @page is :squad {
+    ours.tactic == was.tactic
+      and after.tactic() == @season.tactic()
+      and identical(after.playbook, @season.playbook)
+  } else {
+    ours.eleven == was.eleven and after.eleven() == @season.eleven()
+  }
+}
+
 pub fn App.press(edit self, key: Key) {
   // Only a yes to the question throws a season away, and only an order changes how it turns out.
   claim if old self is :coaching(before)
@@ -180,6 +192,10 @@ pub fn App.press(edit self, key: Key) {
   // Nothing but saving, replacing or deleting one changes my plans, not even a new season.
   claim @book().plans == (old self).book().plans
     or (old self is :coaching(before) and before.changes_plans(key))
+
+  claim if key == :char('u') and old self is :coaching(before) {
+    @season() is some(after) and before.undoes_only_its_page(after)
+  }
 
   match edit self {
     :choosing(seed, club) if key is :enter =>
@@ -198,6 +214,7 @@ pub fn App.press(edit self, key: Key) {
 fn Career.press(edit self, key: Key) {
   claim (old self).allows(key, @season)
   claim (old self).changes_plans(key) or @season.playbook.plans == old @season.playbook.plans
+  claim if key == :char('u') { (old self).undoes_only_its_page(@season) }
 
   if replace(edit @shows_help, false) { return }
   @planner.forget(key)

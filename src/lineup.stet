@@ -52,6 +52,11 @@ pub fn Change.touches(self, slot: Slot) -> Bool { @before.players[slot] != @afte
 
 // In a match, a change can be taken back only if that brings nobody on or off.
 pub fn Change.obstacle(self, playing: Eleven) -> Obstacle? {
+  claim (result is none) == every slot in 0..side_size {
+    @after.players.has(@before.players[slot])
+      and (not @touches(slot) or playing.players[slot] == @after.players[slot])
+  }
+
   if not @before.players.all(player => @after.players.has(player)) {
     return if @is_in_match { :substitution } else { :kicked_off }
   }

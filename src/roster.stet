@@ -1,5 +1,7 @@
 // The squad list: which player the user is pointing at, and what each key does to the team.
 import extra/tui { Key }
+import ./app { is_fair_order, is_same_moment }
+import ./engine/engine
 import ./keys { cycle, vertical }
 import ./lineup { Change }
 import ./season { Season }
@@ -26,7 +28,28 @@ pub fn order(season: Season) -> List<PlayerId> {
   ids
 }
 
+spec fn has_same_men(after: Season, before: Season) -> Bool {
+  every player in before.eleven().players { after.eleven().players.has(player) }
+}
+
 pub fn Roster.press(edit self, key: Key, edit season: Season) {
+  claim key is :enter | :char(' ' | 'p' | 'a' | 'u') or identical(season, old season)
+
+  // Every change to the team is remembered, and nothing else is.
+  claim if key != :char('u') {
+    (was, now) = ((old season).eleven(), season.eleven())
+    change = Change { before: was, after: now, is_in_match: season.live is not none }
+    @history == if now == was { old @history } else { old @history + [change] }
+  }
+
+  claim is_same_moment(season, old season) and is_fair_order(season, old season)
+  claim if old season.live is some(before)
+      and key != :char('u')
+      and season.eleven() != (old season).eleven()
+      and has_same_men(season, old season) {
+    season.live is some(game) and game.differs_in_roles(before, season.user_side())
+  }
+
   @notice.clear()
   before = season.eleven()
   match key {
@@ -52,6 +75,9 @@ pub fn Roster.press(edit self, key: Key, edit season: Season) {
 }
 
 fn Roster.undo(edit self, edit season: Season) {
+  claim is_same_moment(season, old season) and is_fair_order(season, old season)
+  claim season.tactic() == (old season).tactic()
+
   if @held.take() is not none {
     return @notice.add("That only let go of the player you'd marked.")
   }
@@ -71,4 +97,30 @@ fn Roster.exchange(edit self, first: PlayerId, second: PlayerId, edit season: Se
   }
 
   season.put_player(slot, player) catch refusal { @notice.add(refusal.message) }
+}
+
+// Only claims use this. If a key makes a change, u takes it back, unless it was a substitution. The
+// season and what's left to undo are then the same in every way as before that key.
+pub fn undo_leaves_no_trace(roster: Roster, season: Season, key: Key) -> ProofOnly<Bool> {
+  claim result
+
+  var cursor = copy roster, after = copy season
+  cursor.press(key, edit after)
+  if cursor.history.size <= roster.history.size { return proof_only(true) }
+
+  changed = copy after
+  prove changed.differs_in_team(season)
+  cursor.held = none
+  cursor.press(:char('u'), edit after)
+  if cursor.history.size > roster.history.size {
+    return proof_only(season.live is not none and not has_same_men(changed, season))
+  }
+
+  prove season.live is none or has_same_men(changed, season)
+  prove after.differs_in_team(season) and after.eleven() == season.eleven()
+  if season.live is some(first) and changed.live is some(second) and after.live is some(third) {
+    proof engine.roles_leave_no_trace(first, second, third, season.user_side())
+  }
+
+  proof_only(identical(after, season) and cursor.history == roster.history)
 }

@@ -12,7 +12,7 @@ import ./lineup { Change, Eleven }
 import ./playbook { Name, Playbook }
 import ./selection
 import ./squad { Percent, PlayerId, Squad }
-import ./tactics { Slot, Tactic, side_size }
+import ./tactics { Slot, Tactic }
 import ./tally { Tally }
 import ./team { Team }
 
@@ -428,6 +428,8 @@ pub fn Season.set_tactic(edit self, tactic: Tactic) {
   claim @camps[@user].tactic
     == if (old self).plan() is none { tactic } else { old @camps[@user].tactic }
 
+  claim @camps[@user].eleven == old @camps[@user].eleven and @eleven() == (old self).eleven()
+
   // In a match it's my side that gets the order, and the other side is left alone.
   claim if old @live is some(before) {
     @live is some(game)
@@ -470,10 +472,22 @@ pub fn Season.fitness(self, player: PlayerId) -> Percent {
   }
 }
 
+// Nothing has changed but the eleven that the user starts with, and the match that's under way.
+pub spec fn Season.differs_in_team(self, before: Season) -> Bool {
+  var camps = copy before.camps
+  camps[@user].eleven = @camps[@user].eleven
+  identical((@seed, @user, @camps, @rounds), (before.seed, before.user, camps, before.rounds))
+    and identical((@has_assistant, @playbook), (before.has_assistant, before.playbook))
+    and (@live is none) == (before.live is none)
+}
+
 // A substitution doesn't change who starts the next match.
 pub fn Season.put_player(edit self, slot: Slot, player: PlayerId) {
   claim if succeeds { @eleven().players[slot] == player }
   claim old @live is none or identical(@camps, old @camps)
+  claim if old @live is some(before) and (old self).eleven().players.has(player) {
+    @live is some(game) and game.differs_in_roles(before, (old self).user_side())
+  }
 
   side = @user_side()
   if edit @live is some(game) {
@@ -491,17 +505,24 @@ pub fn Season.pick_best_eleven(edit self) {
 // Takes back the latest of the user's changes in this round. In a match, its players get their
 // roles back where they stand.
 pub fn Season.take_back(edit self, change: Change) {
-  side = @user_side()
-  if edit @live is some(game) {
-    if change.obstacle(game.team(side).sheet.eleven) is some(obstacle) { fail obstacle }
-    for slot in 0..side_size {
-      if not change.touches(slot) { continue }
-      game.put_player(side, slot, change.before.players[slot]) catch _ {
-        panic("he's on the pitch")
-      }
-    }
+  claim @differs_in_team(old self)
+  claim fails == (@live is not none and change.obstacle((old self).eleven()) is not none)
+  claim @camps[@user].eleven
+    == if fails or change.is_in_match { old @camps[@user].eleven } else { change.before }
+  claim if fails { identical(self, old self) }
+  claim if succeeds
+      and (old self).eleven() == change.after
+      and (@live is not none or not change.is_in_match) {
+    @eleven() == change.before
   }
 
+  // In a match it brings nobody on or off, and moves nobody.
+  claim if old @live is some(before) {
+    @live is some(game) and game.differs_in_roles(before, (old self).user_side())
+  }
+
+  side = @user_side()
+  if edit @live is some(game) { game.take_back(side, change) }
   if not change.is_in_match { @camps[@user].eleven = change.before }
 }
 

@@ -52,10 +52,80 @@ pub spec fn Match.stands_as(self, before: Match) -> Bool {
     }
 }
 
+// What the ball is doing, apart from which slots it's about.
+spec fn Play.without_slots(self) -> Play {
+  match self {
+    :set_piece(set_piece) => :set_piece(SetPiece { ..set_piece, taker: keeper })
+    :at_feet(dribble) => :at_feet(Dribble { ..dribble, slot: keeper })
+    :loose(flight) => :loose(Flight { ..flight, meant_for: keeper, offside: nobody_offside })
+    :shot(shot) => :shot(Shot { ..shot, shooter: keeper, offside: nobody_offside })
+    :celebration(_) | :full_time => self
+  }
+}
+
+// The same men are on the pitch, and nothing has changed but which of a side's has which role.
+pub spec fn Match.differs_in_roles(self, before: Match, side: Side) -> Bool {
+  (now, was) = (@teams[Int(side)], before.teams[Int(side)])
+  @stands_as(before)
+    and identical(Match { ..self, teams: before.teams, play: before.play }, before)
+    and identical(@play.without_slots(), before.play.without_slots())
+    and identical(@teams[1 - Int(side)], before.teams[1 - Int(side)])
+    and identical(Team { ..now, sheet: was.sheet, runners: was.runners }, was)
+    and identical(now.sheet.withdrawn, was.sheet.withdrawn)
+    and every slot in 0..side_size {
+      identical(now.runners[slot].run, was.runners[slot].run)
+        and was.sheet.eleven.players.has(now.id_at(slot))
+        and now.sheet.eleven.players.has(was.id_at(slot))
+    }
+}
+
+proof fn roles_add_up(first: Match, second: Match, third: Match, side: Side) {
+  require second.differs_in_roles(first, side), third.differs_in_roles(second, side)
+  claim third.differs_in_roles(first, side)
+
+  prove every at in 0..2, slot in 0..side_size, was in 0..side_size {
+    if third.teams[at].id_at(slot) == first.teams[at].id_at(was) {
+      identical(third.teams[at].runners[slot].body, first.teams[at].runners[was].body)
+        and third.teams[at].runners[slot].recovers_at == first.teams[at].runners[was].recovers_at
+        and third.part_of(at, slot) == first.part_of(at, was)
+    }
+  } by {
+    spec between = second.teams[at].sheet.eleven.slot_of(third.teams[at].id_at(slot))
+    prove between is some(middle)
+      and second.teams[at].id_at(middle) == third.teams[at].id_at(slot)
+      and third.part_of(at, slot) == second.part_of(at, middle)
+  }
+
+  prove every at in 0..2, slot in 0..side_size {
+    first.teams[at].sheet.eleven.players.has(third.teams[at].id_at(slot))
+  }
+
+  prove third.stands_as(first)
+}
+
+// Once every man has his role back, the match is the same in every way.
+pub proof fn roles_leave_no_trace(first: Match, second: Match, third: Match, side: Side) {
+  require second.differs_in_roles(first, side), third.differs_in_roles(second, side)
+  require third.team(side).sheet.eleven == first.team(side).sheet.eleven
+  claim identical(third, first)
+
+  roles_add_up(first, second, third, side)
+}
+
 // Brings a substitute on at once, where the other player stood, or has two players change roles
 // where they stand.
 pub fn Match.put_player(edit self, side: Side, slot: Slot, player: PlayerId) {
   claim @stands_as(old self)
+  claim if succeeds {
+    @team(side).id_at(slot) == player and every other in 0..side_size {
+      was = (old self).team(side).id_at(other)
+      other == slot or was == player or @team(side).id_at(other) == was
+    }
+  }
+
+  claim if (old self).team(side).sheet.eleven.players.has(player) {
+    @differs_in_roles(old self, side)
+  }
 
   leaving = @team(side).id_at(slot)
   former_slot = @team(side).sheet.eleven.slot_of(player)
@@ -65,6 +135,57 @@ pub fn Match.put_player(edit self, side: Side, slot: Slot, player: PlayerId) {
     if side == @possession { @play.swap_slots(slot, other) }
   } else {
     @report(side, :substitution(player, leaving))
+  }
+}
+
+// Gives the players of a change their roles back, where they stand.
+pub fn Match.take_back(edit self, side: Side, change: Change) {
+  spec playing = (old self).team(side).sheet.eleven
+  claim fails == (change.obstacle(playing) is not none)
+  claim if fails { identical(self, old self) }
+  claim @differs_in_roles(old self, side)
+  claim if succeeds {
+    every slot in 0..side_size {
+      @team(side).id_at(slot)
+        == if change.touches(slot) { change.before.players[slot] } else { playing.players[slot] }
+    }
+  }
+
+  if change.obstacle(@team(side).sheet.eleven) is some(obstacle) { fail obstacle }
+  for slot in 0..side_size {
+    invariant @differs_in_roles(old self, side)
+    invariant every other in 0..side_size {
+      if not change.touches(other) {
+        @team(side).id_at(other) == playing.players[other]
+      } else if other < slot {
+        @team(side).id_at(other) == change.before.players[other]
+      }
+    }
+
+    if not change.touches(slot) { continue }
+    spec earlier = self
+    prove every other in 0..slot {
+      @team(side).id_at(other) == change.before.players[other] or not change.touches(other)
+    }
+
+    prove every other in 0..slot { change.before.players[other] != change.before.players[slot] }
+    prove change.after.players.has(change.before.players[slot])
+    prove every other in 0..side_size {
+      if change.after.players[other] == change.before.players[slot] {
+        change.touches(other) and playing.players[other] == change.before.players[slot]
+      }
+    }
+
+    prove playing.players.has(change.before.players[slot])
+    prove @team(side).sheet.eleven.players.has(change.before.players[slot])
+    @put_player(side, slot, change.before.players[slot]) catch _ { panic("he's on the pitch") }
+    prove every other in 0..side_size {
+      if other != slot and earlier.team(side).id_at(other) != change.before.players[slot] {
+        @team(side).id_at(other) == earlier.team(side).id_at(other)
+      }
+    }
+
+    proof roles_add_up(old self, earlier, self, side)
   }
 }
 

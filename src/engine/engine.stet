@@ -9,6 +9,7 @@ import random { Rng }
 import /src/coach
 import /src/decision { Decision, Option }
 import /src/fixed
+import /src/lineup { Change }
 import /src/movement { Run }
 import /src/options { Allowance, Situation }
 import /src/pitch { Point, distance, point, toward }
@@ -106,6 +107,7 @@ pub type Match {
     set_tactic,
     set_bench,
     put_player,
+    take_back,
     review,
     follow_orders,
     start_play,
