@@ -43,6 +43,8 @@ pub fn Roster.press(edit self, key: Key, edit season: Season) {
   }
 
   claim is_same_moment(season, old season) and is_fair_order(season, old season)
+
+  // In a match, a change that leaves the same men on the pitch is only to their roles.
   claim if old season.live is some(before)
       and key != :char('u')
       and season.eleven() != (old season).eleven()
@@ -116,7 +118,6 @@ pub fn undo_leaves_no_trace(roster: Roster, season: Season, key: Key) -> ProofOn
     return proof_only(season.live is not none and not has_same_men(changed, season))
   }
 
-  prove season.live is none or has_same_men(changed, season)
   prove after.differs_in_team(season) and after.eleven() == season.eleven()
   if season.live is some(first) and changed.live is some(second) and after.live is some(third) {
     proof engine.roles_leave_no_trace(first, second, third, season.user_side())

@@ -99,8 +99,6 @@ proof fn roles_add_up(first: Match, second: Match, third: Match, side: Side) {
   prove every at in 0..2, slot in 0..side_size {
     first.teams[at].sheet.eleven.players.has(third.teams[at].id_at(slot))
   }
-
-  prove third.stands_as(first)
 }
 
 // Once every man has his role back, the match is the same in every way.
@@ -164,11 +162,8 @@ pub fn Match.take_back(edit self, side: Side, change: Change) {
 
     if not change.touches(slot) { continue }
     spec earlier = self
-    prove every other in 0..slot {
-      @team(side).id_at(other) == change.before.players[other] or not change.touches(other)
-    }
 
-    prove every other in 0..slot { change.before.players[other] != change.before.players[slot] }
+    // The man who's due here is on the pitch, in another slot that the change touched.
     prove change.after.players.has(change.before.players[slot])
     prove every other in 0..side_size {
       if change.after.players[other] == change.before.players[slot] {
@@ -176,15 +171,7 @@ pub fn Match.take_back(edit self, side: Side, change: Change) {
       }
     }
 
-    prove playing.players.has(change.before.players[slot])
-    prove @team(side).sheet.eleven.players.has(change.before.players[slot])
     @put_player(side, slot, change.before.players[slot]) catch _ { panic("he's on the pitch") }
-    prove every other in 0..side_size {
-      if other != slot and earlier.team(side).id_at(other) != change.before.players[slot] {
-        @team(side).id_at(other) == earlier.team(side).id_at(other)
-      }
-    }
-
     proof roles_add_up(old self, earlier, self, side)
   }
 }
