@@ -52,7 +52,7 @@ class Game:
         assert self.process.wait() == 0
 
 
-DOWN, RIGHT = "\x1b[B", "\x1b[C"
+UP, DOWN, RIGHT = "\x1b[A", "\x1b[B", "\x1b[C"
 
 
 def fill_playbook(game):
@@ -65,9 +65,21 @@ def fill_playbook(game):
         game.press(f"{DOWN}\r{minute}{RIGHT}{score}{RIGHT}" + "+" * number, f"{minute}'")
 
 
+def shuffle_team(game):
+    """Makes 300 changes, each of two neighbors in the eleven, and ends on the top row."""
+    game.press("s", "substitutions left")
+    for _ in range(30):
+        game.press(f"\r{DOWN}\r" * 10 + UP * 10, "substitutions left")
+
+
+def undo_shuffle(game):
+    game.press("u" * 300, "was undone")
+    game.press("u", "nothing to undo")
+
+
 def season(home, interrupted, has_orders):
     """Returns the save at the end of a season, whose first match may be cut up by a small
-    terminal and a quit."""
+    terminal, quits, and changes to the team that are undone."""
     os.mkdir(home)
     game = Game(home)
     game.press("\r", "Round 1")
@@ -86,6 +98,10 @@ def season(home, interrupted, has_orders):
         game.quit()
         game = Game(home, columns=250, rows=70)
         game.press("", "Paused")
+        shuffle_team(game)
+        game.quit()
+        game = Game(home)
+        undo_shuffle(game)
     game.press("xy" * 14 + "l", "hampions")
     game.quit()
     with open(f"{home}/.local/share/touchline/season", "rb") as file:
