@@ -864,3 +864,55 @@ test "a forward who's made keeper with a shot on its way doesn't save it from th
 
   expect saves >= 5
 }
+
+// Plays a shot out, and expects it to be a goal just if a spectator saw it cross the line between
+// the posts. Returns whether it was one.
+fn watch_shot(edit game: Match) -> Bool {
+  var crossing: F64? = none, is_stopped = false
+  while game.play is :shot(shot) {
+    (from, course) = (game.ball, copy shot)
+    game.step()
+
+    // A restart takes the ball away in the tick that it arrives.
+    to = if game.play is :shot(_) | :celebration(_) { game.ball } else { course.target }
+    is_stopped = course.outcome is :held | :blocked
+    if to.x.abs() <= 52.5 { continue }
+    if crossing is none {
+      crossing = from.mix(to, (52.5 - from.x.abs()) / (to.x.abs() - from.x.abs())).y
+    }
+
+    // Nor does it go in or out through the side of the net.
+    expect crossing is some(y) and (y.abs() < 3.66) == (to.y.abs() < 3.66)
+  }
+
+  is_goal = game.play is :celebration(_)
+  expect is_stopped == (crossing is none)
+  expect is_goal == (crossing is some(y) and y.abs() < 3.66)
+  is_goal
+}
+
+test "Ashini's miss from near the corner goes out wide, and Jorez's goal goes in between the posts" {
+  (seed, choices, name, is_goal) = each((126, 29, "Ashini", false), (111, 212, "Jorez", true))
+  var user = driver.coaching((200, 70), u64(seed), driver.cinder_vale)
+  user.press("k " + "n".repeat(choices))
+  var game = user.game()
+  expect game.play is :shot(shot)
+    and game.team(game.possession).player_at(shot.shooter).name == name
+  expect watch_shot(edit game) == is_goal
+}
+
+test "in Cinder Vale's first match on 200 seeds, no shot crosses on the wrong side of a post" {
+  set_time_limit(300s)
+  var goals = 0
+  for seed in 1..=200 {
+    var season = Season.new(u64(seed), driver.cinder_vale)
+    season.kick_off()
+    var game = season.live else panic("it has kicked off")
+    while not game.is_over() {
+      if game.play is not :shot(_) { game.step() } else if watch_shot(edit game) { goals += 1 }
+    }
+  }
+
+  // As many score as when some of them went in beside the goal.
+  expect goals == 788
+}
