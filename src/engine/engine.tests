@@ -916,3 +916,44 @@ test "in Cinder Vale's first match on 200 seeds, no shot crosses on the wrong si
   // As many score as when some of them went in beside the goal.
   expect goals == 788
 }
+
+// As the attack sees it, and anywhere that a dribble can take the ball in their half. Small numbers
+// are near the goal line, where the angles are tight.
+fn shooting_spot(back: u8, across: u8) -> Point {
+  point(52.3 - 52.0 * (F64(back) / 255.0).powi(3), 33.8 * fraction(across))
+}
+
+test "from any angle, a shot is a goal just if it crosses the line between the posts" (
+  seed: Int,
+  side: Side,
+  ball: (u8, u8),
+  keeper_at: (u8, u8),
+  loses_keeper: Bool,
+) {
+  var game = even_match(seed, Style.two_banks.tactic(), Style.two_banks.tactic())
+  clear_the_way(edit game)
+  (game.possession, game.ball) = (side, side.view(shooting_spot(ball.0, ball.1)))
+  game.runner(side.other(), keeper).body.position =
+    side.view(point(52.5 - F64(keeper_at.0) / 40.0, 6.0 * fraction(keeper_at.1)))
+
+  // The dice go on, so these are held, tipped and missed on both sides.
+  for chance in [1.0, 1.0, 0.0, 0.0, 0.0, 0.0, 0.0, 0.0] {
+    game.shoot(9, chance)
+    var played = copy game
+    if loses_keeper { swap_roles(edit played, side.other(), keeper, 9) }
+    expect watch_shot(edit played) == (chance == 1.0)
+  }
+}
+
+// Older releases aimed at these spots from anywhere, and a season may have been saved since.
+test "a shot that an older release left in the air crosses on the right side of the post too" (
+  side: Side,
+  ball: (u8, u8),
+) {
+  (outcome, y) = each((Outcome.scored, 2.562), (:off_target, 6.588), (:going_behind, 6.588))
+  var game = even_match(1, Style.two_banks.tactic(), Style.two_banks.tactic())
+  (game.possession, game.ball) = (side, side.view(shooting_spot(ball.0, ball.1)))
+  game.play =
+    :shot(Shot { shooter: 9, target: side.view(point(53.55, y * each(1.0, -1.0))), outcome })
+  expect watch_shot(edit game) == (outcome is :scored)
+}
