@@ -870,10 +870,10 @@ test "a forward who's made keeper with a shot on its way doesn't save it from th
 fn watch_shot(edit game: Match) -> Bool {
   var crossing: F64? = none, is_stopped = false
   while game.play is :shot(shot) {
-    (from, course) = (game.ball, copy shot)
+    (from, course) = (game.ball, game.aimed(shot))
     game.step()
 
-    // A restart takes the ball away in the tick that it arrives.
+    // A restart takes the ball away in the tick that it arrives, so that last stretch isn't seen.
     to = if game.play is :shot(_) | :celebration(_) { game.ball } else { course.target }
     is_stopped = course.outcome is :held | :blocked
     if to.x.abs() <= 52.5 { continue }

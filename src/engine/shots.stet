@@ -7,6 +7,10 @@ const celebration_ticks = 20
 // How far from the keeper a save can be, in meters.
 const keeper_reach = 3.0
 
+// How far from the middle of the goal a shot crosses the line, if it scores and if it doesn't.
+const inside_post = pitch.half_goal_width * 0.7
+const outside_post = pitch.half_goal_width * 1.8
+
 // A shot that's to be `tipped_wide` is `going_behind` once the keeper has touched it.
 pub type Outcome = scored | held | tipped_wide | off_target | blocked | going_behind
 
@@ -30,21 +34,21 @@ fn Match.shoot(edit self, slot: Slot, chance: F64) {
     })
 
   post = point(0.0, if @happens(0.5) { pitch.half_goal_width } else { -pitch.half_goal_width })
-  (behind, goal_mouth) = (goal * 1.02, goal * 0.98 + post * 0.5)
+  goal_mouth = goal * 0.98 + post * 0.5
   (outcome, target): (Outcome, Point) = if is_goal {
-    (:scored, behind + post * 0.7)
+    (:scored, @behind_line(inside_post, post.y))
   } else if blocker is some(position) and @happens(0.5) {
     (:blocked, pitch.inside(position, 0.5))
   } else if not @happens(0.45) and @keeper_meets(goal_mouth) is some(spot) {
     (if @happens(0.6) { :held } else { :tipped_wide }, spot)
   } else {
-    (:off_target, @wide_of_post(post.y))
+    (:off_target, @behind_line(outside_post, post.y))
   }
 
   dive = if outcome is :held | :tipped_wide { target } else { goal_mouth }
   @runner(attack, slot).recovers_at = @tick + 4
   @runner(defense, keeper).run = Run { target: dive, effort: movement.sprint }
-  @play = :shot(Shot { shooter: slot, target, outcome, offside: @offside_for(slot) })
+  @play = :shot(@aimed(Shot { shooter: slot, target, outcome, offside: @offside_for(slot) }))
 }
 
 // Where the keeper would meet a shot on its way to `aim`, if he can get there in time and in his
@@ -58,12 +62,38 @@ fn Match.keeper_meets(self, aim: Point) -> Point? {
   if distance(body.position, spot) <= keeper_reach { spot } else { none }
 }
 
-// A spot behind the goal that's being attacked, outside the post on the same side as `y`.
-fn Match.wide_of_post(self, y: F64) -> Point {
-  @possession.view(pitch.target_goal) * 1.02 + point(0.0, pitch.half_goal_width.copysign(y)) * 1.8
+// A spot behind the goal line that's being attacked, this far across on the same side as `y`.
+fn Match.behind_line(self, across: F64, y: F64) -> Point {
+  @possession.view(pitch.target_goal) * 1.02 + point(0.0, across.copysign(y))
 }
 
-fn Match.fly(edit self, shot: Shot) {
+// Turns a shot that's going behind, so that it crosses the line on the side of the post that its
+// outcome calls for. It flies just as far, so from any angle it stops within about a meter of
+// there.
+fn Match.aimed(self, shot: Shot) -> Shot {
+  across = match shot.outcome {
+    :scored => inside_post
+    :off_target | :going_behind => outside_post
+    :held | :tipped_wide | :blocked => return shot
+  }
+
+  if @ball.x.abs() >= pitch.half_length { return shot }
+  crossing = @possession.view(pitch.target_goal) + point(0.0, across.copysign(shot.target.y))
+  Shot {
+    ..shot,
+    target: @ball.mix(crossing, distance(@ball, shot.target) / distance(@ball, crossing)),
+  }
+}
+
+// The shot goes on from where the ball is, and out beyond the nearer post.
+fn Match.send_wide(edit self, shot: Shot, outcome: Outcome) {
+  @play = :shot(@aimed(Shot { ..shot, target: @behind_line(outside_post, @ball.y), outcome }))
+}
+
+fn Match.fly(edit self, in_flight: Shot) {
+  // An older release may have saved it on its way to the wrong side of a post.
+  shot = @aimed(in_flight)
+  @play = :shot(shot)
   @ball = toward(@ball, shot.target, shot_speed * tick_seconds)
   if distance(@ball, shot.target) > 0.0 { return }
 
@@ -78,11 +108,10 @@ fn Match.fly(edit self, shot: Shot) {
     }
     :tipped_wide if is_in_reach => {
       @report(attack, :saved(shooter))
-      @play = :shot(Shot { ..shot, target: @wide_of_post(@ball.y), outcome: :going_behind })
+      @send_wide(shot, :going_behind)
     }
     // He hasn't got there after all, as when another man has been made keeper since it was struck.
-    :held | :tipped_wide =>
-      @play = :shot(Shot { ..shot, target: @wide_of_post(@ball.y), outcome: :off_target })
+    :held | :tipped_wide => @send_wide(shot, :off_target)
     :going_behind => @award_corner(attack)
     :off_target => {
       @report(attack, :missed(shooter))
