@@ -93,3 +93,30 @@ test "a switch at kick-off or half time, or back to my own tactic, is announced 
   watch_until(edit user, 46)
   expect user.screen().contains("half time") and user.screen().contains("We switch to Chase.")
 }
+
+// The columns and rows of the screen that have a ball in them.
+fn balls(screen: Str) -> List<(Int, Int)> {
+  var found = List<(Int, Int)>()
+  for row, line in screen.lines() {
+    if not line.contains("●") and not line.contains("○") { continue }
+    for column, glyph in line.char_list() {
+      if glyph is '●' | '○' { found.push((column, row)) }
+    }
+  }
+
+  found
+}
+
+test "Ashini's miss is never drawn in the goal, and Jorez's goal ends up in the net" {
+  (seed, choices, verdict) = each((126, 29, "Ashini shoots wide"), (111, 212, "GOAL! Jorez"))
+  var user = driver.coaching((200, 70), u64(seed), driver.cinder_vale)
+  user.press("k " + "n".repeat(choices) + "- ")
+  while not user.screen().contains(verdict) {
+    // The goal line is column 1, and the posts are on rows 30 and 38.
+    [(column, row)] = balls(user.screen()) else panic("there's one ball")
+    expect column > 1 or row < 30 or row > 38
+    user.wait(200ms)
+  }
+
+  expect seed == 126 or (balls(user.screen()) is [(0, row)] and 30 < row < 38)
+}
