@@ -1,5 +1,8 @@
+import /src/balance { even_match }
 import /src/driver
+import /src/league
 import /src/orders { book_with, coach_with, order, watch_until }
+import /src/tactics { Tactic }
 
 test "a match plays at the chosen speed, and waits while it's paused or out of sight" {
   var user = driver.coaching()
@@ -119,4 +122,49 @@ test "Ashini's miss is never drawn in the goal, and Jorez's goal ends up in the 
   }
 
   expect seed == 126 or (balls(user.screen()) is [(0, row)] and 30 < row < 38)
+}
+
+// The page has all of the terminal but its last row.
+data View { columns: Columns, rows: Rows, us: Side, is_paused: Bool }
+
+type Columns = Int where 80 <= it <= 250
+type Rows = Int where 23 <= it <= 70
+
+fn View.screen(self, game: Match) -> Text {
+  var frame = Frame.new((@columns, @rows))
+  playback = Playback { is_paused: @is_paused }
+  draw(edit frame, paint.whole(frame), game, league.fixture(0, 0), @us, playback)
+  frame.text()
+}
+
+// The cell that a spot is in. The goal lines run down the second column from each end of the grass.
+fn View.cell(self, spot: pitch.Point) -> (Int, Int) {
+  width = @columns - if @is_paused { options_panel.columns } else { 0 }
+  (
+    (1.5 + (spot.x + 52.5) / 105.0 * F64(width - 3)).to_int_clamped(0, width - 1),
+    (1.5 + (spot.y + 34.0) / 68.0 * F64(@rows - 3)).to_int_clamped(1, @rows - 2),
+  )
+}
+
+// Whether a cell is part of a goal: its line, its posts or its net.
+fn View.is_goal(self, cell: (Int, Int)) -> Bool {
+  ((left, top), (right, bottom)) =
+    (@cell(pitch.point(-52.5, -3.66)), @cell(pitch.point(52.5, 3.66)))
+  top <= cell.1 <= bottom and not left < cell.0 < right
+}
+
+test "at any size, a shot is drawn in the goal just when it has gone in" (
+  seed: Int,
+  home: Tactic,
+  away: Tactic,
+  view: View,
+) {
+  set_time_limit(120s)
+  var game = even_match(seed, home, away)
+  while game.tick < 2000 {
+    game.step()
+    if game.play is not :shot(_) | :celebration(_) or game.ball.x.abs() < 50.0 { continue }
+    has_gone_in = game.ball.x.abs() > 52.5 and game.ball.y.abs() < 3.66
+    for cell in balls(view.screen(game)) { expect view.is_goal(cell) == has_gone_in }
+  }
 }
