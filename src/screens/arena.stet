@@ -46,7 +46,7 @@ pub fn shade_by_control(edit turf: Turf, picture: Picture) {
 // The numbers of a side that's pressing light up.
 pub fn draw_players(edit turf: Turf, game: Match, us: Side) {
   picture = game.picture(us)
-  turf.mark(picture.ball, if game.is_ball_in_air() { "○" } else { "●" }, paint.white)
+  turf.place_ball(picture.ball, if game.is_ball_in_air() { '○' } else { '●' })
   for side in [game.possession, game.possession.other()] {
     team = game.team(side)
     number = if team.is_pressing(game.tick) { paint.gold } else { paint.white }

@@ -152,6 +152,29 @@ pub fn Turf.mark(edit self, spot: Point, text: Str, color: Rgb) {
   @label(spot, text, Style { color: color.color(), bold: true })
 }
 
+pub fn Turf.place_ball(edit self, spot: Point, glyph: Char) {
+  (column, row) = @locate_ball(spot)
+  @cells[@index(column, row)].label = (glyph, Style { color: paint.white.color(), bold: true })
+}
+
+// A goal's line and posts are a whole cell thick, so a ball that's in one of their cells is moved
+// to the side that it's really on. That way it's drawn in the goal only if it has gone in.
+fn Turf.locate_ball(self, spot: Point) -> (Int, Int) {
+  (column, row) = @locate(spot)
+  (left, top) = @locate(point(-half_length, -pitch.half_goal_width))
+  (right, bottom) = @locate(point(half_length, pitch.half_goal_width))
+  if left < column < right or not top <= row <= bottom { return (column, row) }
+  if pitch.is_in_play(spot) {
+    return (if spot.x < 0.0 { left + 1 } else { right - 1 }, row)
+  }
+
+  if spot.y.abs() >= pitch.half_goal_width {
+    return (column, if spot.y < 0.0 { top - 1 } else { bottom + 1 })
+  }
+
+  (if spot.x < 0.0 { left - 1 } else { right + 1 }, row)
+}
+
 fn Turf.is_clear(self, left: Int, row: Int, width: Int) -> Bool {
   start = @index(left, row)
   @cells[start..start + width].all(cell => cell.label is none)

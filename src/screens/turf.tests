@@ -23,6 +23,16 @@ test "two players on one spot can both be seen" {
 }
 
 test "a ball that has left the pitch is drawn at its edge" {
-  lines = picture(80, 21, (edit turf) => turf.mark(point(70.0, -50.0), "●", paint.white))
+  lines = picture(80, 21, (edit turf) => turf.place_ball(point(70.0, -50.0), '●'))
   expect lines[0].ends_with("┐●")
+}
+
+test "a ball by the goal is drawn on its own side of the line and of the post" {
+  (spot, row, drawn) = each(
+    (point(-52.4, 0.0), 10, "││●"),
+    (point(-52.6, 0.0), 10, "●│"),
+    (point(-52.6, 3.7), 12, " ●"),
+    (point(-52.6, -3.7), 8, " ●"),
+  )
+  expect picture(80, 21, (edit turf) => turf.place_ball(spot, '●'))[row].starts_with(drawn)
 }
