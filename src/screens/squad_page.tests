@@ -1,4 +1,4 @@
-import /src/driver { down }
+import /src/driver { down, left }
 import /src/pitch
 
 // The keys that exchange the players in two rows, starting and ending at the top row.
@@ -154,4 +154,32 @@ test "the footer and the help show u, and fit the smallest terminal" {
   help = user.screen()
   expect help.lines()[0].contains("Anywhere") and not help.contains("…")
   expect help.lines()[22].trim() == "u        undo a change to the team"
+}
+
+// The role and the name in each row of the page, such as "DF Fenic" or "bench Rosez".
+fn listed(edit user: driver.Driver) -> List<Text> {
+  user.screen().lines().filter(line => line.contains("%")).map(line => {
+    words = line.words().list()
+    number = words.find_where(word => word.to_int() is not none) else panic("he has a shirt")
+    "{words[0]} {words[number + 1]}"
+  })
+}
+
+const eastwick_lamps = 4
+
+test "a back four with one or two men a step deeper is still four defenders, and p keeps them" {
+  var user = driver.coaching(seed: 3, club: eastwick_lamps)
+  user.press("tb\t\t\t\t" + each(left, left + "\t" + left) + "s")
+  expect listed(edit user)[1..5].join(", ") == "DF Fenic, DF Okley, DF Eskic, DF Ingic"
+
+  user.press("p")
+  expect listed(edit user)[..11].map(row => row[3..]).join(" ")
+    == "Garic Fenic Okley Eskic Ingic Coro Belsen Velard Solov Roston Ashov"
+}
+
+test "strikers who drop back with the whole team are still strikers, and p keeps them" {
+  var user = driver.coaching(seed: 3, club: driver.cinder_vale)
+  user.press(each("tab", "ta") + left + left + "sp")
+  expect listed(edit user).has("FW Corer") and listed(edit user).has("FW Lomanu")
+  expect listed(edit user).has("bench Rosez")
 }
