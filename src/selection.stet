@@ -1,7 +1,7 @@
 // How a coach who isn't the user picks a team. The user can ask for the same advice.
 import ./lineup { Eleven }
 import ./squad { Percent, Player, PlayerId, Position, Squad, squad_size }
-import ./tactics { Slot, Tactic, side_size }
+import ./tactics { Phase, Slot, Tactic, side_size }
 
 // The kind of player that a slot's two zones call for.
 pub fn position_for(tactic: Tactic, slot: Slot) -> Position {
@@ -46,4 +46,23 @@ pub fn best_eleven(players: Squad, tactic: Tactic) -> Eleven {
   }
 
   eleven
+}
+
+// Only claims use this. Moving the whole team changes nobody's role, and nobody who's picked.
+pub fn moving_the_team_changes_nobody(
+  players: Squad,
+  tactic: Tactic,
+  phase: Phase,
+  forward: i8,
+  right: i8,
+) -> ProofOnly<Bool> {
+  claim result
+
+  var moved = copy tactic
+  moved.move_team(phase, forward, right)
+  (before, after) = (best_eleven(players, tactic), best_eleven(players, moved))
+  proof_only(
+    after == before
+      and every slot in 0..side_size { position_for(moved, slot) == position_for(tactic, slot) }
+  )
 }
