@@ -72,6 +72,11 @@ pub fn Phase.other(self) -> Phase {
 
 pub fn Tactic.zone(self, phase: Phase, slot: Slot) -> Zone { @zones[Int(phase)][slot] }
 
+// How many columns one player's zone is ahead of another's.
+pub fn Tactic.steps_ahead(self, phase: Phase, slot: Slot, other: Slot) -> Int {
+  @zone(phase, slot).column - @zone(phase, other).column
+}
+
 pub fn Tactic.presses_on(self, trigger: Trigger) -> Bool { @triggers[Int(trigger)] }
 
 // The keeper's zone stays in front of his goal.
