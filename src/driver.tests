@@ -3,6 +3,8 @@ import extra/term_ui as ui
 import extra/tui { Frame }
 import ./app { App, Career }
 import ./engine/engine { Match }
+import ./roster
+import ./squad { PlayerId, squad_size }
 import ./view
 
 pub const up = "\x1b[A"
@@ -60,4 +62,20 @@ pub fn Driver.play(edit self, ticks: Int) {
 pub fn Driver.resize(edit self, size: (Int, Int)) {
   @session.resize(size)
   _ = @frame()
+}
+
+pub fn Driver.name(self, id: PlayerId) -> Text {
+  season = @career().season
+  season.camps[season.user].players[id].name
+}
+
+// On the Squad page, moves to a player and presses Enter.
+pub fn Driver.mark(edit self, name: Str) {
+  row = roster.order(@career().season).find_where(id => @name(id) == name) else panic("he's in the squad")
+  @press(down.repeat((row - @career().roster.row).floor_mod(squad_size)) + "\r")
+}
+
+pub fn Driver.exchange(edit self, first: Str, second: Str) {
+  @mark(first)
+  @mark(second)
 }

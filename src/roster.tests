@@ -13,23 +13,9 @@ fn on_squad_page() -> Driver {
   user
 }
 
-fn Driver.name(self, id: PlayerId) -> Text {
-  @career().season.camps[driver.cinder_vale].players[id].name
-}
-
 // The names of the eleven, from the top row.
 fn Driver.eleven(self) -> Text {
   @career().season.eleven().players.map(id => @name(id)).join(" ")
-}
-
-fn Driver.mark(edit self, name: Str) {
-  row = order(@career().season).find_where(id => @name(id) == name) else panic("he's in the squad")
-  @press(down.repeat((row - @career().roster.row).floor_mod(squad_size)) + "\r")
-}
-
-fn Driver.exchange(edit self, first: Str, second: Str) {
-  @mark(first)
-  @mark(second)
 }
 
 fn Driver.quit_and_come_back(edit self) {

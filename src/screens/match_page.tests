@@ -168,3 +168,52 @@ test "at any size, a shot is drawn in the goal just when it has gone in" (
     for cell in balls(view.screen(game)) { expect view.is_goal(cell) == has_gone_in }
   }
 }
+
+// Watches the match up to a tick or the final whistle, and returns the commentary of every frame.
+fn listen(edit user: driver.Driver, until: Int) -> Text {
+  var heard = ""
+  while user.game().tick < until and not user.game().is_over() {
+    if user.career().playback.is_paused { user.press(" ") }
+    user.session.advance(user.career().playback.speed.period)
+    heard.add(user.screen().lines()[22])
+  }
+
+  heard
+}
+
+test "both sides' substitutions are announced when they come together, and so is every goal" {
+  set_time_limit(300s)
+  var user = driver.coaching(seed: 3, club: driver.cinder_vale)
+  user.press("saxyk" + each("", "+++"))
+  heard = listen(edit user, 6000)
+  game = user.game()
+  for (side, club) in [(Side.home, "Alderport Royal"), (:away, "Cinder Vale")] {
+    team = game.team(side)
+    substitutes = team.sheet.eleven.players.filter(
+      id => game.incidents.any(
+        incident => incident.side == side and incident.what is :substitution(on, _) and on == id
+      )
+    )
+    expect substitutes.size == 5
+    for id in substitutes {
+      expect heard.contains("{club} bring on {team.players[id].name} for")
+    }
+
+    for goal in team.tally.goals {
+      expect heard.contains("GOAL! {team.players[goal.scorer].name} scores for {club}!")
+    }
+  }
+}
+
+test "three substitutions in one pause are all announced, in the next two minutes" {
+  var user = driver.coaching(seed: 3, club: driver.cinder_vale)
+  watch_until(edit user, 20)
+  user.press(each("s", "+++s"))
+  changes = [("Ington", "Corer"), ("Kelton", "Lomanu"), ("Rosez", "Maraku")]
+  for (on, off) in changes { user.exchange(on, off) }
+  user.press("k")
+  heard = listen(edit user, 21 * 60)
+  for (on, off) in changes {
+    expect heard.contains("Cinder Vale bring on {on} for {off}.")
+  }
+}
