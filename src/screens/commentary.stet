@@ -45,15 +45,15 @@ fn staying_power(incident: Incident) -> Int {
 }
 
 // The incident to be talking about now, if any is recent enough.
-pub fn latest(game: Match) -> Incident? {
-  recent = game.incidents.last_items(12)
+pub fn latest(incidents: [Incident], now: Int) -> Incident? {
+  recent = incidents.last_items(12)
   if recent.last_where(each => each.what.is_goal() or each.what is :half_time) is some(milestone)
-      and game.tick < milestone.tick + 20 {
+      and now < milestone.tick + 20 {
     return milestone
   }
 
   incident = try recent.max_by(each => each.tick + staying_power(each))
-  if game.tick < incident.tick + staying_power(incident) + 12 { incident } else { none }
+  if now < incident.tick + staying_power(incident) + 12 { incident } else { none }
 }
 
 // How many ticks a switch stays on the screen, and how few if another follows it. The second is

@@ -98,7 +98,7 @@ fn draw_ticker(edit frame: Frame, area: Area, game: Match, fixture: Fixture, us:
   frame.put(area.right() - aside.size, area.top, aside, aside_style)
 
   var line = Area { ..area, columns: area.columns - aside.size - 1 }
-  if commentary.latest(game) is some(incident) {
+  if commentary.latest(game.incidents, game.tick) is some(incident) {
     style =
       ink(if incident.side == us { paint.sky } else { paint.pink }, bold: incident.what.is_goal())
     line.write(edit frame, commentary.describe(game, fixture, incident), style)
