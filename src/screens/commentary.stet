@@ -37,6 +37,7 @@ pub fn describe(game: Match, fixture: Fixture, incident: Incident) -> Text {
 fn staying_power(incident: Incident) -> Int {
   match incident.what {
     :goal(_) | :own_goal(_) | :new_style(_) => 60
+    :awarded(:penalty) => 40  // so that no substitution comes before we've heard how it ended
     :substitution(_, _) => 30
     :saved(_) | :missed(_) | :blocked(_) | :offside(_) | :awarded(_) => 20
     :press(_) | :half_time => 12
@@ -44,15 +45,48 @@ fn staying_power(incident: Incident) -> Int {
   }
 }
 
+// A milestone is announced as it happens, and nothing else is for this many ticks. Play stops for
+// about that long, and it's more than a beat at top speed.
+const milestone_ticks = 20
+
+fn is_milestone(incident: Incident) -> Bool {
+  incident.what.is_goal() or incident.what is :awarded(:penalty) | :half_time
+}
+
+fn waits_its_turn(incident: Incident) -> Bool {
+  incident.what is :substitution(_, _) | :new_style(_)
+}
+
+// The substitution or new shape whose turn it is. Each turn comes after the last, and clear of
+// every milestone, so one that a milestone cuts short is given again.
+fn in_turn(incidents: [Incident], now: Int) -> Incident? {
+  milestones = incidents.filter(each => is_milestone(each))
+  queue = incidents.filter(each => waits_its_turn(each))
+  var start = 0
+  for incident in queue.sorted_by(each => (each.tick, each.what is :substitution(_, _))) {
+    start = max(start, incident.tick)
+    for milestone in milestones {
+      if milestone.tick >= start + staying_power(incident) { break }
+      start = max(start, milestone.tick + max(staying_power(milestone), milestone_ticks))
+    }
+
+    if start <= now < start + staying_power(incident) { return incident }
+    start += staying_power(incident)
+  }
+
+  none
+}
+
 // The incident to be talking about now, if any is recent enough.
 pub fn latest(incidents: [Incident], now: Int) -> Incident? {
-  recent = incidents.last_items(12)
-  if recent.last_where(each => each.what.is_goal() or each.what is :half_time) is some(milestone)
-      and now < milestone.tick + 20 {
+  if incidents.last_where(each => is_milestone(each)) is some(milestone)
+      and now < milestone.tick + milestone_ticks {
     return milestone
   }
 
-  incident = try recent.max_by(each => each.tick + staying_power(each))
+  if in_turn(incidents, now) is some(change) { return change }
+  rest = incidents.filter(each => not waits_its_turn(each))
+  incident = try rest.max_by(each => each.tick + staying_power(each))
   if now < incident.tick + staying_power(incident) + 12 { incident } else { none }
 }
 
