@@ -217,3 +217,25 @@ test "three substitutions in one pause are all announced, in the next two minute
     expect heard.contains("Cinder Vale bring on {on} for {off}.")
   }
 }
+
+test "the ball is on the screen when Kelov has it in a crowd, and at every other pause" {
+  set_time_limit(120s)
+  var user = driver.coaching(seed: 4, club: driver.cinder_vale)
+  user.press("k " + "n".repeat(23))
+  expect user.screen().contains("Kelov weighed")
+  while not user.game().is_over() {
+    expect balls(user.screen()).size == 1
+    user.press("n")
+  }
+}
+
+test "the ball is on the screen in every frame of that match" {
+  set_time_limit(300s)
+  var user = driver.coaching(seed: 4, club: driver.cinder_vale)
+  user.press("k")
+  while not user.game().is_over() {
+    if user.career().playback.is_paused { user.press(" ") }
+    user.play(1)
+    expect balls(user.screen()).size == 1
+  }
+}
