@@ -2,7 +2,7 @@ import /src/balance { even_match }
 import /src/driver
 import /src/league
 import /src/orders { book_with, coach_with, order, watch_until }
-import /src/tactics { Tactic }
+import /src/tactics { Tactic, Zone }
 
 test "a match plays at the chosen speed, and waits while it's paused or out of sight" {
   var user = driver.coaching()
@@ -237,5 +237,28 @@ test "the ball is on the screen in every frame of that match" {
     if user.career().playback.is_paused { user.press(" ") }
     user.play(1)
     expect balls(user.screen()).size == 1
+  }
+}
+
+// Every zone is on one spot, so that both sides crowd round the ball.
+fn heaped(zone: Zone) -> Tactic {
+  Tactic { zones: [[zone; 11]; 2], triggers: [true; 5], passing: :patient }
+}
+
+test "in any crowd and at any size, the ball is drawn where it is" (
+  seed: Int,
+  zone: Zone,
+  view: View,
+) {
+  set_time_limit(120s)
+  facing = Zone { ..zone, column: 11 - zone.column, lane: 8 - zone.lane }
+  var game = even_match(seed, heaped(zone), heaped(facing))
+  for _ in 0..30 {
+    for _ in 0..7 { game.step() }
+    (drawn, cell) = (balls(view.screen(game)), view.cell(view.us.view(game.ball)))
+
+    // In the goal's own cells, it's a cell to whichever side of the line and the post it's on.
+    expect drawn is [(column, row)]
+      and (column - cell.0).abs() + (row - cell.1).abs() <= if view.is_goal(cell) { 1 } else { 0 }
   }
 }
