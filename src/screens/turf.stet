@@ -29,6 +29,9 @@ data Cell {
   dots: u8 = 0,
   dot_color: Rgb = chalk,
   label: (Char, Style)? = none,
+
+  // Nothing covers this.
+  ball: Char? = none,
 }
 
 pub type Turf { area: Area, cells: List<Cell> }
@@ -134,16 +137,20 @@ pub fn Turf.circle(edit self, middle: Point, radius: F64, color: Rgb) {
   }
 }
 
-// Writes short text at a point. If there's text there already, it moves aside so that both show.
+// Writes short text at a point. If the ball or other text is there already, it moves aside so that
+// both show. If there's no room for that, it covers other text.
 pub fn Turf.label(edit self, spot: Point, text: Str, style: Style) {
   (column, row) = @locate(spot)
   glyphs = text.char_list()
   last_start = @area.columns - glyphs.size
   wanted = max(0, min(column - glyphs.size / 2, last_start))
-  start = [0, 1, -1, 2, -2, 3, -3].map(shift => wanted + shift).first_where(left => {
-    0 <= left <= last_start and @is_clear(left, row, glyphs.size)
-  }) else wanted
+  starts = [0, 1, -1, 2, -2, 3, -3].map(shift => wanted + shift).filter(left => {
+    0 <= left <= last_start and @span(left, row, glyphs.size).all(cell => cell.ball is none)
+  })
 
+  start = starts.first_where(left => @span(left, row, glyphs.size).all(cell => cell.label is none))
+    else starts.first()
+    else wanted
   for offset, glyph in glyphs { @cells[@index(start + offset, row)].label = (glyph, style) }
 }
 
@@ -154,7 +161,7 @@ pub fn Turf.mark(edit self, spot: Point, text: Str, color: Rgb) {
 
 pub fn Turf.place_ball(edit self, spot: Point, glyph: Char) {
   (column, row) = @locate_ball(spot)
-  @cells[@index(column, row)].label = (glyph, Style { color: paint.white.color(), bold: true })
+  @cells[@index(column, row)].ball = glyph
 }
 
 // A goal's line and posts are a whole cell thick, so a ball that's in one of their cells is moved
@@ -175,12 +182,13 @@ fn Turf.locate_ball(self, spot: Point) -> (Int, Int) {
   (if spot.x < 0.0 { left - 1 } else { right + 1 }, row)
 }
 
-fn Turf.is_clear(self, left: Int, row: Int, width: Int) -> Bool {
+fn Turf.span(self, left: Int, row: Int, width: Int) -> [Cell] {
   start = @index(left, row)
-  @cells[start..start + width].all(cell => cell.label is none)
+  @cells[start..start + width]
 }
 
 fn Cell.look(self) -> (Char, Style) {
+  if @ball is some(glyph) { return (glyph, ink(paint.white, @grass, bold: true)) }
   if @label is some((glyph, style)) {
     background = if style.background is :usual { @grass.color() } else { style.background }
     return (glyph, Style { ..style, background })

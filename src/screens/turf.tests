@@ -36,3 +36,13 @@ test "a ball by the goal is drawn on its own side of the line and of the post" {
   )
   expect picture(80, 21, (edit turf) => turf.place_ball(spot, '●'))[row].starts_with(drawn)
 }
+
+test "with no room left, a mark covers a shirt number and not the ball" {
+  lines = picture(80, 21, (edit turf) => {
+    turf.place_ball(point(20.0, 0.0), '●')
+    for _ in 0..22 { turf.label(point(20.0, 0.0), "10", paint.plain) }
+    for _ in 0..3 { turf.mark(point(20.0, 0.0), "×", paint.white) }
+  })
+
+  expect lines[10].contains("●×")
+}
