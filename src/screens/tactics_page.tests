@@ -1,6 +1,7 @@
 import /src/driver { down, left, right, up }
 import /src/orders { book_with, chase, coach_with, order, park, watch_until, wing_traps }
 import /src/styles { Style }
+import /src/tactics { Freedom }
 
 test "arrows place the chosen player's zones, with and without the ball" {
   var user = driver.coaching(), wanted = Style.possession.tactic()
@@ -87,4 +88,32 @@ test "each switch brings a plan as it was saved, or my own tactic as I left it" 
   watch_until(edit user, 8)
   user.press("tu")
   expect user.career().season.tactic() == mine and user.screen().contains("Your own tactic")
+}
+
+test "with all ten chosen, z gives them one size, and each u takes a z back" {
+  var user = driver.coaching(seed: 3, club: driver.cinder_vale), wanted = copy wing_traps
+  user.press(each("ta", "t\t\ta"))
+  expect user.screen().contains("Zone: mixed")
+
+  for freedom in [Freedom.tight, :normal, :free] {
+    user.press("z")
+    for slot in 1..11 { wanted.zones[Int(Phase.with_ball)][slot].freedom = freedom }
+    expect user.career().season.tactic() == wanted
+      and user.screen().contains("Zone: {freedom.name}")
+  }
+
+  user.press("uuu")
+  expect user.career().season.tactic() == wing_traps and user.screen().contains("3-5-2 wing traps")
+}
+
+test "the size that's shown for all ten is for the side of the board that's showing" {
+  var user = driver.coaching(seed: 3, club: driver.cinder_vale)
+  user.press("tabzzz")
+  expect user.screen().contains("Zone: free (all ten)")
+
+  user.press("b")
+  expect user.screen().contains("Zone: mixed (all ten)")
+
+  user.press("a")
+  expect user.screen().contains("Zone: tight") and not user.screen().contains("all ten")
 }
