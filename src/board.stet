@@ -2,7 +2,7 @@
 import extra/tui { Key }
 import ./keys { cycle, horizontal, vertical }
 import ./styles { Style }
-import ./tactics { Phase, Slot, Tactic, Trigger, side_size }
+import ./tactics { Freedom, Phase, Slot, Tactic, Trigger, Zone, side_size }
 
 pub data Board {
   slot: Slot = 9,
@@ -27,6 +27,32 @@ pub fn Board.holds(self, slot: Slot) -> Bool {
 
 // Returns the tactic as it is after the key.
 pub fn Board.press(edit self, key: Key, before: Tactic) -> Tactic {
+  // Only a whole new tactic, from f or u, reaches a zone that isn't lit on the board.
+  claim key is :char('f' | 'u') or every slot in 0..side_size {
+    result.zone(@phase.other(), slot) == before.zone(@phase.other(), slot)
+      and (@holds(slot) or result.zone(@phase, slot) == before.zone(@phase, slot))
+  }
+
+  // z leaves all that are lit one size: the next if they had one, and otherwise tight.
+  claim if key == :char('z') {
+    every slot in 0..side_size {
+      was = before.zone(@phase, slot)
+      differ = any other in 0..side_size {
+        @holds(other) and before.zone(@phase, other).freedom != was.freedom
+      }
+
+      freedom: Freedom = if differ or was.freedom is :free {
+        :tight
+      } else if was.freedom is :tight {
+        :normal
+      } else {
+        :free
+      }
+
+      not @holds(slot) or result.zone(@phase, slot) == Zone { ..was, freedom }
+    }
+  }
+
   var tactic = copy before
   match key {
     :char('u') => return @history.pop() else before
