@@ -65,7 +65,11 @@ pub fn Board.press(edit self, key: Key, before: Tactic) -> Tactic {
     } else {
       tactic.move_zone(@phase, @slot, horizontal(key), vertical(key))
     }
-    :char('z') => tactic.cycle_freedom(@phase, @slot)
+    :char('z') => if @moves_whole_team {
+      tactic.cycle_team_freedom(@phase)
+    } else {
+      tactic.cycle_freedom(@phase, @slot)
+    }
     :char('p') => tactic.cycle_passing()
     :char('f') => tactic = (styles.exactly(before)?.next() else Style.all[0]).tactic()
     :char(digit) if digit is '1'..='5' => tactic.toggle(Trigger.all[Int(digit) - Int('1')])

@@ -20,6 +20,8 @@ pub table Freedom | radius: F64 {
   free            | 11.0
 }
 
+fn Freedom.next(self) -> Freedom { Freedom.all[(Int(self) + 1) % Freedom.all.size] }
+
 pub data Zone { column: Column, lane: Lane, freedom: Freedom = :normal }
 
 pub table Phase | title: Str {
@@ -104,7 +106,19 @@ pub fn Tactic.move_team(edit self, phase: Phase, forward: i8, right: i8) {
 
 pub fn Tactic.cycle_freedom(edit self, phase: Phase, slot: Slot) {
   edit zone = @zones[Int(phase)][slot]
-  zone.freedom = Freedom.all[(Int(zone.freedom) + 1) % Freedom.all.size]
+  zone.freedom = zone.freedom.next()
+}
+
+// The size of the outfield zones, or none if they differ.
+pub fn Tactic.team_freedom(self, phase: Phase) -> Freedom? {
+  freedom = @zone(phase, 1).freedom
+  if @zones[Int(phase)][1..].all(zone => zone.freedom == freedom) { freedom } else { none }
+}
+
+// Gives all the outfield zones the next size, or makes them tight if they differ.
+pub fn Tactic.cycle_team_freedom(edit self, phase: Phase) {
+  freedom = @team_freedom(phase)?.next() else Freedom.tight
+  for slot in 1..side_size { @zones[Int(phase)][slot].freedom = freedom }
 }
 
 pub fn Tactic.toggle(edit self, trigger: Trigger) {

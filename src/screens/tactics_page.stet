@@ -80,6 +80,11 @@ pub fn write_phase(edit frame: Frame, edit area: Area, phase: Phase) {
   area.write(edit frame, phase.title.upper_ascii(), ink(color, bold: true))
 }
 
+fn zone_size(tactic: Tactic, board: Board) -> Text {
+  if not board.moves_whole_team { return tactic.zone(board.phase, board.slot).freedom.name }
+  "{tactic.team_freedom(board.phase)?.name else "mixed"} (all ten)"
+}
+
 fn draw_orders(edit frame: Frame, whole: Area, season: Season, board: Board) {
   var area = whole.padded()
   tactic = season.tactic()
@@ -107,7 +112,7 @@ fn draw_orders(edit frame: Frame, whole: Area, season: Season, board: Board) {
     )
   }
 
-  setting(edit frame, edit area, "z", "Zone: {tactic.zone(board.phase, board.slot).freedom.name}")
+  setting(edit frame, edit area, "z", "Zone: {zone_size(tactic, board)}")
   area.skip_row()
   area.write(edit frame, "Press on           won/set", faint)
   tally = season.latest_tally()
