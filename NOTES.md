@@ -1,7 +1,7 @@
 # Notes
 
 ## Open questions
-- **Should `u` take back a substitution, if play hasn't gone on since?** The ticket on undo wants `u` in a match, for when I hit the wrong row. But a substitution takes effect at once, and rule 7 says that a player who has come off stays off. The ticket doesn't name that rule, so it stands: `u` refuses, and the page says why. To allow it, rule 7 would have to say that a man is off only once play goes on.
+None.
 
 ## Rules that must always hold
 1. **Watching changes nothing.** Every score in the league comes from the same simulation. If I give the same orders, by hand or standing, a match ends the same whether I watch it, pause it, skip it, resize the terminal, or quit and resume. My side has no hidden handicap, even if its tactic is home-made or winning.
@@ -24,6 +24,8 @@
 10. **With no standing orders, a match plays out as it would with no playbook.**
 11. **A change to the team that's taken back before play goes on leaves no trace.** The match ends as if I had never made it. Kicking off counts as play going on.
 12. **On the Squad page `u` never changes a tactic, and on any other page it never changes the team.**
+13. **A shot is a goal exactly when it crosses the line between the posts,** from any angle. One that's missed or tipped wide goes out outside them.
+14. **Moving my whole team forward or back never changes who `p` picks,** or anybody's role.
 
 ## Other rules
 - Zones are set for a ball on the center spot, and slide with it. Without the ball the team stands a tenth narrower than it's drawn, and narrower still near its own goal. The keeper's stays in front of his goal.
@@ -35,6 +37,7 @@
 - A player runs faster with the ball once he's past the last defender.
 - A save, held or tipped wide, happens within 3 m of the keeper, where he meets the shot in his box. A ball that he tips goes on behind the goal before the corner is given.
 - A shot's odds are its chance of scoring, and already allow for where the keeper is. So one that doesn't score, and that he can't reach, goes wide. That holds if another man is made keeper while it's on its way.
+- The ball is always drawn where it is, and a shirt number is covered if anything has to be. In a cell of the goal's line or posts, it's drawn one cell to the side that it's really on, so it's in the goal only if it has gone in.
 - A loose ball that rolls between the posts is a goal, or an own goal, for whoever kicked it last. One that's still in the air goes over the bar. Nobody scores straight from a throw-in, or against himself straight from a dead ball.
 - There are offsides, fouls, penalties, corners, throw-ins and goal kicks, but no cards, injuries, home advantage or changes of ends.
 - A man is offside from any ball that a team-mate plays, including the keeper's and a blocked shot, but not from a goal kick, throw-in or corner.
@@ -44,7 +47,7 @@
 - Two players who swap roles swap only their orders. Each stays where he is, even the keeper, and runs to his new zone when play goes on. The same man has the ball, takes a restart that's been given, is offside, or has a pass on its way to him.
 - On the Squad page `u` takes back my changes to the team, the latest first, but none from an earlier round. A change is one exchange, or all that one `p` did. A key that left the team as it was isn't one, and nor is switching the assistant, or anything that he does.
 - If a player is marked, `u` only lets him go. The page says that a change was undone, or else why nothing was. What I can undo is saved with the season, and an older save opens with nothing to undo.
-- In a match `u` only gives players their roles back, where they stand, and never brings anybody on or off. So it refuses a substitution, a change from before kick-off to who starts, and a swap of a man whom the assistant has since taken off. It doesn't reach past a change that it refuses.
+- In a match `u` only gives players their roles back, where they stand, and never brings anybody on or off. So it refuses a substitution, even before play goes on, a change from before kick-off to who starts, and a swap of a man whom the assistant has since taken off. It doesn't reach past a change that it refuses.
 - A change of roles from before kick-off can be taken back in the match, and is then gone for the next match too.
 - A skipped match has no substitutions of mine unless the assistant is on. He acts in watched matches too.
 - A change by hand to my own tactic in a match is kept for the next one. A substitution isn't. A change to a plan that an order called for, even putting another plan on the board, lasts until the next switch or the final whistle.
@@ -54,6 +57,8 @@
 - My side switches as soon as the clock or the score calls for something else, and before any kick-off is lined up. An order that fits at the start is a switch at 1'. Edits to the orders count when play goes on, so they don't redo a kick-off that's lined up already.
 - A plan is known by its name. Passing from one order to another that names the same plan is no switch, and a plan that's deleted and saved again under its name is the same plan.
 - On the Tactics and Playbook pages, `u` never reaches back past a switch. It undoes changes to the board, and not to plans or orders.
+- A goal, a penalty and half time are announced at once. Either side's substitutions, and a rival's new shape, each have their turn in the commentary, unless the final whistle comes first. A substitution's turn is half a minute of the match, and a shape's is a minute. They wait a minute after a goal, and a turn that's cut short is given again.
+- `n` doesn't stop for the commentary, so it can step past a line, such as a penalty's.
 - A switch is announced at the right of the commentary line, in place of the figures, so that it hides no goal. The Report lists my switches, or as many of the latest as fit.
 - Plans and orders come with me to a new season. An older save opens with none.
 - A match pauses at half time, when another page is opened, and when a saved game is resumed. Leaving it at full time ends the round.
@@ -67,3 +72,10 @@
 - If a style has been redrawn since a season was saved, my copy keeps its zones and counts as home-made. A rival plays his old copy for the round that was saved, when the scout calls it a borrowed shape, and the new one after that.
 - `--seed` counts until a club has been chosen, and is ignored once there's a season.
 - A kill or a power cut can lose the last three seconds. Only one run can have a season open, and a damaged save is refused and left alone.
+
+### Known limits
+The owner accepts these as they are.
+- Zones heaped in a corner can keep the ball on one spot for minutes.
+- `z` on the keeper makes a style home-made, and a last-minute change of tactic misleads the studious coaches.
+- A fresh reserve keeper may be picked in the outfield.
+- A refused minute, such as 95, leaves its first digit in the order.
