@@ -118,6 +118,7 @@ pub fn undo_leaves_no_trace(roster: Roster, season: Season, key: Key) -> ProofOn
     return proof_only(season.live is not none and not has_same_men(changed, season))
   }
 
+  // The eleven is back, so all that is left to show is that the match is.
   prove after.differs_in_team(season) and after.eleven() == season.eleven()
   if season.live is some(first) and changed.live is some(second) and after.live is some(third) {
     proof engine.roles_leave_no_trace(first, second, third, season.user_side())
