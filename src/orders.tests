@@ -38,23 +38,10 @@ pub fn coach_with(seed: u64, orders: [Order]) -> Driver {
   user
 }
 
-// Kicks off if need be, and plays without the timer or the drawing.
-pub fn watch_until(edit user: Driver, minute: Int) {
-  user.press("k")
-  if edit user.app is :coaching(career) { play_until(edit career.season, minute) }
-}
-
-pub fn live(season: Season) -> Match { season.live else panic("no match is on") }
-
-pub fn play_until(edit season: Season, minute: Int) {
-  season.kick_off()
-  while live(season).minute() < minute and not live(season).is_over() { season.step() }
-}
-
 fn first_match(seed: u64, orders: [Order]) -> Match {
-  var season = season_with(seed, orders)
-  play_until(edit season, 91)
-  live(season)
+  var user = coach_with(seed, orders)
+  user.play_until(91)
+  user.game()
 }
 
 pub fn switches(game: Match) -> List<Text> {
@@ -106,17 +93,17 @@ test "passing from one order to another for the same plan is no switch" {
 }
 
 test "an edit in a pause counts when play goes on, and only as it was left" {
-  var season = season_with(3, [])
-  play_until(edit season, 30)
-  var by_hand = copy season
-  by_hand.set_tactic(chase)
-  season.set_playbook(book_with([order(1, :any_score, "Park")]))
-  season.set_playbook(book_with([order(1, :any_score, "Chase")]))
-  expect switches(live(season)).is_empty()
+  var user = coach_with(3, []), by_hand = coach_with(3, [])
+  user.play_until(30)
+  by_hand.play_until(30)
+  by_hand.career().season.set_tactic(chase)
+  user.career().season.set_playbook(book_with([order(1, :any_score, "Park")]))
+  user.career().season.set_playbook(book_with([order(1, :any_score, "Chase")]))
+  expect switches(user.game()).is_empty()
 
-  play_until(edit season, 35)
-  play_until(edit by_hand, 35)
-  expect switches(live(season)) == ["30' Chase"] and live(season).teams == live(by_hand).teams
+  user.play_until(35)
+  by_hand.play_until(35)
+  expect switches(user.game()) == ["30' Chase"] and user.game().teams == by_hand.game().teams
 }
 
 // What the ticket says is called for, worked out without the playbook's help.
@@ -152,7 +139,7 @@ test "at every tick, and for every kick-off, my side plays what's called for" (
   if has_assistant { season.toggle_assistant() }
   (us, own) = (season.user_side(), copy season.tactic())
   season.kick_off()
-  var game = live(season)
+  var game = copy season.live else panic("it has kicked off")
   loop {
     called = wanted(orders, game, us)
     if called != playing { expected.push("{game.minute()}' {called}") }
@@ -209,11 +196,11 @@ pub fn studied(edit season: Season) -> Tactic {
 
 test "of two that were called for as long, he takes the later" {
   (from, expected) = each((46, park), (47, wing_traps))
-  var season = season_with(3, [order(from, :any_score, "Park")])
-  play_until(edit season, 46)
-  expect live(season).tick == 45 * 60
-  play_until(edit season, 91)
-  expect live(season).tick == 90 * 60 and studied(edit season) == expected
+  var user = coach_with(3, [order(from, :any_score, "Park")])
+  user.play_until(46)
+  expect user.game().tick == 45 * 60
+  user.play_until(91)
+  expect user.game().tick == 90 * 60 and studied(edit user.career().season) == expected
 }
 
 test "he adds up a plan's spells, and takes it as I last played it" {
@@ -223,17 +210,19 @@ test "he adds up a plan's spells, and takes it as I last played it" {
     order(35, :any_score, "Chase"),
     order(15, :any_score, "Park"),
   ]
-  var season = season_with(3, orders), changed = copy park
+  var user = coach_with(3, orders), changed = copy park
   changed.cycle_passing()
   minute = each(20, 80)
-  play_until(edit season, minute)
+  user.play_until(minute)
+  edit season = user.career().season
   season.set_tactic(changed)
   expect studied(edit season) == if minute == 80 { changed } else { park }
 }
 
 test "he doesn't see a change to my own tactic that I never played" {
-  var season = season_with(3, [])
-  play_until(edit season, 80)
+  var user = coach_with(3, [])
+  user.play_until(80)
+  edit season = user.career().season
   season.set_tactic(chase)
   season.set_playbook(book_with([order(1, :any_score, "Park")]))
   expect studied(edit season) == wing_traps and season.tactic() == chase

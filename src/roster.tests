@@ -1,7 +1,5 @@
 // Undo on the Squad page, through the keys.
 import ./driver { Driver, down }
-import ./engine/engine
-import ./save
 import ./tactics { Slot }
 
 const starters = "Velard Joranu Asho Eskard Belo Okara Fener Maraku Novard Corer Lomanu"
@@ -16,12 +14,6 @@ fn on_squad_page() -> Driver {
 // The names of the eleven, from the top row.
 fn Driver.eleven(self) -> Text {
   @career().season.eleven().players.map(id => @name(id)).join(" ")
-}
-
-fn Driver.quit_and_come_back(edit self) {
-  saved = save.encode(@app)
-  self = driver.start()
-  @app = save.decode(saved) else panic("a save reads back")
 }
 
 // Presses u, and expects the page to say that a change was undone.
@@ -83,7 +75,7 @@ test "u never takes back a change from an earlier round" {
   user.exchange("Corer", "Ington")
   if each(false, true) {
     user.press("k")
-    user.play(6000)
+    user.play_ticks(6000)
     expect user.screen().contains("Cinder Vale   4 - 2")
   } else {
     user.press("xy")
@@ -137,22 +129,14 @@ test "a refused exchange is no change, and with a player marked u only lets him 
 const before_undo: [u8] = embed "before_undo.season"
 
 test "an older save opens with nothing to undo" {
-  var user = driver.start()
-  user.app = save.decode(before_undo) else panic("it opens")
+  var user = driver.resuming(before_undo)
   user.fail_to_undo("nothing to undo")
   expect user.eleven() == with_ington
 }
 
-// Kicks off, or goes back to the match, and plays some minutes before opening the Squad page.
-fn Driver.play_on(edit self, minutes: Int) {
-  @press("k")
-  @play(minutes * engine.ticks_per_minute)
-  @press("s")
-}
-
 test "a swap in a match that's undone before play goes on leaves no trace" {
   var user = on_squad_page()
-  user.play_on(10)
+  user.play_until(11)
   before = user.game()
   user.exchange("Corer", "Asho")
   if each(false, true) { user.quit_and_come_back() }
@@ -165,10 +149,9 @@ test "a swap in a match that's undone before play goes on leaves no trace" {
 
 test "after play has gone on, u gives two players their roles back where they stand" {
   var user = on_squad_page()
-  user.play_on(10)
+  user.play_until(11)
   user.exchange("Corer", "Asho")
-  user.play_on(5)
-  user.press("k")
+  user.play_until(16)
   pitch = user.screen()
   user.press("s")
   user.undo()
@@ -179,18 +162,13 @@ test "after play has gone on, u gives two players their roles back where they st
   expect user.screen() == pitch
 }
 
-fn Driver.line_of(edit self, name: Str) -> Text {
-  screen = @screen()
-  screen.lines().first_where(line => line.contains(name)) else panic("he's listed")
-}
-
 test "u doesn't take back a substitution or reach past it, but does undo a later swap" {
   var user = on_squad_page()
-  user.play_on(10)
+  user.play_until(11)
   user.exchange("Asho", "Okara")
   user.exchange("Corer", "Ington")
   after_substitution = user.eleven()
-  if each(false, true) { user.play_on(1) }
+  if each(false, true) { user.play_until(12) }
   user.exchange("Ington", "Belo")
   user.undo()
   for _ in 0..2 { user.fail_to_undo("has come off stays off") }
@@ -203,7 +181,8 @@ test "u doesn't take back a substitution or reach past it, but does undo a later
 test "after kick-off, u doesn't change who started" {
   var user = on_squad_page()
   user.exchange("Corer", "Ington")
-  user.play_on(each(0, 10))
+  user.play_until(each(1, 11))
+  user.press("s")
   user.fail_to_undo("we've kicked off")
   expect user.eleven() == with_ington
 }
@@ -217,7 +196,8 @@ test "roles that were changed before kick-off can be put back in the match, and 
   user.press("p")
   expect user.eleven() == starters
 
-  user.play_on(10)
+  user.play_until(11)
+  user.press("s")
   user.undo()
   expect user.eleven() == shuffled
 
@@ -230,10 +210,11 @@ test "roles that were changed before kick-off can be put back in the match, and 
 test "u leaves the assistant's substitutions alone, and a swap of a man whom he took off" {
   var user = on_squad_page()
   user.press("a")
-  user.play_on(54)
+  user.play_until(55)
   user.exchange("Asho", "Eskard")
   user.exchange("Okara", "Maraku")
-  user.play_on(35)
+  user.play_until(90)
+  user.press("s")
   expect user.eleven() == "Velard Joranu Dalard Asho Tavini Maraku Fener Okara Rosez Kelton Ington"
 
   user.undo()
@@ -249,7 +230,10 @@ type Steps = List<Step> where it.size <= 20
 test "u agrees with a list of the seasons before each change" (steps: Steps, is_in_match: Bool) {
   set_time_limit(120s)
   var user = on_squad_page(), past = List<Season>(), fresh_from = 0
-  if is_in_match { user.play_on(1) }
+  if is_in_match {
+    user.play_until(2)
+    user.press("s")
+  }
 
   // The last steps take back all that can be.
   for step in steps + List.filled(steps.size, Step.undo) {
@@ -263,7 +247,7 @@ test "u agrees with a list of the seasons before each change" (steps: Steps, is_
       :quit => user.quit_and_come_back()
       :play(ticks) => {
         user.press("k")
-        user.play(Int(ticks))
+        user.play_ticks(Int(ticks))
         user.press("s")
         fresh_from = past.size
       }

@@ -12,12 +12,9 @@ test "a match that's saved at any moment goes on as if it hadn't been" (seed: u6
   set_time_limit(120s)
   var user = driver.coaching(seed: seed)
   user.press("t" + right + "1sak")
-  if edit user.app is :coaching(career) {
-    for _ in 0..ticks % 5500 { career.season.step() }
-  }
+  user.play_ticks(ticks % 5500)
 
-  var resumed = driver.start()
-  resumed.app = decode(encode(user.app)) else panic("a save reads back")
+  var resumed = driver.resuming(encode(user.app))
   expect resumed.screen() == user.screen()
 
   user.press("xy")
@@ -85,13 +82,8 @@ fn figures(counts: Tally) -> Text {
 
 test "a season from the first release opens as it was left, and plays to the end" {
   set_time_limit(120s)
-  var user = driver.start()
-  user.app = decode(first_release) else panic("it opens")
-  expect user.screen()
-    .words()
-    .list()
-    .join(" ")
-    .starts_with("76' Alderport Royal 0 - 0 Gullhaven Quay")
+  var user = driver.resuming(first_release)
+  expect user.words().starts_with("76' Alderport Royal 0 - 0 Gullhaven Quay")
 
   rows = user.career().season.standings().map(row => (row.club, row.points(), row.scored))
   expect rows
@@ -111,8 +103,7 @@ test "a season from the first release opens as it was left, and plays to the end
 }
 
 test "after a round of an old season, rivals play their styles as they're drawn today" {
-  :coaching(career) = decode(first_release) else panic("it opens")
-  var season = copy career.season
+  var season = copy driver.resuming(first_release).career().season
   gullhaven = 6
   expect styles.exactly(season.camps[gullhaven].tactic) is none
 
@@ -128,8 +119,7 @@ test "after a round of an old season, rivals play their styles as they're drawn 
 const before_playbook: [u8] = embed "before_playbook.season"
 
 test "a match that was saved before there was a playbook ends as it would have" {
-  var user = driver.start()
-  user.app = decode(before_playbook) else panic("it opens")
+  var user = driver.resuming(before_playbook)
   expect user.game().minute() == 71 and user.career().season.playbook == playbook.empty
 
   user.press("xy")
@@ -138,8 +128,7 @@ test "a match that was saved before there was a playbook ends as it would have" 
 }
 
 test "orders can be given in a match from before the playbook, and its first 70 minutes count" {
-  :coaching(career) = decode(before_playbook) else panic("it opens")
-  var season = copy career.season
+  var season = copy driver.resuming(before_playbook).career().season
   season.set_playbook(book_with([order(1, :any_score, "Park")]))
   season.step()
   expect season.plan() == "Park"

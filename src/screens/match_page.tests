@@ -1,7 +1,7 @@
 import /src/balance { even_match }
 import /src/driver
 import /src/league
-import /src/orders { book_with, coach_with, order, watch_until }
+import /src/orders { book_with, coach_with, order }
 import /src/tactics { Tactic, Zone }
 
 test "a match plays at the chosen speed, and waits while it's paused or out of sight" {
@@ -55,7 +55,7 @@ test "the grass is shaded for whoever would reach it first" {
 
 test "a switch is announced beside the goal that brought it, and the match plays on" {
   var user = coach_with(3, [order(60, :behind, "Chase")])
-  watch_until(edit user, 67)
+  user.play_until(67)
   while user.game().switches().is_empty() {
     expect not user.screen().contains("We switch")
     user.wait(100ms)
@@ -71,14 +71,9 @@ test "a switch is announced beside the goal that brought it, and the match plays
 test "two switches in one tick are both announced, even at top speed" {
   var user = coach_with(3, [])
   user.press("k+++")
-  user.play(59)
-  if edit user.app is :coaching(career) {
-    career.season.set_playbook(book_with([
-      order(2, :any_score, "Chase"),
-      order(1, :any_score, "Park"),
-    ]))
-  }
-
+  user.play_ticks(59)
+  book = book_with([order(2, :any_score, "Chase"), order(1, :any_score, "Park")])
+  user.career().season.set_playbook(book)
   for name in ["Park", "Chase"] {
     user.wait(50ms)
     expect user.screen().contains("We switch to {name}.")
@@ -90,10 +85,10 @@ test "a switch at kick-off or half time, or back to my own tactic, is announced 
   user.press("k")
   expect user.screen().contains("We switch to Park.") and user.screen().contains("You're in blue")
 
-  watch_until(edit user, 8)
+  user.play_until(8)
   expect user.screen().contains("We switch to your own tactic.")
 
-  watch_until(edit user, 46)
+  user.play_until(46)
   expect user.screen().contains("half time") and user.screen().contains("We switch to Chase.")
 }
 
@@ -207,7 +202,7 @@ test "both sides' substitutions are announced when they come together, and so is
 
 test "three substitutions in one pause are all announced, in the next two minutes" {
   var user = driver.coaching(seed: 3, club: driver.cinder_vale)
-  watch_until(edit user, 20)
+  user.play_until(20)
   user.press(each("s", "+++s"))
   changes = [("Ington", "Corer"), ("Kelton", "Lomanu"), ("Rosez", "Maraku")]
   for (on, off) in changes { user.exchange(on, off) }
@@ -235,7 +230,7 @@ test "the ball is on the screen in every frame of that match" {
   user.press("k")
   while not user.game().is_over() {
     if user.career().playback.is_paused { user.press(" ") }
-    user.play(1)
+    user.play_ticks(1)
     expect balls(user.screen()).size == 1
   }
 }

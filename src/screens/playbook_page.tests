@@ -1,7 +1,6 @@
 import /src/driver { Driver, cinder_vale, down, left, right, up }
-import /src/orders { book_with, coach_with, order, switches, watch_until }
+import /src/orders { book_with, coach_with, order, switches }
 import /src/playbook
-import /src/save
 import /src/styles { Style }
 
 fn names(user: Driver) -> List<Text> { user.career().season.playbook.plans.map(plan => plan.name) }
@@ -21,23 +20,22 @@ test "a plan outlasts a ready-made style, a match and a quit, and the board neve
   as_saved = drawing(edit user)
 
   user.press("tfxy")
-  var later = driver.start()
-  later.app = save.decode(save.encode(user.app)) else panic("a save reads back")
-  expect later.career().season.tactic() != mine
-  later.press("g\r")
-  expect later.career().season.tactic() == mine
-  expect later.screen().contains("On the tactics board: quick x y")
+  user.quit_and_come_back()
+  expect user.career().season.tactic() != mine
+  user.press("g\r")
+  expect user.career().season.tactic() == mine
+  expect user.screen().contains("On the tactics board: quick x y")
 
-  later.press("t" + left + up + "g")
-  expect later.career().season.tactic() != mine and drawing(edit later) == as_saved
+  user.press("t" + left + up + "g")
+  expect user.career().season.tactic() != mine and drawing(edit user) == as_saved
 
-  later.press("a quick x y \r")
-  expect later.screen().contains("Another plan has that name") and names(later).size == 1
+  user.press("a quick x y \r")
+  expect user.screen().contains("Another plan has that name") and names(user).size == 1
 
-  later.press("2\ra3\ra4\ra5\ra6\ra7\r")
-  expect names(later) == ["quick x y", "quick x y 2", "3", "4", "5", "6"]
-  later.press("a")
-  expect later.screen().contains("The playbook is full")
+  user.press("2\ra3\ra4\ra5\ra6\ra7\r")
+  expect names(user) == ["quick x y", "quick x y 2", "3", "4", "5", "6"]
+  user.press("a")
+  expect user.screen().contains("The playbook is full")
 }
 
 test "while I type, every printable key is a letter, and no other key is" {
@@ -169,7 +167,7 @@ test "deleting a plan is refused until its order is emptied" {
 
 test "an order that's written in a match counts as play goes on, and stands for the next" {
   var user = coach_with(3, [])
-  watch_until(edit user, 68)
+  user.play_until(68)
   user.press("g" + down + down + "\rk")
   expect switches(user.game()).is_empty()
 
@@ -182,7 +180,7 @@ test "an order that's written in a match counts as play goes on, and stands for 
 
 test "a plan that's deleted in a pause is left as soon as play goes on" {
   var user = coach_with(3, [order(1, :any_score, "Park")])
-  watch_until(edit user, 3)
+  user.play_until(3)
   user.press("g" + down + down + "d" + up + up + "dyt")
   expect names(user) == ["Chase"] and user.screen().contains("Playing Park")
 

@@ -1,7 +1,6 @@
 import /src/driver
 import /src/engine/engine { Incident }
-import /src/orders { coach_with, order, watch_until, wing_traps }
-import /src/save
+import /src/orders { coach_with, order, wing_traps }
 import /src/tactics { Tactic, Zone }
 import /src/tally { Goal }
 import ./commentary
@@ -53,13 +52,8 @@ test "the report lists my switches, and is the same if I watch, or quit while a 
   skipper.press("xy")
   expect skipper.screen().contains("Switches") and skipper.screen().contains("67' Chase")
 
-  watch_until(edit watcher, 69)
-  if each(false, true) {
-    saved = save.encode(watcher.app)
-    watcher = driver.start()
-    watcher.app = save.decode(saved) else panic("a save reads back")
-  }
-
+  watcher.play_until(69)
+  if each(false, true) { watcher.quit_and_come_back() }
   watcher.press("+++")
   while not watcher.game().is_over() { watcher.wait(1s) }
   watcher.press("\r")
@@ -73,7 +67,7 @@ test "if my switches don't all fit, the report has the latest, and everything el
   var user = driver.coaching((80, rows))
   user.press("ga0123456789abcdef\r" + driver.down + "\r1" + driver.right + "--kn")
   for minute in 2..=15 {
-    watch_until(edit user, minute)
+    user.play_until(minute)
     user.press(if minute % 2 == 0 { "gdkn" } else { "g\r1" + driver.right + "--kn" })
   }
 

@@ -38,7 +38,7 @@ fn after_their_switch() -> driver.Driver {
     var user = driver.coaching(seed: u64(seed), club: driver.cinder_vale)
     user.press("k ")
     while not user.game().is_over() {
-      user.play(60)
+      user.play_ticks(60)
       if user.game().incidents.any(incident => incident.what == :new_style(:low_block)) {
         return user
       }
@@ -91,7 +91,7 @@ test "at any moment of a match, the page shows my opponents as they are, and no 
   var user = driver.coaching(seed: seed, club: club)
   var before = driver.coaching(seed: seed, club: club)
   user.press("k ")
-  user.play(60 * (89 - minutes_left % 90))
+  user.play_ticks(60 * (89 - minutes_left % 90))
   user.press("o")
   before.press("o")
 

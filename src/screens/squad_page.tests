@@ -1,18 +1,14 @@
 import /src/driver { down, left }
 import /src/pitch
 
-// The keys that exchange the players in two rows, starting and ending at the top row.
-fn exchange(first: Int, second: Int) -> Text {
-  down.repeat(first) + "\r" + down.repeat(second - first) + "\r" + down.repeat(18 - second)
-}
-
 test "before a match the team can be changed freely, and picked for the user" {
   var user = driver.coaching()
   before = roster.order(user.career().season)
-  user.press("s" + exchange(3, 12))
+  user.exchange(user.name(before[3]), user.name(before[12]))
   expect user.career().season.eleven().players[3] == before[12]
 
-  user.press(down.repeat(12) + "\r" + down + "\r")
+  reserves = roster.order(user.career().season)[11..].map(id => user.name(id))
+  user.exchange(reserves[1], reserves[2])
   expect user.screen().contains("has to be in the team")
 
   user.press("p")
@@ -25,17 +21,16 @@ test "in a match a player who came off stays off, and a sixth substitution is re
   starters = user.career().season.eleven().players
   for slot in 1..=6 {
     sheet = user.game().team(user.career().season.user_side()).sheet
-    fresh = roster.order(user.career().season).find_where(id => sheet.is_on_bench(id))
+    fresh = roster.order(user.career().season).first_where(id => sheet.is_on_bench(id))
       else panic("seven are on the bench")
-    user.press(down.repeat(slot) + "\r" + down.repeat(fresh - slot) + "\r")
+    user.exchange(user.name(starters[slot]), user.name(fresh))
     expect user.screen().contains("used all five") == (slot == 6)
-    user.press(down.repeat(18 - fresh))
   }
 
+  user.press(down)  // This takes the refusal off the screen.
   expect user.screen().count("came off") == 5 and user.screen().contains("0 substitutions left")
 
-  row = roster.order(user.career().season).find(starters[1]) else panic("everybody is listed")
-  user.press("\r" + down.repeat(row) + "\r")
+  user.exchange(user.name(starters[0]), user.name(starters[1]))
   expect user.screen().contains("can't go back on")
 }
 
@@ -44,17 +39,6 @@ test "the assistant makes substitutions in a skipped match only if he's asked to
   alone.press("sxy")
   helped.press("saxy")
   expect alone.career().season.rounds != helped.career().season.rounds
-}
-
-// Exchanges two players on the Squad page, by their numbers, and goes back to the match.
-fn exchange_shirts(edit user: driver.Driver, first: Int, second: Int) {
-  user.press("s")
-  for shirt in [first, second] {
-    row = roster.order(user.career().season).find(shirt - 1) else panic("everybody is listed")
-    user.press(down.repeat((row - user.career().roster.row).floor_mod(18)) + "\r")
-  }
-
-  user.press("k")
 }
 
 // In this match 8 Joranu is on the ball, and 11 Ingsen is upfield.
@@ -75,7 +59,8 @@ test "two players who swap roles stay where they are, and the same man is on the
   before = user.screen()
   expect before.contains("8 Joranu weighed") and place_of(user, 8) == user.game().ball
 
-  exchange_shirts(edit user, 8, 11)
+  user.exchange("Joranu", "Ingsen")
+  user.press("k")
   expect place_of(user, 8) == user.game().ball
   expect user.screen() == before
 
@@ -87,10 +72,8 @@ test "two players who swap roles stay where they are, and the same man is on the
 test "a substitute takes over where the other stood" {
   var user = with_joranu_on_the_ball()
   spot = place_of(user, 8)
-  exchange_shirts(edit user, 8, 9)
+  user.exchange("Joranu", "Lomov")
   expect place_of(user, 9) == spot
-
-  user.press("s")
   expect user.screen().contains("MF right  9 Lomov")
     and user.screen().contains("4 substitutions left")
 }
@@ -99,11 +82,12 @@ test "no swap changes the match page, even where numbers crowd each other" (seed
   set_time_limit(120s)
   var user = driver.coaching(seed: seed)
   user.press("k ")
-  user.play(4 * Int(ticks))
+  user.play_ticks(4 * Int(ticks))
   before = user.screen()
   starters = user.career().season.eleven().players
   for slot in 0..5 {
-    exchange_shirts(edit user, starters[slot] + 1, starters[10 - slot] + 1)
+    user.exchange(user.name(starters[slot]), user.name(starters[10 - slot]))
+    user.press("k")
     expect user.screen() == before
   }
 }
@@ -115,7 +99,7 @@ test "a match ends the same after two players are swapped and at once swapped ba
   user.press("k ")
   var slot: tactics.Slot? = none
   while slot is none {
-    user.play(1)
+    user.play_ticks(1)
     game = user.game()
     expect not game.is_over()
     slot = match (moment, game.play) {
@@ -130,7 +114,8 @@ test "a match ends the same after two players are swapped and at once swapped ba
   players = user.career().season.eleven().players
   at = slot else panic("the loop found one")
   for _ in 0..2 {
-    exchange_shirts(edit user, players[at] + 1, players[(at + 5) % 11] + 1)
+    user.exchange(user.name(players[at]), user.name(players[(at + 5) % 11]))
+    user.press("k")
   }
 
   var skipper = driver.coaching(seed: 11, club: driver.cinder_vale)

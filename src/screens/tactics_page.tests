@@ -1,5 +1,5 @@
 import /src/driver { down, left, right, up }
-import /src/orders { book_with, chase, coach_with, order, park, watch_until, wing_traps }
+import /src/orders { book_with, chase, coach_with, order, park, wing_traps }
 import /src/styles { Style }
 import /src/tactics { Freedom }
 
@@ -40,13 +40,13 @@ test "undo brings back a tactic that a ready-made style replaced" {
 test "a change to a plan that an order called for lasts as long as it's played, and no longer" {
   orders = [order(60, :behind, "Chase")]
   var user = coach_with(3, orders)
-  watch_until(edit user, 68)
+  user.play_until(68)
   user.press("tu")
   expect user.screen().contains("4-2-4 long ball") and user.screen().contains("Playing Chase")
   expect user.career().season.tactic() == chase and not user.screen().contains("…")
 
   user.press("1")
-  watch_until(edit user, 72)
+  user.play_until(72)
   user.press("t")
   expect user.screen().contains("1 ■ Back pass") and user.screen().contains("Playing Chase")
   expect not user.screen().contains("Your own tactic")
@@ -59,9 +59,9 @@ test "a change to a plan that an order called for lasts as long as it's played, 
 test "a change to my own tactic is kept through a switch, and u doesn't reach back past one" {
   var user = coach_with(3, [order(30, :any_score, "Park")]), mine = copy wing_traps
   mine.toggle(:back_pass)
-  watch_until(edit user, 10)
+  user.play_until(10)
   user.press("t1")
-  watch_until(edit user, 31)
+  user.play_until(31)
   user.press(each("tu", "gu", "t2uu", "g" + down + "\ruu"))
   expect user.career().season.tactic() == park
 
@@ -77,15 +77,15 @@ test "each switch brings a plan as it was saved, or my own tactic as I left it" 
   ])
   user.press("t1")
   mine = copy user.career().season.tactic()
-  watch_until(edit user, 3)
+  user.play_until(3)
   user.press("tp")
-  watch_until(edit user, 7)
+  user.play_until(7)
   user.press("tu")
   expect user.career().season.tactic() == park
 
   user.press("f")
-  if edit user.app is :coaching(career) { career.season.set_playbook(book_with([])) }
-  watch_until(edit user, 8)
+  user.career().season.set_playbook(book_with([]))
+  user.play_until(8)
   user.press("tu")
   expect user.career().season.tactic() == mine and user.screen().contains("Your own tactic")
 }

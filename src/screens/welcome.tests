@@ -2,10 +2,10 @@ import /src/driver { down }
 
 test "the chooser says what Alderport and Cinder Vale are good at as squads" {
   var user = driver.start()
-  expect user.screen().words().list().join(" ").contains("good at hitting the spot they aim at,")
+  expect user.words().contains("good at hitting the spot they aim at,")
 
   user.press(down + down)
-  expect user.screen().words().list().join(" ").contains("good at judging their options,")
+  expect user.words().contains("good at judging their options,")
 }
 
 const words_for_one_man = ["he", "him", "his", "himself"]
