@@ -2,10 +2,8 @@
 // time.
 import tasks
 import extra/tui
-import ./playbook { Order }
-import ./season { Season }
+import ./sample_plans { coach_with, order }
 import ./styles { Style }
-import ./app { Career }
 import server/scenarios {
   HostProcess, becomes_true, read_file_bytes, run_command, start_command, write_file,
 }
@@ -194,11 +192,9 @@ test "a terminal that shrinks holds the match up, and q or Ctrl-C still saves it
 test "the playbook comes with me to a new season, even if I quit at the list of clubs"
     with scenarios {
   scenarios.run(main, autostart: false, () => {
-    var book = playbook.empty
-    book.add("Park", Style.low_block.tactic())
-    book.add("Chase", Style.long_ball.tactic())
-    book.set_order(0, Order { from: 60, score: :behind, plan: "Chase" })
-    write_file(save_path, save.encode(:coaching(Career { season: Season.new(3, 2, book) })))
+    user = coach_with(3, [order(60, :behind, "Chase")])
+    book = user.career().season.playbook
+    write_file(save_path, save.encode(user.app))
 
     first = start_game()
     press(first, "Ny", "Whose coach")

@@ -1,51 +1,17 @@
-// Standing orders in real matches. "Park" and "Chase" are saved as plans.
-import ./app { Career }
-import ./driver { Driver, cinder_vale }
+// Standing orders in real matches.
 import ./engine/engine { Match, Side }
 import ./league
-import ./playbook { Minute, Order, Playbook, Scoreline }
+import ./playbook { Minute, Order, Scoreline }
+import ./sample_plans {
+  book_with, chase, coach_with, order, park, season_with, studied, switches, wing_traps,
+}
 import ./season { Season }
 import ./styles { Style }
-import ./tactics { Tactic }
-
-pub const park = Style.low_block.tactic()
-pub const chase = Style.long_ball.tactic()
-pub const wing_traps = Style.wing_backs.tactic()
-
-pub fn order(from: Minute, score: Scoreline, plan: Str) -> Order { Order { from, score, plan } }
-
-pub fn book_with(orders: [Order]) -> Playbook {
-  var book = playbook.empty
-  {
-    book.add("Park", park)
-    book.add("Chase", chase)
-  } catch _ {
-    panic("there's room")
-  }
-
-  for id, given in orders { book.set_order(id, given) }
-  book
-}
-
-// Cinder Vale's new season.
-pub fn season_with(seed: u64, orders: [Order]) -> Season {
-  Season.new(seed, cinder_vale, book_with(orders))
-}
-
-pub fn coach_with(seed: u64, orders: [Order]) -> Driver {
-  var user = driver.start()
-  user.app = :coaching(Career { season: season_with(seed, orders) })
-  user
-}
 
 fn first_match(seed: u64, orders: [Order]) -> Match {
   var user = coach_with(seed, orders)
   user.play_until(91)
   user.game()
-}
-
-pub fn switches(game: Match) -> List<Text> {
-  game.switches().map(switch => "{switch.minute}' {switch.plan else "own"}")
 }
 
 fn goals(game: Match) -> Text {
@@ -106,7 +72,7 @@ test "an edit in a pause counts when play goes on, and only as it was left" {
   expect switches(user.game()) == ["30' Chase"] and user.game().teams == by_hand.game().teams
 }
 
-// What the ticket says is called for, worked out without the playbook's help.
+// What the orders call for, worked out without the playbook's help.
 fn wanted(orders: [Order], game: Match, us: Side) -> Text {
   (ours, theirs) = (game.goals(us), game.goals(us.other()))
   fitting = orders.filter(
@@ -185,13 +151,6 @@ test "a late order doesn't fool a studious coach, and an early one is what he pr
   harrow_mill = 7
   expect season.next_fixture()?.involves(harrow_mill) == true
   expect season.camps[harrow_mill].tactic == answer.tactic()
-}
-
-// Finishes the round, and returns the tactic of mine that a studious coach will go by.
-pub fn studied(edit season: Season) -> Tactic {
-  us = season.user_side()
-  season.finish_round()
-  season.reports_of(season.user)[0].tactics[Int(us)]
 }
 
 test "of two that were called for as long, he takes the later" {

@@ -2,8 +2,8 @@ import system { FakeDisk }
 import ./clubs
 import ./league
 import ./driver { right }
-import ./orders { book_with, order, studied, wing_traps }
 import ./playbook
+import ./sample_plans { book_with, order, studied, wing_traps }
 import ./season { Season }
 import ./styles
 import ./tally { Tally }

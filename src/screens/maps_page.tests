@@ -1,14 +1,5 @@
 import /src/driver { right }
 
-test "the report follows a match, with its scorers and figures" {
-  var user = driver.coaching()
-  user.press("xy")
-  season = user.career().season
-  tally = season.reports_of(0)[0].tally_of(0)
-  expect user.screen().contains("{tally.passes} (") and user.screen().contains("Round 1 of 14")
-  expect tally.goals.all(goal => user.screen().contains(season.camps[0].players[goal.scorer].name))
-}
-
 test "the maps count the last match or the season, for either side" {
   var user = driver.coaching()
   user.press("m")

@@ -1,7 +1,7 @@
 import /src/balance { even_match }
 import /src/driver
 import /src/league
-import /src/orders { book_with, coach_with, order }
+import /src/sample_plans { book_with, coach_with, order }
 import /src/tactics { Tactic, Zone }
 
 test "a match plays at the chosen speed, and waits while it's paused or out of sight" {

@@ -1,5 +1,5 @@
 import /src/driver { Driver, cinder_vale, down, left, right, up }
-import /src/orders { book_with, coach_with, order, switches }
+import /src/sample_plans { book_with, coach_with, order, switches }
 import /src/playbook
 import /src/styles { Style }
 

@@ -1,9 +1,18 @@
 import /src/driver
 import /src/engine/engine { Incident }
-import /src/orders { coach_with, order, wing_traps }
+import /src/sample_plans { coach_with, order, wing_traps }
 import /src/tactics { Tactic, Zone }
 import /src/tally { Goal }
 import ./commentary
+
+test "the report follows a match, with its scorers and figures" {
+  var user = driver.coaching()
+  user.press("xy")
+  season = user.career().season
+  tally = season.reports_of(0)[0].tally_of(0)
+  expect user.screen().contains("{tally.passes} (") and user.screen().contains("Round 1 of 14")
+  expect tally.goals.all(goal => user.screen().contains(season.camps[0].players[goal.scorer].name))
+}
 
 // The first match of the season, in which only the home side scored.
 fn home_win(season: Season, goals: List<Goal>) -> Report {

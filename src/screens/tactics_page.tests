@@ -1,5 +1,5 @@
 import /src/driver { down, left, right, up }
-import /src/orders { book_with, chase, coach_with, order, park, wing_traps }
+import /src/sample_plans { book_with, chase, coach_with, order, park, wing_traps }
 import /src/styles { Style }
 import /src/tactics { Freedom }
 
