@@ -124,6 +124,30 @@ test "it says so if there's no terminal" with scenarios {
   })
 }
 
+test "with no --data, the season is under XDG_DATA_HOME, and nothing is under HOME" with scenarios {
+  scenarios.run(main, autostart: false, () => {
+    write_file("/home/fan/letter", "Dear board")
+    game = start_command("XDG_DATA_HOME=/saves HOME=/home/fan --seed 3", has_terminal: true)
+    game.type_text("\rq")
+    expect game.wait_for_exit(1s) == 0
+    expect save.decode(read_file_bytes("/saves/touchline/season") else []) is some(:coaching(_))
+
+    paths = scenarios.main_host().edit_disk(disk => disk.files.keys() + disk.folders.keys())
+    expect paths.filter(path => path.contains("home/fan/")) == ["/home/fan/letter"]
+  })
+}
+
+test "it exits with 2 if there's nowhere to save, or the seed isn't a number" with scenarios {
+  scenarios.run(main, autostart: false, () => {
+    (arguments, message) = each(
+      ("", "HOME: it isn't set, so say where to save with --data"),
+      ("--seed abc", "--seed has to be an integer"),
+    )
+    result = run_command(arguments)
+    expect result.exit_code == 2 and result.stderr.contains(message)
+  })
+}
+
 fn saved_app() -> App {
   save.decode(read_file_bytes(save_path) else []) else panic("there's a save")
 }

@@ -21,6 +21,15 @@ test "every tab and the club's name fit, whichever page is open" {
     == "l League s Squad t Tactics g Playbook o Opponents r Report m Maps k Kick off CIN"
 }
 
+test "Escape goes to the League page, or back to the match, which is paused" {
+  var user = driver.coaching(seed: 3, club: driver.cinder_vale)
+  user.press("t\x1b")
+  expect user.career().page is :league
+
+  user.press("ks\x1b")
+  expect user.career().page is :live and user.screen().contains("Paused")
+}
+
 test "a match is skipped only after a yes" {
   var user = driver.coaching()
   user.press("xn")

@@ -15,6 +15,16 @@ test "a match plays at the chosen speed, and waits while it's paused or out of s
   expect user.game().tick == 10
 }
 
+test "the speed goes from 1x to 48x, and stops at each end" {
+  var user = driver.coaching(seed: 3, club: driver.cinder_vale)
+  user.press("k--")
+  expect user.screen().contains("Speed 1x")
+  for speed in [2, 4, 12, 48, 48] {
+    user.press("=")
+    expect user.screen().contains("Speed {speed}x")
+  }
+}
+
 test "all 22 players and the ball are on the screen" {
   var user = driver.coaching(each((80, 24), (200, 60)))
   user.press("k")

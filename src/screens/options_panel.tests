@@ -1,6 +1,12 @@
 import extra/term_ui as ui
 import /src/driver { down, up }
 
+test "a pause before the first kick has no options to list" {
+  var user = driver.coaching(seed: 3, club: driver.cinder_vale)
+  user.press("k ")
+  expect user.screen().lines()[1].ends_with("Nobody has a choice to make yet.")
+}
+
 test "a pause lists the decision that the match acted on, with his choice first" {
   var user = driver.coaching((100, 60))
   us = user.career().season.user_side()

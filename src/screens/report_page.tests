@@ -5,6 +5,12 @@ import /src/tactics { Tactic, Zone }
 import /src/tally { Goal }
 import ./commentary
 
+test "there's no report before the first match" {
+  var user = driver.coaching(seed: 3, club: driver.cinder_vale)
+  user.press("r")
+  expect user.screen().contains("There'll be a report here after your first match.")
+}
+
 test "the report follows a match, with its scorers and figures" {
   var user = driver.coaching()
   user.press("xy")
@@ -12,6 +18,12 @@ test "the report follows a match, with its scorers and figures" {
   tally = season.reports_of(0)[0].tally_of(0)
   expect user.screen().contains("{tally.passes} (") and user.screen().contains("Round 1 of 14")
   expect tally.goals.all(goal => user.screen().contains(season.camps[0].players[goal.scorer].name))
+}
+
+test "the report says how many of our presses won the ball" {
+  var user = driver.coaching(seed: 3, club: driver.cinder_vale)
+  user.press("xy")
+  expect user.words().contains("Presses won 40 of 82 ")
 }
 
 // The first match of the season, in which only the home side scored.

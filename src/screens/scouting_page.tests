@@ -71,6 +71,17 @@ fn notes_of(screen: Str) -> Text {
   cut_out(screen, 1, 38, 42).join(" ").words().list().join(" ")
 }
 
+test "after a round, the scout has the next opponents' place, form, scorer and losses" {
+  var user = driver.coaching(seed: 3, club: driver.cinder_vale)
+  user.press("xyo")
+  expect user.screen().contains("Alderport Royal, your opponents")
+  expect user.screen().contains("6th in the league, form L")
+
+  notes = notes_of(user.screen())
+  expect notes.contains("Danger No. 10 Lomton, with 1 goal.")
+  expect notes.contains("Losses 41 a match, 8 in their own third.")
+}
+
 // The pitch with a side's men in their zones.
 fn drawn(side: Team, phase: Phase) -> List<Text> {
   var frame = Frame.new((80, 24)), turf = Turf.new(Area { left: 0, top: 2, columns: 38, rows: 21 })

@@ -34,6 +34,19 @@ test "in a match a player who came off stays off, and a sixth substitution is re
   expect user.screen().contains("can't go back on")
 }
 
+test "p picks nobody once the match has kicked off" {
+  var user = driver.coaching(seed: 3, club: driver.cinder_vale)
+  user.exchange("Velard", "Ington")
+  user.press("ks")
+  before = user.career().season
+  user.press("p")
+  is_same = user.career().season == before
+  expect is_same and listed(edit user)[0] == "GK Ington"
+
+  user.press("\x1b")
+  expect user.career().page is :live and user.screen().contains("Paused")
+}
+
 test "the assistant makes substitutions in a skipped match only if he's asked to" {
   var alone = driver.coaching(), helped = driver.coaching()
   alone.press("sxy")
@@ -160,6 +173,13 @@ test "a back four with one or two men a step deeper is still four defenders, and
   user.press("p")
   expect listed(edit user)[..11].map(row => row[3..]).join(" ")
     == "Garic Fenic Okley Eskic Ingic Coro Belsen Velard Solov Roston Ashov"
+}
+
+test "if three of a back four drop off, the fourth is a midfielder" {
+  var user = driver.coaching(seed: 3, club: eastwick_lamps)
+  user.press("tb\t\t" + ("\t" + left).repeat(3) + "s")
+  expect listed(edit user)[1..5].join(", ") == "DF Fenic, DF Okley, DF Eskic, MF Ingic"
+  expect user.line_of("Ingic").contains("MF right")
 }
 
 test "strikers who drop back with the whole team are still strikers, and p keeps them" {

@@ -23,3 +23,37 @@ test "the screen has each club's row in order, and each match's score" {
     )
   }
 }
+
+// The League page after all 14 rounds have been skipped.
+fn after_a_season(club: Int) -> driver.Driver {
+  var user = driver.coaching(seed: 3, club: club)
+  user.press("xy".repeat(14) + "l")
+  user
+}
+
+test "the last table has my points and form, and there's nothing more to play" {
+  set_time_limit(120s)
+  var user = after_a_season(driver.cinder_vale)
+  expect user.line_of("Cinder Vale").ends_with(" 13   DLDLD")
+  expect user.words()
+    .contains("Foxhollow Town are champions. You finished 7th, and the board is not impressed.")
+  expect not user.screen().contains("Kick off")
+
+  before = copy user.app
+  for key in ["k", "x"] {
+    user.press(key)
+    is_same = user.app == before
+    expect is_same
+  }
+}
+
+test "the board is satisfied with the place that it expected, and delighted with a better one" {
+  set_time_limit(120s)
+  (gullhaven_quay, harrow_mill) = (6, 7)
+  (club, ending) = each(
+    (gullhaven_quay, "You finished 8th, and the board is satisfied."),
+    (harrow_mill, "You finished 5th, and the board is delighted."),
+  )
+  var user = after_a_season(club)
+  expect user.words().contains(ending)
+}

@@ -23,6 +23,20 @@ test "a digit switches a trigger, and the match in progress hears of it" {
   expect user.game().team(user.career().season.user_side()).tactic.presses_on(:back_pass)
 }
 
+test "each trigger that was set off has its presses won and set beside it" {
+  var user = driver.coaching(seed: 3, club: driver.cinder_vale)
+  user.press("xyt")
+  for trigger in Trigger.all {
+    record = match trigger.title {
+      "Pass out wide" => "4/14"
+      "Ball just lost" => "36/68"
+      else => ""
+    }
+
+    expect user.line_of(trigger.title).cut_text(trigger.title).1?.trim() == record
+  }
+}
+
 test "undo brings back a tactic that a ready-made style replaced" {
   var user = driver.coaching()
   user.press("ta" + left)
