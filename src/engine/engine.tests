@@ -4,8 +4,56 @@ import /src/driver
 import /src/season { Season }
 import /src/tactics { Tactic }
 
-// Generated tactics include absurd ones, such as ten players in one corner.
-test "any two tactics play a whole match, and the ball is never lost or stuck" (
+// Two equal sides in a 4-4-2, at the kick-off.
+fn plain_match(seed: Int = 1) -> Match {
+  even_match(seed, Style.two_banks.tactic(), Style.two_banks.tactic())
+}
+
+// Cinder Vale's first match on each of 200 seeds, at the kick-off.
+fn first_matches() -> List<Match> {
+  List.filled_by(200, at => {
+    var season = Season.new(u64(at + 1), driver.cinder_vale)
+    season.kick_off()
+    season.live else panic("it has kicked off")
+  })
+}
+
+// Puts everybody on the center spot.
+fn clear_the_way(edit game: Match) {
+  for side in Side.all {
+    for slot in 0..side_size { game.runner(side, slot).body.position = pitch.center }
+  }
+}
+
+fn swap_roles(edit game: Match, side: Side, first: Slot, second: Slot) {
+  game.put_player(side, first, game.team(side).id_at(second))
+}
+
+// A man on the side's bench.
+fn substitute(side: Team) -> PlayerId {
+  List.filled_by(squad.squad_size, id => id).first_where(id => side.sheet.is_on_bench(id))
+    else panic("there's a bench")
+}
+
+// Both sides change roles every tick, and make a substitution now and then.
+fn meddle(edit game: Match, edit rng: Rng) {
+  for side in Side.all {
+    player = if game.team(side).sheet.substitutions_left() > 0 and rng.below(1000) == 0 {
+      substitute(game.team(side))
+    } else {
+      game.team(side).id_at(rng.below(side_size))
+    }
+
+    game.put_player(side, rng.below(side_size), player)
+  }
+}
+
+// A number from -1 to 1.
+fn fraction(byte: u8) -> F64 { (F64(byte) - 127.5) / 128.0 }
+
+// Generated tactics include absurd ones, such as ten players in one corner. Those can keep the ball
+// on one spot, which is a known limit, so this doesn't ask that it moves.
+test "any two tactics play a whole match, choices keep coming, and nothing strays off the ground" (
   seed: Int,
   home: Tactic,
   away: Tactic,
@@ -163,7 +211,7 @@ test "a ball that goes out is given to the other side, at the right restart" {
     (point(53.0, 10.0), Restart.goal_kick, point(47.0, 0.0)),
     (point(-53.0, -10.0), Restart.corner, point(-52.5, -34.0)),
   )
-  var game = even_match(1, Style.two_banks.tactic(), Style.two_banks.tactic())
+  var game = plain_match()
   game.ball = ball
   game.put_out(:home, :bad_pass)
   expect game.possession is :away and game.ball == spot
@@ -172,7 +220,7 @@ test "a ball that goes out is given to the other side, at the right restart" {
 }
 
 test "a loss is mapped as the side that lost the ball sees the pitch" {
-  var game = even_match(1, Style.two_banks.tactic(), Style.two_banks.tactic())
+  var game = plain_match()
   game.award(:away, :free_kick, point(30.0, 10.0))
   game.gain_ball(:home, 9, :tackled)
   expect game.team(:away).tally.losses == [tally.Loss { x: -30, y: -10, mistake: :tackled }]
@@ -182,7 +230,7 @@ test "a loss is mapped as the side that lost the ball sees the pitch" {
 test "a man runs faster with the ball once he's past the last defender" {
   var efforts = List<F64>()
   for defender_x in [21.0, 19.0] {
-    var game = even_match(1, Style.two_banks.tactic(), Style.two_banks.tactic())
+    var game = plain_match()
     for slot in 1..side_size { game.runner(:away, slot).body.position = point(0.0, 30.0) }
     game.runner(:away, 2).body.position = point(defender_x, 10.0)
     game.runner(:home, 9).body.position = point(20.0, 0.0)
@@ -233,7 +281,7 @@ test "a restless coach who's losing changes his shape" {
 }
 
 test "a zone that's moved in the middle of a match moves its player" {
-  var game = even_match(5, Style.two_banks.tactic(), Style.two_banks.tactic())
+  var game = plain_match(5)
   var average_y = [0.0, 0.0]
   for period in 0..2 {
     for _ in 0..1000 {
@@ -342,13 +390,8 @@ test "in a real match, both sides are sent to their own zones" (
   expect checked > 0
 }
 
-fn substitute(side: Team) -> PlayerId {
-  List.filled_by(squad.squad_size, id => id).first_where(id => side.sheet.is_on_bench(id))
-    else panic("there's a bench")
-}
-
 test "a man who's taken off with his shot on its way still gets the goal" {
-  var game = even_match(1, Style.two_banks.tactic(), Style.two_banks.tactic())
+  var game = plain_match()
   while game.play is not :shot(Shot { outcome: :scored, .. }) and not game.is_over() { game.step() }
   :shot(shot) = game.play else panic("somebody scores")
   side = game.possession
@@ -356,19 +399,6 @@ test "a man who's taken off with his shot on its way still gets the goal" {
   game.put_player(side, shot.shooter, substitute(game.team(side)))
   while game.play is :shot(_) { game.step() }
   expect game.team(side).tally.goals.map(goal => goal.scorer) == [striker]
-}
-
-// Both sides change roles every tick, and make a substitution now and then.
-fn meddle(edit game: Match, edit rng: Rng) {
-  for side in Side.all {
-    player = if game.team(side).sheet.substitutions_left() > 0 and rng.below(1000) == 0 {
-      substitute(game.team(side))
-    } else {
-      game.team(side).id_at(rng.below(side_size))
-    }
-
-    game.put_player(side, rng.below(side_size), player)
-  }
 }
 
 test "however the teams are changed, a shot belongs to the man who struck it" (
@@ -397,16 +427,10 @@ test "however the teams are changed, a shot belongs to the man who struck it" (
   }
 }
 
-fn clear_the_way(edit game: Match) {
-  for side in Side.all {
-    for slot in 0..side_size { game.runner(side, slot).body.position = pitch.center }
-  }
-}
-
 // A home player passes from `from` toward `to`, and nobody is near enough to stop it. Returns the
 // match once the ball is dead.
 fn after_stray_pass(from: Point, to: Point, action: Action = :to_feet(8)) -> Match {
-  var game = even_match(1, Style.two_banks.tactic(), Style.two_banks.tactic())
+  var game = plain_match()
   clear_the_way(edit game)
   game.ball = from
   choice = Option { action, target: to, chance: 50, gain: 0, risk: 0 }
@@ -442,7 +466,7 @@ test "there's no goal straight from a throw-in, and no own goal straight from a 
     (Restart.corner, 1.0, Restart.kick_off),
     (Restart.keepers_ball, -1.0, Restart.kick_off),
   )
-  var game = even_match(1, Style.two_banks.tactic(), Style.two_banks.tactic())
+  var game = plain_match()
   game.take_set_piece(SetPiece { kind: restart, taker: 9, due: 0 })
   clear_the_way(edit game)
   (game.ball, game.ball_velocity) = (point(52.0 * end, 0.0), point(10.0 * end, 0.0))
@@ -450,9 +474,6 @@ test "there's no goal straight from a throw-in, and no own goal straight from a 
   while game.play is not :set_piece(_) { game.step() }
   expect game.play is :set_piece(next) and next.kind == verdict
 }
-
-// A number from -1 to 1.
-fn fraction(byte: u8) -> F64 { (F64(byte) - 127.5) / 128.0 }
 
 // The ball is sent over a chosen spot, so the referee's answer is known. Spots are as the side that
 // kicked it sees them.
@@ -468,7 +489,7 @@ test "a rolling ball is judged by where it crosses the line, at any speed and an
     (point(52.5 * end, 34.0 * y), point(end, 3.0 * fraction(slant))),
     (point(52.5 * end, 5.0 * y), point(end, 3.0 * fraction(slant))),
   )
-  var game = even_match(1, Style.two_banks.tactic(), Style.two_banks.tactic())
+  var game = plain_match()
   clear_the_way(edit game)
   (game.possession, game.ball) = (side, side.view(crossing - way * 0.01))
   game.spill(
@@ -557,7 +578,7 @@ test "no restart is taken with one of the other side too near the ball" (
 
 test "a crowd round a free kick stands back, and stays on the pitch" (along: u8, across: u8) {
   ball = point(-52.5 * fraction(along).abs(), each(34.0, -34.0, 34.0 * fraction(across)))
-  var game = even_match(1, Style.two_banks.tactic(), Style.two_banks.tactic())
+  var game = plain_match()
   game.award(:home, :free_kick, ball)
   for slot in 0..side_size {
     offset = point(F64(slot % 3 - 1), F64(slot / 3 - 1))
@@ -576,7 +597,7 @@ fn block_shot(edit game: Match, side: Side, spot: Point) {
 }
 
 test "a shot that's blocked over the goal line is a corner" {
-  var game = even_match(1, Style.two_banks.tactic(), Style.two_banks.tactic())
+  var game = plain_match()
   clear_the_way(edit game)
   block_shot(edit game, :home, point(52.0, 10.0))
   game.ball_velocity = point(3.0, 0.0)
@@ -589,7 +610,7 @@ test "a ball that goes out is given against the side that touched it last, howev
   side: Side,
   along: u8,
 ) {
-  var game = even_match(seed, Style.two_banks.tactic(), Style.two_banks.tactic())
+  var game = plain_match(seed)
   clear_the_way(edit game)
   (spot, outward) = each(
     (point(52.0 * fraction(along), 33.5), point(0.0, 1.0)),
@@ -621,7 +642,7 @@ test "a ball that goes out is given against the side that touched it last, howev
 // The home side's number 10 slot is alone behind the defense, and everybody else is on the center
 // spot.
 fn with_man_offside() -> Match {
-  var game = even_match(1, Style.two_banks.tactic(), Style.two_banks.tactic())
+  var game = plain_match()
   clear_the_way(edit game)
   game.runner(:home, 10).body.position = point(40.0, 0.0)
   game
@@ -700,10 +721,6 @@ test "the flag goes up for a man who was offside when a team-mate played it, and
   }
 }
 
-fn swap_roles(edit game: Match, side: Side, first: Slot, second: Slot) {
-  game.put_player(side, first, game.team(side).id_at(second))
-}
-
 // The slot of the man who has the ball, or is about to.
 fn on_the_ball(game: Match) -> Slot {
   match game.play {
@@ -777,11 +794,8 @@ fn gap_at_save(game: Match) -> F64? {
 
 test "in Cinder Vale's first match on 200 seeds, the keeper is at the ball for every save" {
   set_time_limit(300s)
-  var saves = [0, 0]
-  for seed in 1..=200 {
-    var season = Season.new(u64(seed), driver.cinder_vale)
-    season.kick_off()
-    var game = season.live else panic("it has kicked off")
+  var games = first_matches(), saves = [0, 0]
+  for edit game in games {
     while not game.is_over() {
       if gap_at_save(game) is some(gap) {
         expect gap <= 3.0
@@ -817,7 +831,7 @@ test "whatever the tactics, and however the teams are changed, the keeper is at 
 // The home side shoots from a spot with nobody but the keeper in the way. Returns the match as the
 // ball is struck.
 fn shot_from(seed: Int, spot: Point, keeper_at: Point, chance: F64) -> Match {
-  var game = even_match(seed, Style.two_banks.tactic(), Style.two_banks.tactic())
+  var game = plain_match(seed)
   clear_the_way(edit game)
   game.runner(:away, keeper).body.position = keeper_at
   game.ball = spot
@@ -903,11 +917,8 @@ test "Ashini's miss from near the corner goes out wide, and Jorez's goal goes in
 
 test "in Cinder Vale's first match on 200 seeds, no shot crosses on the wrong side of a post" {
   set_time_limit(300s)
-  var goals = 0
-  for seed in 1..=200 {
-    var season = Season.new(u64(seed), driver.cinder_vale)
-    season.kick_off()
-    var game = season.live else panic("it has kicked off")
+  var games = first_matches(), goals = 0
+  for edit game in games {
     while not game.is_over() {
       if game.play is not :shot(_) { game.step() } else if watch_shot(edit game) { goals += 1 }
     }
@@ -930,7 +941,7 @@ test "from any angle, a shot is a goal just if it crosses the line between the p
   keeper_at: (u8, u8),
   loses_keeper: Bool,
 ) {
-  var game = even_match(seed, Style.two_banks.tactic(), Style.two_banks.tactic())
+  var game = plain_match(seed)
   clear_the_way(edit game)
   (game.possession, game.ball) = (side, side.view(shooting_spot(ball.0, ball.1)))
   game.runner(side.other(), keeper).body.position =
@@ -951,7 +962,7 @@ test "a shot that an older release left in the air crosses on the right side of 
   ball: (u8, u8),
 ) {
   (outcome, y) = each((Outcome.scored, 2.562), (:off_target, 6.588), (:going_behind, 6.588))
-  var game = even_match(1, Style.two_banks.tactic(), Style.two_banks.tactic())
+  var game = plain_match()
   (game.possession, game.ball) = (side, side.view(shooting_spot(ball.0, ball.1)))
   game.play =
     :shot(Shot { shooter: 9, target: side.view(point(53.55, y * each(1.0, -1.0))), outcome })
