@@ -13,18 +13,6 @@ const tackle_range = 1.7
 // `target` is where he's taking the ball, and `think_at` is when he next weighs his options.
 pub data Dribble { slot: Slot, target: Point, received_at: Tick, think_at: Tick }
 
-// By slot, who can't be the next to play the ball.
-pub type Offside = [Bool; side_size]
-
-const nobody_offside: Offside = [false; side_size]
-
-// Who's offside if the player in this slot plays the ball now.
-fn Match.offside_for(self, kicker: Slot) -> Offside {
-  picture = @picture(@possession)
-  line = picture.offside_line()
-  fixed.filled_by(slot => slot != kicker and picture.us[slot].position.x > line)
-}
-
 pub data Flight {
   kicked_at: Tick,
   // Until this tick the ball is in the air.

@@ -2,7 +2,7 @@
 // on a timer, and a skipped one in a loop. It uses no clock, and no dice but the match's own.
 //
 // Positions are stored as the home side sees them.
-part ball, bench, restarts, shots, sideline
+part ball, bench, offside, presses, restarts, shots, sideline, zones
 
 import bytes { Bytes }
 import random { Rng }
@@ -133,12 +133,6 @@ pub type Match {
     play_to_end,
   ] { identical(@sideline, old @sideline) }
 
-// If a new press has started, its trigger was switched on.
-spec fn presses_as_told(before: Team, after: Team) -> Bool {
-  press = after.press else return true
-  before.press == press or before.tactic.triggers[Int(press.trigger)]
-}
-
 pub Match is Bytes
 
 pub fn Match.new(home: Team, away: Team, seed: u64, user: (Side, Playbook)? = none) -> Match {
@@ -177,23 +171,12 @@ fn Match.runner(self, side: Side, slot: Slot) -> edit team.Runner {
   @teams[Int(side)].runners[slot]
 }
 
-// Gives a player a run whose target is as his side sees it.
-fn Match.send(edit self, side: Side, slot: Slot, run: Run) {
-  @runner(side, slot).run = Run { ..run, target: side.view(run.target) }
-}
-
 fn Match.report(edit self, side: Side, what: Happening) {
   // Nothing is called a save unless the ball is within 3 m of the keeper whom it was shot at.
   proved require what is not :saved(_)
     or distance(@teams[1 - Int(side)].runners[keeper].body.position, @ball) <= 3.0
 
   @incidents.push(Incident { tick: @tick, side, what })
-}
-
-// Tells the side without the ball about something that it might press on.
-fn Match.cue(edit self, trigger: Trigger, delay: Tick = 0) {
-  side = @possession.other()
-  if @teams[Int(side)].notice(trigger, @tick, delay) { @report(side, :press(trigger)) }
 }
 
 // Plays one tick, unless the match is over.
@@ -281,47 +264,6 @@ fn Match.check_watch(edit self) {
     @is_second_half = true
     @start_play(:away)
     @report(:away, :half_time)
-  }
-}
-
-// Decides where everybody runs. Those near the ball are then given more urgent things to do.
-fn Match.plan_runs(edit self) {
-  (attack, defense) = (@possession, @possession.other())
-  (carrier, focus) = match @play {
-    :set_piece(set_piece) => (set_piece.taker, @ball)
-    :at_feet(dribble) => (dribble.slot, @ball)
-    :loose(flight) => (flight.meant_for, flight.target)
-    :shot(_) | :celebration(_) | :full_time => return
-  }
-
-  // Attackers look around about once a second, each in his turn, and dart now and then.
-  ahead = Picture { ..@picture(attack), ball: attack.view(focus) }
-  for slot in 0..side_size {
-    if (@tick + slot) % 4 != 0 { continue }
-    is_darting = @play is :at_feet(_) and (@tick + 7 * slot) % 20 < 10
-    @send(attack, slot, movement.support(ahead, @team(attack).tactic, slot, is_darting))
-  }
-
-  // Defenders are a step behind a pass, since they have to see it first.
-  has_just_been_kicked = @play is :loose(flight) and @tick <= flight.kicked_at + 1
-  if not has_just_been_kicked and @tick % 2 == 0 {
-    behind = Picture { ..@picture(defense), ball: defense.view(focus) }
-    runs =
-      movement.defend(behind, @team(defense).tactic, carrier, @team(defense).is_pressing(@tick))
-    for slot, run in runs { @send(defense, slot, run) }
-  }
-
-  match @play {
-    :set_piece(set_piece) => @line_up(set_piece)
-    :at_feet(dribble) => @runner(attack, dribble.slot).run = Run {
-      target: dribble.target,
-      effort: if ahead.is_through(dribble.slot) { breakaway_effort } else { dribble_effort },
-    }
-    :loose(flight) => {
-      @chase(attack, flight)
-      if not has_just_been_kicked { @chase(defense, flight) }
-    }
-    :shot(_) | :celebration(_) | :full_time => {}
   }
 }
 
