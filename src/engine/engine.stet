@@ -2,7 +2,7 @@
 // on a timer, and a skipped one in a loop. It uses no clock, and no dice but the match's own.
 //
 // Positions are stored as the home side sees them.
-part ball, bench, offside, presses, restarts, shots, sideline, zones
+part ball, bench, keeping, offside, presses, restarts, shots, sideline, zones
 
 import bytes { Bytes }
 import random { Rng }

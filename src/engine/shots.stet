@@ -4,9 +4,6 @@ part of engine
 const shot_speed = 26.0
 const celebration_ticks = 20
 
-// How far from the keeper a save can be, in meters.
-const keeper_reach = 3.0
-
 // How far from the middle of the goal a shot crosses the line, if it scores and if it doesn't.
 const inside_post = pitch.half_goal_width * 0.7
 const outside_post = pitch.half_goal_width * 1.8
@@ -49,17 +46,6 @@ fn Match.shoot(edit self, slot: Slot, chance: F64) {
   @runner(attack, slot).recovers_at = @tick + 4
   @runner(defense, keeper).run = Run { target: dive, effort: movement.sprint }
   @play = :shot(@aimed(Shot { shooter: slot, target, outcome, offside: @offside_for(slot) }))
-}
-
-// Where the keeper would meet a shot on its way to `aim`, if he can get there in time and in his
-// box.
-fn Match.keeper_meets(self, aim: Point) -> Point? {
-  var body = copy @runner(@possession.other(), keeper).body
-  spot = pitch.nearest_on_path(@ball, aim, body.heading_for())
-  if not pitch.is_in_box(@possession.view(spot)) { return none }
-  ticks = (distance(@ball, spot) / (shot_speed * tick_seconds)).ceil().to_int_clamped(1, 100)
-  for _ in 0..ticks { body.run(spot, movement.sprint) }
-  if distance(body.position, spot) <= keeper_reach { spot } else { none }
 }
 
 // A spot behind the goal line that's being attacked, this far across on the same side as `y`.
