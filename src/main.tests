@@ -152,6 +152,34 @@ fn saved_app() -> App {
   save.decode(read_file_bytes(save_path) else []) else panic("there's a save")
 }
 
+// An older release wrote this, from seed 126 as Cinder Vale, just as Ashini struck a miss from near
+// the corner. It had aimed the ball through the middle of the goal.
+const shot_in_the_air: [u8] = embed "shot_in_the_air.season"
+
+// How far from the middle of the goal the saved match's shot is going to cross the line.
+fn saved_crossing() -> F64 {
+  :coaching(career) = saved_app() else panic("a club was chosen")
+  game = career.season.live else panic("a match is on")
+  :shot(shot) = game.play else panic("the shot is on its way")
+  share = (52.5 - game.ball.x.abs()) / (shot.target.x.abs() - game.ball.x.abs())
+  game.ball.mix(shot.target, share).y.abs()
+}
+
+test "a miss that an older release saved on its way into the goal goes wide" with scenarios {
+  scenarios.run(main, autostart: false, () => {
+    write_file(save_path, shot_in_the_air)
+    expect saved_crossing() < 3.66
+
+    // One tick is played.
+    game = start_game()
+    game.type_text(" ")
+    _ = tasks.sleep(150ms)
+    game.type_text("q")
+    expect game.wait_for_exit(1s) == 0 and saved_crossing() > 3.66
+    press(start_game(), " ", "Ashini shoots wide")
+  })
+}
+
 test "a seed counts after a run that quit before choosing a club" with scenarios {
   scenarios.run(main, autostart: false, () => {
     first = start_command("--data game", has_terminal: true)
