@@ -94,6 +94,11 @@ pub fn App.pause(edit self) {
   if edit self is :coaching(career) { career.playback.is_paused = true }
 }
 
+// Puts right what an older release may have left in a save, which is only a shot's aim.
+pub fn App.mend_old_save(edit self) {
+  if edit self is :coaching(career) { career.season.aim_old_shot() }
+}
+
 pub fn App.new(seed: u64) -> App { :choosing(seed, 0) }
 
 // While a plan's name is being typed, no key has its usual meaning.

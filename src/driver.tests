@@ -33,7 +33,9 @@ pub fn coaching(size: (Int, Int) = (80, 24), seed: u64 = 1, club: Int = 0) -> Dr
 
 // Starts from a saved game, at 80 by 24.
 pub fn resuming(saved: [u8]) -> Driver {
-  Driver { ..start(), app: save.decode(saved) else panic("the save opens") }
+  var app = save.decode(saved) else panic("the save opens")
+  app.mend_old_save()
+  Driver { ..start(), app }
 }
 
 pub fn Driver.quit_and_come_back(edit self) { self = resuming(save.encode(@app)) }

@@ -73,6 +73,7 @@ fn resume_or_begin(path: Path, seed: u64?) -> App {
     next_seed = given
   }
 
+  app.mend_old_save()
   app.pause()
   app
 }

@@ -282,6 +282,10 @@ pub fn Season.kick_off(edit self) {
   if @live is none { @live = @new_match(round, league.game_of(round, @user)) }
 }
 
+pub fn Season.aim_old_shot(edit self) {
+  if edit @live is some(game) { game.aim_old_shot() }
+}
+
 // Plays one tick of the user's match.
 pub fn Season.step(edit self) {
   claim identical(@course(), (old self).course())

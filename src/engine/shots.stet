@@ -8,6 +8,10 @@ const celebration_ticks = 20
 const inside_post = pitch.half_goal_width * 0.7
 const outside_post = pitch.half_goal_width * 1.8
 
+// How far from the halfway line a shot from straight in front stops. That's 2% beyond the goal
+// line, or 1.05 m.
+const back_of_net = pitch.half_length * 1.02
+
 // A shot that's to be `tipped_wide` is `going_behind` once the keeper has touched it.
 pub type Outcome = scored | held | tipped_wide | off_target | blocked | going_behind
 
@@ -31,55 +35,60 @@ fn Match.shoot(edit self, slot: Slot, chance: F64) {
     })
 
   post = point(0.0, if @happens(0.5) { pitch.half_goal_width } else { -pitch.half_goal_width })
+
+  // A shot that the keeper may save heads for here, a meter in front of the goal.
   goal_mouth = goal * 0.98 + post * 0.5
   (outcome, target): (Outcome, Point) = if is_goal {
-    (:scored, @behind_line(inside_post, post.y))
+    (:scored, @end_of_shot(:scored, post.y))
   } else if blocker is some(position) and @happens(0.5) {
     (:blocked, pitch.inside(position, 0.5))
   } else if not @happens(0.45) and @keeper_meets(goal_mouth) is some(spot) {
     (if @happens(0.6) { :held } else { :tipped_wide }, spot)
   } else {
-    (:off_target, @behind_line(outside_post, post.y))
+    (:off_target, @end_of_shot(:off_target, post.y))
   }
 
   dive = if outcome is :held | :tipped_wide { target } else { goal_mouth }
   @runner(attack, slot).recovers_at = @tick + 4
   @runner(defense, keeper).run = Run { target: dive, effort: movement.sprint }
-  @play = :shot(@aimed(Shot { shooter: slot, target, outcome, offside: @offside_for(slot) }))
+  @play = :shot(Shot { shooter: slot, target, outcome, offside: @offside_for(slot) })
 }
 
-// A spot behind the goal line that's being attacked, this far across on the same side as `y`.
-fn Match.behind_line(self, across: F64, y: F64) -> Point {
-  @possession.view(pitch.target_goal) * 1.02 + point(0.0, across.copysign(y))
+// Where a shot stops if nobody gets in its way. It's on the same side of the goal as `y`.
+//
+// Its direction is through a spot on the goal line, inside the post if it scores and outside if it
+// doesn't. Aiming at a spot behind the line won't do, since from a tight angle the way there
+// crosses the line meters off.
+//
+// Its length is the distance to the spot that's straight behind that one, at `back_of_net`, so it
+// stops at most 1.05 m after it crosses. The length decides on which tick the shot ends, and the
+// rest of the match follows from that. So any other would change the scores that a seed gives.
+fn Match.end_of_shot(self, outcome: Outcome, y: F64) -> Point {
+  goal = @possession.view(pitch.target_goal)
+  across = if outcome is :scored { inside_post } else { outside_post }
+  crossing = point(goal.x, across.copysign(y))
+  behind = point(back_of_net.copysign(goal.x), crossing.y)
+
+  // A ball that has reached the line has no crossing left to aim at.
+  if @ball.x.abs() >= pitch.half_length { return behind }
+  @ball.mix(crossing, distance(@ball, behind) / distance(@ball, crossing))
 }
 
-// Turns a shot that's going behind, so that it crosses the line on the side of the post that its
-// outcome calls for. It flies just as far, so from any angle it stops within about a meter of
-// there.
-fn Match.aimed(self, shot: Shot) -> Shot {
-  across = match shot.outcome {
-    :scored => inside_post
-    :off_target | :going_behind => outside_post
-    :held | :tipped_wide | :blocked => return shot
-  }
-
-  if @ball.x.abs() >= pitch.half_length { return shot }
-  crossing = @possession.view(pitch.target_goal) + point(0.0, across.copysign(shot.target.y))
-  Shot {
-    ..shot,
-    target: @ball.mix(crossing, distance(@ball, shot.target) / distance(@ball, crossing)),
+// Older releases aimed straight at the spot behind the line, and may have saved a shot on its way
+// there. This is called when a save is opened, and turns only a shot that has that target, give or
+// take rounding.
+pub fn Match.aim_old_shot(edit self) {
+  if @play is :shot(shot) and (shot.target.x.abs() - back_of_net).abs() < 1e-12 {
+    @play = :shot(Shot { ..shot, target: @end_of_shot(shot.outcome, shot.target.y) })
   }
 }
 
 // The shot goes on from where the ball is, and out beyond the nearer post.
 fn Match.send_wide(edit self, shot: Shot, outcome: Outcome) {
-  @play = :shot(@aimed(Shot { ..shot, target: @behind_line(outside_post, @ball.y), outcome }))
+  @play = :shot(Shot { ..shot, target: @end_of_shot(outcome, @ball.y), outcome })
 }
 
-fn Match.fly(edit self, in_flight: Shot) {
-  // An older release may have saved it on its way to the wrong side of a post.
-  shot = @aimed(in_flight)
-  @play = :shot(shot)
+fn Match.fly(edit self, shot: Shot) {
   @ball = toward(@ball, shot.target, shot_speed * tick_seconds)
   if distance(@ball, shot.target) > 0.0 { return }
 

@@ -7,12 +7,12 @@ import /src/driver
 fn watch_shot(edit game: Match) -> Bool {
   var crossing: F64? = none, is_stopped = false
   while game.play is :shot(shot) {
-    (from, course) = (game.ball, game.aimed(shot))
+    from = game.ball
     game.step()
 
     // A restart takes the ball away in the tick that it arrives, so that last stretch isn't seen.
-    to = if game.play is :shot(_) | :celebration(_) { game.ball } else { course.target }
-    is_stopped = course.outcome is :held | :blocked
+    to = if game.play is :shot(_) | :celebration(_) { game.ball } else { shot.target }
+    is_stopped = shot.outcome is :held | :blocked
     if to.x.abs() <= 52.5 { continue }
     if crossing is none {
       crossing = from.mix(to, (52.5 - from.x.abs()) / (to.x.abs() - from.x.abs())).y
@@ -89,7 +89,22 @@ test "a shot that an older release left in the air crosses on the right side of 
   (game.possession, game.ball) = (side, side.view(shooting_spot(ball.0, ball.1)))
   game.play =
     :shot(Shot { shooter: 9, target: side.view(point(53.55, y * each(1.0, -1.0))), outcome })
+  game.aim_old_shot()
   expect watch_shot(edit game) == (outcome is :scored)
+}
+
+test "opening a save doesn't turn a shot that this release struck" (seed: Int, ball: (u8, u8)) {
+  var game = plain_match(seed)
+  clear_the_way(edit game)
+  game.runner(:away, keeper).body.position = pitch.target_goal
+  game.ball = shooting_spot(ball.0, ball.1)
+  game.shoot(9, each(0.0, 1.0))
+  while game.play is :shot(_) {
+    before = copy game.play
+    game.aim_old_shot()
+    expect game.play == before
+    game.step()
+  }
 }
 
 test "a man who's taken off with his shot on its way still gets the goal" {
