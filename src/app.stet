@@ -116,7 +116,7 @@ spec fn Career.changes_plans(self, key: Key) -> Bool {
 }
 
 // The keys that can change the tactic, the team or the playbook.
-spec fn Career.is_order(self, key: Key) -> Bool {
+spec fn Career.changes_by_hand(self, key: Key) -> Bool {
   if @changes_plans(key) { return true }
   if @shows_help or @question is not none or @is_typing() { return false }
   match @page {
@@ -146,14 +146,14 @@ spec fn is_a_round_on(after: Season, before: Season) -> Bool {
   before.skipped() is some(next) and identical(after.course(), next.course())
 }
 
-// An order doesn't touch the results, or move the match on or back.
+// A change by hand doesn't touch the results, or move the match on or back.
 pub spec fn is_same_moment(after: Season, before: Season) -> Bool {
   identical(after.rounds, before.rounds) and after.live?.tick == before.live?.tick
 }
 
 // Nor does it touch a rival's plans, anybody's abilities or legs, or a match's score and figures,
 // or move a player or the ball.
-pub spec fn is_fair_order(after: Season, before: Season) -> Bool {
+pub spec fn is_fair_change(after: Season, before: Season) -> Bool {
   every club in 0..club_count {
     identical(after.camps[club].players, before.camps[club].players)
       and (club == before.user or identical(after.camps[club], before.camps[club]))
@@ -170,7 +170,7 @@ pub spec fn is_fair_order(after: Season, before: Season) -> Bool {
 // What a key may do to the season. Most only look, and leave it as it was.
 spec fn Career.allows(self, key: Key, after: Season) -> Bool {
   identical(after, @season)
-    or (@is_order(key) and is_same_moment(after, @season) and is_fair_order(after, @season))
+    or (@changes_by_hand(key) and is_same_moment(after, @season) and is_fair_change(after, @season))
     or (@plays_on(key) and identical(after.course(), @season.course()))
     or (@may_end_round(key) and is_a_round_on(after, @season))
 }
@@ -188,7 +188,8 @@ spec fn Career.undoes_only_its_page(self, after: Season) -> Bool {
 }
 
 pub fn App.press(edit self, key: Key) {
-  // Only a yes to the question throws a season away, and only an order changes how it turns out.
+  // Only a yes to the question throws a season away, and only a change by hand alters how it turns
+  // out.
   claim if old self is :coaching(before)
       and not (before.question == :new_season and key == :char('y')) {
     @season() is some(after) and before.allows(key, after)
@@ -270,7 +271,7 @@ fn Career.open(edit self, page: Page) {
 
   if page == @page or (page is :live and @season.round() is none) { return }
 
-  // Leaving a match at full time ends the round, so that new orders are for the next one.
+  // Leaving a match at full time ends the round, so that new changes are for the next one.
   if @season.live is some(game) and game.is_over() { @finish_round() }
   @roster = Roster { row: @roster.row, history: @roster.history }
   @playback.is_paused = not (page is :live and @season.live is none)

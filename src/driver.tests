@@ -84,7 +84,7 @@ pub fn Driver.resize(edit self, size: (Int, Int)) {
 
 // On the Squad page, moves to a player and presses Enter.
 pub fn Driver.mark(edit self, name: Str) {
-  row = roster.order(@career().season).find_where(id => @name(id) == name)
+  row = roster.rows(@career().season).find_where(id => @name(id) == name)
     else panic("he's in the squad")
   @press(down.repeat((row - @career().roster.row).floor_mod(squad_size)) + "\r")
 }

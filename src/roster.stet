@@ -1,6 +1,6 @@
 // The squad list: which player the user is pointing at, and what each key does to the team.
 import extra/tui { Key }
-import ./app { is_fair_order, is_same_moment }
+import ./app { is_fair_change, is_same_moment }
 import ./engine/engine
 import ./keys { cycle, vertical }
 import ./lineup { Change }
@@ -20,8 +20,8 @@ pub data Roster {
   history: List<Change> = [],
 }
 
-// The eleven in the order of their slots, and then everybody else.
-pub fn order(season: Season) -> List<PlayerId> {
+// The player in each row of the list: the eleven by their slots, and then everybody else.
+pub fn rows(season: Season) -> List<PlayerId> {
   eleven = season.eleven()
   var ids: List<PlayerId> = copy eleven.players[..]
   for id in 0..squad_size { ids.push_unique(id) }
@@ -42,7 +42,7 @@ pub fn Roster.press(edit self, key: Key, edit season: Season) {
     @history == if now == was { old @history } else { old @history + [change] }
   }
 
-  claim is_same_moment(season, old season) and is_fair_order(season, old season)
+  claim is_same_moment(season, old season) and is_fair_change(season, old season)
 
   // In a match, a change that leaves the same men on the pitch is only to their roles.
   claim if old season.live is some(before)
@@ -58,7 +58,7 @@ pub fn Roster.press(edit self, key: Key, edit season: Season) {
     :char('u') => return @undo(edit season)
     :up | :down => @row = cycle(@row, vertical(key), squad_size)
     :enter | :char(' ') => {
-      pointed = order(season)[@row]
+      pointed = rows(season)[@row]
       if @held.take() is some(first) {
         @exchange(first, pointed, edit season)
       } else {
@@ -77,7 +77,7 @@ pub fn Roster.press(edit self, key: Key, edit season: Season) {
 }
 
 fn Roster.undo(edit self, edit season: Season) {
-  claim is_same_moment(season, old season) and is_fair_order(season, old season)
+  claim is_same_moment(season, old season) and is_fair_change(season, old season)
   claim season.tactic() == (old season).tactic()
 
   if @held.take() is not none {

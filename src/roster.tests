@@ -238,10 +238,10 @@ test "u agrees with a list of the seasons before each change" (steps: Steps, is_
   // The last steps take back all that can be.
   for step in steps + List.filled(steps.size, Step.undo) {
     before = user.career().season
-    rows = order(before)
+    names = rows(before).map(id => user.name(id))
     match step {
-      :exchange(first, second) => user.exchange(user.name(rows[first]), user.name(rows[second]))
-      :swap(first, second) => user.exchange(user.name(rows[first]), user.name(rows[second]))
+      :exchange(first, second) => user.exchange(names[first], names[second])
+      :swap(first, second) => user.exchange(names[first], names[second])
       :pick => user.press("p")
       :visit => user.press("lus")
       :quit => user.quit_and_come_back()

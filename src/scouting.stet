@@ -1,4 +1,4 @@
-// A scout's notes on a club. They come from its real orders, players and matches.
+// A scout's notes on a club. They come from its real tactic, players and matches.
 import ./clubs
 import ./league { ClubId }
 import ./loss_map

@@ -325,7 +325,7 @@ pub fn Season.finish_round(edit self) {
     }
   }
 
-  // Mine is the end of the very match that was on the screen, with all the orders that I gave in
+  // Mine is the end of the very match that was on the screen, with all the changes that I made in
   // it.
   claim if old @live is some(watched) {
     is_report_of(@rounds[played][league.game_of(played, @user)], watched)
@@ -405,7 +405,7 @@ fn Season.answer_to(self, club: ClubId) -> Tactic {
   coach.answer(latest.tactics[Int(side_of(latest.fixture, club))], keeps_winning)
 }
 
-// The user's orders. These apply at once during a match, and otherwise to the next one.
+// The user's changes by hand. These apply at once during a match, and otherwise to the next one.
 
 // What's on the tactics board: what we're playing, or between matches the user's own tactic.
 pub fn Season.tactic(self) -> read Tactic {
@@ -434,7 +434,7 @@ pub fn Season.set_tactic(edit self, tactic: Tactic) {
 
   claim @camps[@user].eleven == old @camps[@user].eleven and @eleven() == (old self).eleven()
 
-  // In a match it's my side that gets the order, and the other side is left alone.
+  // In a match it's my side that gets the tactic, and the other side is left alone.
   claim if old @live is some(before) {
     @live is some(game)
       and game.teams[ours].tactic == tactic

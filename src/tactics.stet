@@ -1,4 +1,4 @@
-// A coach's orders: where each player belongs, what sets off the press, and how boldly to pass.
+// A coach's tactic: where each player belongs, what sets off the press, and how boldly to pass.
 import ./pitch { Point, half_length, half_width, point }
 
 pub const side_size = 11

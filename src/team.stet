@@ -1,4 +1,4 @@
-// One side during a match: its players' bodies and legs, its orders, and its press.
+// One side during a match: its players' bodies and legs, its tactic, and its press.
 import ./fixed
 import ./lineup { Eleven, TeamSheet }
 import ./movement { Run }

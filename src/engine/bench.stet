@@ -1,4 +1,4 @@
-// Orders from the touchline, whether they come from the user or from a coach that the program
+// Changes from the touchline, whether they come from the user or from a coach that the program
 // plays.
 part of engine
 

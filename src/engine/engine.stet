@@ -101,7 +101,7 @@ pub type Match {
   claim every method except [runner] {
     every at in 0..2 { (old @teams)[at].sheet.leads_to(@teams[at].sheet) }
   }
-  // The play itself changes nobody's orders or team, and presses only as it's been told to.
+  // The play itself changes nobody's tactic or team, and presses only as it's been told to.
   claim every method except [
     runner,
     set_tactic,
@@ -225,7 +225,7 @@ pub fn Match.a_tick_later(self) -> Match? {
   next
 }
 
-// The match at the final whistle, if it's played a tick at a time with no more orders.
+// The match at the final whistle, if it's played a tick at a time with no more changes by hand.
 pub spec fn Match.ending(self) -> Match? {
   decreases 60_000 - @tick
 

@@ -48,7 +48,7 @@ pub fn draw(edit frame: Frame, whole: Area, season: Season, cursor: Roster) {
   )
 
   goals = season.goals_by_player(season.user)
-  for row, id in roster.order(season) {
+  for row, id in roster.rows(season) {
     if row == tactics.side_size { area.skip_row() }
     player = season.camps[season.user].players[id]
     fitness = season.fitness(id)

@@ -3,16 +3,16 @@ import /src/pitch
 
 test "before a match the team can be changed freely, and picked for the user" {
   var user = driver.coaching()
-  before = roster.order(user.career().season)
+  before = roster.rows(user.career().season)
   user.exchange(user.name(before[3]), user.name(before[12]))
   expect user.career().season.eleven().players[3] == before[12]
 
-  reserves = roster.order(user.career().season)[11..].map(id => user.name(id))
+  reserves = roster.rows(user.career().season)[11..].map(id => user.name(id))
   user.exchange(reserves[1], reserves[2])
   expect user.screen().contains("has to be in the team")
 
   user.press("p")
-  expect roster.order(user.career().season) == before
+  expect roster.rows(user.career().season) == before
 }
 
 test "in a match a player who came off stays off, and a sixth substitution is refused" {
@@ -21,7 +21,7 @@ test "in a match a player who came off stays off, and a sixth substitution is re
   starters = user.career().season.eleven().players
   for slot in 1..=6 {
     sheet = user.game().team(user.career().season.user_side()).sheet
-    fresh = roster.order(user.career().season).first_where(id => sheet.is_on_bench(id))
+    fresh = roster.rows(user.career().season).first_where(id => sheet.is_on_bench(id))
       else panic("seven are on the bench")
     user.exchange(user.name(starters[slot]), user.name(fresh))
     expect user.screen().contains("used all five") == (slot == 6)

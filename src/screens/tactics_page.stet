@@ -1,4 +1,4 @@
-// The tactics board: the zones on a pitch, and the team's other orders beside it.
+// The tactics board: the zones on a pitch, and the rest of the tactic in a panel beside it.
 import extra/tui { Frame }
 import /src/board { Board }
 import /src/lineup { Eleven }
@@ -20,7 +20,7 @@ const other_zone = paint.rgb(0, 120, 150)
 pub fn draw(edit frame: Frame, area: Area, season: Season, board: Board) {
   (field, panel) = area.split_at_column(area.columns - panel_columns)
   draw_zones(edit frame, field, season, board)
-  draw_orders(edit frame, panel, season, board)
+  draw_panel(edit frame, panel, season, board)
 }
 
 // Shades each zone, and puts its player's number on it.
@@ -85,7 +85,7 @@ fn zone_size(tactic: Tactic, board: Board) -> Text {
   "{tactic.team_freedom(board.phase)?.name else "mixed"} (all ten)"
 }
 
-fn draw_orders(edit frame: Frame, whole: Area, season: Season, board: Board) {
+fn draw_panel(edit frame: Frame, whole: Area, season: Season, board: Board) {
   var area = whole.padded()
   tactic = season.tactic()
   id = season.eleven().players[board.slot]
