@@ -8,7 +8,7 @@ import ./loss_map { Scope }
 import ./planner { Planner }
 import ./playbook { Playbook, Refusal }
 import ./roster { Roster }
-import ./season { Season }
+import ./season { Season, is_fair_change, is_same_moment }
 import ./tactics { Phase }
 
 // The pages that have a tab, and the key that opens each.
@@ -68,7 +68,9 @@ pub data Career {
   round_shown: Round = 0,
 }
 
-// `moving_on` is choosing a club too, with the playbook from the season before.
+// `choosing` and `moving_on` are both the list of clubs, and `moving_on` also has the playbook from
+// the season before. They're two cases because older releases saved `choosing` with no playbook,
+// and those saves still have to open.
 pub type App =
   | choosing(seed: u64, club: ClubId)
   | moving_on(seed: u64, club: ClubId, book: Playbook)
@@ -144,27 +146,6 @@ spec fn is_full_time(season: Season) -> Bool { season.live is some(game) and gam
 // The round has ended just as skipping would have ended it.
 spec fn is_a_round_on(after: Season, before: Season) -> Bool {
   before.skipped() is some(next) and identical(after.course(), next.course())
-}
-
-// A change by hand doesn't touch the results, or move the match on or back.
-pub spec fn is_same_moment(after: Season, before: Season) -> Bool {
-  identical(after.rounds, before.rounds) and after.live?.tick == before.live?.tick
-}
-
-// Nor does it touch a rival's plans, anybody's abilities or legs, or a match's score and figures,
-// or move a player or the ball.
-pub spec fn is_fair_change(after: Season, before: Season) -> Bool {
-  every club in 0..club_count {
-    identical(after.camps[club].players, before.camps[club].players)
-      and (club == before.user or identical(after.camps[club], before.camps[club]))
-  }
-    and if before.live is some(was) {
-      after.live is some(game) and game.stands_as(was) and every at in 0..2 {
-        identical(game.teams[at].tally, was.teams[at].tally)
-          and identical(game.teams[at].players, was.teams[at].players)
-          and identical(game.teams[at].energy, was.teams[at].energy)
-      }
-    }
 }
 
 // What a key may do to the season. Most only look, and leave it as it was.

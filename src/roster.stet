@@ -1,10 +1,9 @@
 // The squad list: which player the user is pointing at, and what each key does to the team.
 import extra/tui { Key }
-import ./app { is_fair_change, is_same_moment }
 import ./engine/engine
 import ./keys { cycle, vertical }
 import ./lineup { Change }
-import ./season { Season }
+import ./season { Season, is_fair_change, is_same_moment }
 import ./squad { PlayerId, squad_size }
 
 pub type Row = Int where 0 <= it < squad_size
