@@ -33,61 +33,77 @@ pub fn describe(game: Match, fixture: Fixture, incident: Incident) -> Text {
   }
 }
 
-// How many ticks an incident stays on the screen, whatever lesser ones follow it.
-fn staying_power(incident: Incident) -> Int {
-  match incident.what {
-    :goal(_) | :own_goal(_) | :new_style(_) => 60
-    :awarded(:penalty) => 40  // so that no substitution comes before we've heard how it ended
-    :substitution(_, _) => 30
-    :saved(_) | :missed(_) | :blocked(_) | :offside(_) | :awarded(_) => 20
-    :press(_) | :half_time => 12
-    :tackle(_) | :interception(_) | :poor_touch(_) => 8
-  }
+// The incident to be talking about now, if any is recent enough. A fresh milestone comes first,
+// then a change whose turn it is, and then whatever else is still news.
+pub fn latest(incidents: [Incident], now: Int) -> Incident? {
+  fresh_milestone(incidents, now) else change_in_turn(incidents, now) else news(incidents, now)
+}
+
+fn is_milestone(incident: Incident) -> Bool {
+  incident.what.is_goal() or incident.what is :awarded(:penalty) | :half_time
 }
 
 // A milestone is announced as it happens, and nothing else is for this many ticks. Play stops for
 // about that long, and it's more than a beat at top speed.
 const milestone_ticks = 20
 
-fn is_milestone(incident: Incident) -> Bool {
-  incident.what.is_goal() or incident.what is :awarded(:penalty) | :half_time
+fn fresh_milestone(incidents: [Incident], now: Int) -> Incident? {
+  milestone = try incidents.last_where(each => is_milestone(each))
+  if now < milestone.tick + milestone_ticks { milestone } else { none }
 }
 
-fn waits_its_turn(incident: Incident) -> Bool {
-  incident.what is :substitution(_, _) | :new_style(_)
+fn is_change(incident: Incident) -> Bool { incident.what is :substitution(_, _) | :new_style(_) }
+
+// How many ticks a change has the line for.
+fn turn_length(change: Incident) -> Int {
+  if change.what is :new_style(_) { 60 } else { 30 }
 }
 
-// The substitution or new shape whose turn it is. Each turn comes after the last, and clear of
-// every milestone, so one that a milestone cuts short is given again.
-fn in_turn(incidents: [Incident], now: Int) -> Incident? {
+// How many ticks the changes wait after a milestone.
+fn wait_after(milestone: Incident) -> Int {
+  match milestone.what {
+    :goal(_) | :own_goal(_) => 60
+    :awarded(:penalty) => 40  // so that no substitution comes before we've heard how it ended
+    else => milestone_ticks
+  }
+}
+
+// Each turn comes after the last, and clear of every milestone, so one that a milestone cuts short
+// is given again.
+fn change_in_turn(incidents: [Incident], now: Int) -> Incident? {
   milestones = incidents.filter(each => is_milestone(each))
-  queue = incidents.filter(each => waits_its_turn(each))
+  queue = incidents.filter(each => is_change(each))
   var start = 0
-  for incident in queue.sorted_by(each => (each.tick, each.what is :substitution(_, _))) {
-    start = max(start, incident.tick)
+  for change in queue.sorted_by(each => (each.tick, each.what is :substitution(_, _))) {
+    start = max(start, change.tick)
     for milestone in milestones {
-      if milestone.tick >= start + staying_power(incident) { break }
-      start = max(start, milestone.tick + max(staying_power(milestone), milestone_ticks))
+      if milestone.tick >= start + turn_length(change) { break }
+      start = max(start, milestone.tick + wait_after(milestone))
     }
 
-    if start <= now < start + staying_power(incident) { return incident }
-    start += staying_power(incident)
+    if start <= now < start + turn_length(change) { return change }
+    start += turn_length(change)
   }
 
   none
 }
 
-// The incident to be talking about now, if any is recent enough.
-pub fn latest(incidents: [Incident], now: Int) -> Incident? {
-  if incidents.last_where(each => is_milestone(each)) is some(milestone)
-      and now < milestone.tick + milestone_ticks {
-    return milestone
+// The tick at which an incident stops being news.
+fn stale_at(incident: Incident) -> Int {
+  incident.tick + match incident.what {
+    :goal(_) | :own_goal(_) => 72
+    :awarded(:penalty) => 52
+    :saved(_) | :missed(_) | :blocked(_) | :offside(_) | :awarded(_) => 32
+    :press(_) | :half_time => 24
+    :tackle(_) | :interception(_) | :poor_touch(_) => 20
+    :substitution(_, _) | :new_style(_) => 0  // A change is only announced in its turn.
   }
+}
 
-  if in_turn(incidents, now) is some(change) { return change }
-  rest = incidents.filter(each => not waits_its_turn(each))
-  incident = try rest.max_by(each => each.tick + staying_power(each))
-  if now < incident.tick + staying_power(incident) + 12 { incident } else { none }
+// The incident that will be news for longest, so that a lesser one doesn't replace it too soon.
+fn news(incidents: [Incident], now: Int) -> Incident? {
+  incident = try incidents.max_by(each => stale_at(each))
+  if now < stale_at(incident) { incident } else { none }
 }
 
 // How many ticks a switch stays on the screen, and how few if another follows it. The second is
