@@ -4,9 +4,9 @@ import /src/planner { Part, Planner }
 import /src/playbook { Playbook, max_name_size, max_plans, order_count }
 import /src/season { Season }
 import /src/styles
-import /src/tactics { Tactic, Trigger }
+import /src/tactics { Tactic }
+import ./chalkboard
 import ./paint { Area, faint, heading, ink, plain }
-import ./tactics_page
 import ./turf { Turf }
 
 pub const typing_keys = "Enter save the board under this name  Backspace rub out  Esc cancel"
@@ -20,15 +20,16 @@ pub fn keys(book: Playbook, cursor: Planner) -> Str {
 
 pub fn draw(edit frame: Frame, whole: Area, season: Season, cursor: Planner) {
   (above, below) = whole.split_at_row(whole.rows - order_count - 2)
-  (field, side) = above.split_at_column(above.columns - tactics_page.panel_columns)
+  (field, side) = above.split_at_column(above.columns - chalkboard.panel_columns)
   var panel = side.padded(), turf = Turf.new(field)
   draw_plans(edit frame, edit panel, season.playbook, cursor)
   panel.skip_row()
 
   if tactic_to_draw(season, cursor) is some(tactic) {
-    tactics_page.mark_zones(edit turf, tactic, cursor.phase, season.eleven(), _ => false)
-    tactics_page.write_phase(edit frame, edit panel, cursor.phase)
-    draw_settings(edit frame, edit panel, tactic)
+    chalkboard.mark_zones(edit turf, tactic, cursor.phase, season.eleven(), _ => false)
+    chalkboard.write_phase(edit frame, edit panel, cursor.phase)
+    chalkboard.write_triggers(edit frame, edit panel, tactic, (_, label) => " {label}")
+    panel.write(edit frame, " Passing: {tactic.passing.name}")
   } else if season.playbook.plans.is_empty() {
     panel.paragraph(edit frame, "Press a to save what's on the tactics board as a plan.", faint)
   }
@@ -75,19 +76,6 @@ fn draw_plans(edit frame: Frame, edit area: Area, book: Playbook, cursor: Planne
       area.write(edit frame, " ·", faint)
     }
   }
-}
-
-fn draw_settings(edit frame: Frame, edit area: Area, tactic: Tactic) {
-  for trigger in Trigger.all {
-    is_on = tactic.presses_on(trigger)
-    area.write(
-      edit frame,
-      " {if is_on { "■" } else { "□" }} {trigger.title}",
-      if is_on { plain } else { faint },
-    )
-  }
-
-  area.write(edit frame, " Passing: {tactic.passing.name}")
 }
 
 fn draw_orders(edit frame: Frame, edit area: Area, book: Playbook, cursor: Planner) {

@@ -1,63 +1,27 @@
 // The tactics board: the zones on a pitch, and the rest of the tactic in a panel beside it.
 import extra/tui { Frame }
 import /src/board { Board }
-import /src/lineup { Eleven }
-import /src/pitch
 import /src/season { Season }
 import /src/squad { Ability }
 import /src/styles
-import /src/tactics { Phase, Slot, Tactic, Trigger, side_size }
-import ./arena
-import ./paint { Area, faint, heading, ink, plain }
+import /src/tactics { Tactic, Trigger }
+import /src/tally { Tally }
+import ./chalkboard
+import ./paint { Area, faint, heading }
 import ./turf { Turf }
 
 pub const keys = "←↑↓→ zone  Tab player  a all  b with/without ball  u undo"
 
-pub const panel_columns = 28
-const held_zone = paint.rgb(210, 170, 0)
-const other_zone = paint.rgb(0, 120, 150)
-
 pub fn draw(edit frame: Frame, area: Area, season: Season, board: Board) {
-  (field, panel) = area.split_at_column(area.columns - panel_columns)
+  (field, panel) = area.split_at_column(area.columns - chalkboard.panel_columns)
   draw_zones(edit frame, field, season, board)
   draw_panel(edit frame, panel, season, board)
-}
-
-// Shades each zone, and puts its player's number on it.
-pub fn mark_zones(
-  edit turf: Turf,
-  tactic: Tactic,
-  phase: Phase,
-  eleven: Eleven,
-  holds: fn(Slot) -> Bool,
-) {
-  // Grass that no zone covers stays green, which shows up the gaps.
-  turf.shade((spot, grass) => {
-    var color = copy grass
-    for slot in 0..side_size {
-      zone = tactic.zone(phase, slot)
-      if pitch.distance(spot, zone.middle()) > zone.freedom.radius { continue }
-      is_held = holds(slot)
-      color = color.mix(if is_held { held_zone } else { other_zone }, 0.55)
-    }
-
-    color
-  })
-
-  for slot, player in eleven.players {
-    is_held = holds(slot)
-    turf.label(
-      tactic.zone(phase, slot).middle(),
-      arena.shirt_number(player),
-      if is_held { paint.selected } else { arena.our_shirt() },
-    )
-  }
 }
 
 fn draw_zones(edit frame: Frame, area: Area, season: Season, board: Board) {
   tactic = season.tactic()
   var turf = Turf.new(area)
-  mark_zones(edit turf, tactic, board.phase, season.eleven(), slot => board.holds(slot))
+  chalkboard.mark_zones(edit turf, tactic, board.phase, season.eleven(), slot => board.holds(slot))
   if not board.moves_whole_team {
     here = tactic.zone(board.phase, board.slot).middle()
     there = tactic.zone(board.phase.other(), board.slot).middle()
@@ -69,15 +33,10 @@ fn draw_zones(edit frame: Frame, area: Area, season: Season, board: Board) {
 }
 
 // A row that starts with the key that changes it.
-fn setting(edit frame: Frame, edit area: Area, key: Str, text: Str, is_on: Bool = true) {
+fn setting(edit frame: Frame, edit area: Area, key: Str, text: Str) {
   row = area.top
-  area.write(edit frame, "  {text}", if is_on { plain } else { faint })
+  area.write(edit frame, "  {text}")
   frame.put(area.left, row, key, heading)
-}
-
-pub fn write_phase(edit frame: Frame, edit area: Area, phase: Phase) {
-  color = if phase is :with_ball { paint.mint } else { paint.pink }
-  area.write(edit frame, phase.title.upper_ascii(), ink(color, bold: true))
 }
 
 fn zone_size(tactic: Tactic, board: Board) -> Text {
@@ -85,12 +44,29 @@ fn zone_size(tactic: Tactic, board: Board) -> Text {
   "{tactic.team_freedom(board.phase)?.name else "mixed"} (all ten)"
 }
 
+// Each trigger has its key before it, and after it how many of its presses won the ball.
+fn draw_triggers(edit frame: Frame, edit area: Area, tactic: Tactic, tally: Tally?) {
+  area.write(edit frame, "Press on           won/set", faint)
+  top = area.top
+  chalkboard.write_triggers(edit frame, edit area, tactic, (trigger, label) => {
+    "  {label.pad_end(17)}{press_record(tally, trigger).pad_start(7)}"
+  })
+
+  for at in 0..Trigger.all.size { frame.put(area.left, top + at, "{at + 1}", heading) }
+}
+
+fn press_record(tally: Tally?, trigger: Trigger) -> Text {
+  counts = tally else return ""
+  (won, set) = (counts.presses_won[Int(trigger)], counts.presses[Int(trigger)])
+  if set > 0 { "{won}/{set}" } else { "" }
+}
+
 fn draw_panel(edit frame: Frame, whole: Area, season: Season, board: Board) {
   var area = whole.padded()
   tactic = season.tactic()
   id = season.eleven().players[board.slot]
   player = season.camps[season.user].players[id]
-  write_phase(edit frame, edit area, board.phase)
+  chalkboard.write_phase(edit frame, edit area, board.phase)
   area.write(
     edit frame,
     "× is his zone {if board.phase is :with_ball { "without it" } else { "with it" }}",
@@ -114,25 +90,7 @@ fn draw_panel(edit frame: Frame, whole: Area, season: Season, board: Board) {
 
   setting(edit frame, edit area, "z", "Zone: {zone_size(tactic, board)}")
   area.skip_row()
-  area.write(edit frame, "Press on           won/set", faint)
-  tally = season.latest_tally()
-  for at, trigger in Trigger.all {
-    is_on = tactic.presses_on(trigger)
-    record = if tally is some(counts) and counts.presses[at] > 0 {
-      "{counts.presses_won[at]}/{counts.presses[at]}"
-    } else {
-      ""
-    }
-
-    setting(
-      edit frame,
-      edit area,
-      "{at + 1}",
-      "{if is_on { "■" } else { "□" }} {trigger.title.pad_end(15)}{record.pad_start(7)}",
-      is_on,
-    )
-  }
-
+  draw_triggers(edit frame, edit area, tactic, season.latest_tally())
   area.skip_row()
   setting(edit frame, edit area, "p", "Passing: {tactic.passing.name}")
   home_made = if season.plan() is none { "Your own tactic" } else { "Home-made" }

@@ -1,7 +1,7 @@
 import /src/driver { down, left, right, up }
 import /src/sample_plans { book_with, chase, coach_with, order, park, wing_traps }
 import /src/styles { Style }
-import /src/tactics { Freedom }
+import /src/tactics { Freedom, Phase }
 
 test "arrows place the chosen player's zones, with and without the ball" {
   var user = driver.coaching(), wanted = Style.possession.tactic()
