@@ -75,6 +75,9 @@ pub data Thought {
   decision: Decision,
 }
 
+// Converts one of its spots or steps to another side's view, or leaves it alone for his own side.
+pub fn Thought.seen_by(self, viewer: Side, spot: Point) -> Point { viewer.view(@side.view(spot)) }
+
 pub type Match {
   pub readonly teams: [Team; 2],
   pub readonly benches: [Bench; 2] = [:user, :user],

@@ -71,6 +71,6 @@ pub fn draw_trail(edit turf: Turf, game: Match, us: Side) {
       and game.thought is some(thought)
       and thought.side == game.possession {
     ball = us.view(game.ball)
-    turf.line(pitch.toward(ball, us.view(thought.side.view(thought.from)), 9.0), ball, paint.white)
+    turf.line(pitch.toward(ball, thought.seen_by(us, thought.from), 9.0), ball, paint.white)
   }
 }

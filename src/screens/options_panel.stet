@@ -25,7 +25,7 @@ fn title(thought: Thought, option: Option, us: Side) -> Text {
     :into_space(_) => "Ahead of {number}"
     :lofted(_) => "Loft to {number}"
     :over_the_top(_) => "Over for {number}"
-    :carry => "Carry {arrow(us.view(thought.side.view(option.target - thought.from)))}"
+    :carry => "Carry {arrow(thought.seen_by(us, option.target - thought.from))}"
     :shoot => "Shoot"
     :clear => "Clear it"
   }
@@ -56,7 +56,7 @@ fn odds_color(option: Option) -> Rgb {
 
 // The option that he chose is in gold, the highlighted one in white, and the rest by their odds.
 pub fn draw_lines(edit turf: Turf, thought: Thought, us: Side, highlighted: Int) {
-  from = us.view(thought.side.view(thought.from))
+  from = thought.seen_by(us, thought.from)
   for rank, option in reverse thought.decision.ranked() {
     if rank >= lines_drawn and rank != highlighted { continue }
     color = if rank == 0 {
@@ -67,7 +67,7 @@ pub fn draw_lines(edit turf: Turf, thought: Thought, us: Side, highlighted: Int)
       odds_color(option)
     }
 
-    target = us.view(thought.side.view(option.target))
+    target = thought.seen_by(us, option.target)
     turf.line(from, target, color)
     if rank == highlighted { turf.mark(target, "×", color) }
   }
