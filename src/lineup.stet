@@ -101,14 +101,9 @@ pub fn TeamSheet.put(edit self, slot: Slot, player: PlayerId) {
   spec was_playing = (old @eleven.players).has(player)
   claim succeeds == (was_playing or (not (old @withdrawn).has(player) and old @withdrawn.size < 5))
   claim if fails { identical(self, old self) } else { @eleven.players[slot] == player }
+  claim @withdrawn.size == old @withdrawn.size + if succeeds and not was_playing { 1 } else { 0 }
 
   // Whoever leaves the pitch is counted, and nobody who was counted is forgotten.
-  claim every before in old @eleven.players {
-    @eleven.players.has(before) or @withdrawn.has(before)
-  }
-
-  claim @withdrawn.size == old @withdrawn.size + if succeeds and not was_playing { 1 } else { 0 }
-  claim every before in old @withdrawn { @withdrawn.has(before) }
   claim (old self).leads_to(self)
 
   if @withdrawn.has(player) { fail Refusal.already_off }

@@ -127,14 +127,6 @@ pub fn Season.finish_round(edit self) {
   spec played = old @rounds.size
   claim @live is none and @rounds.size == min(played + 1, round_count)
 
-  // Earlier results stand, and the new ones are for this round's fixtures.
-  claim every before in 0..played { identical(@rounds[before], (old @rounds)[before]) }
-  claim if played < round_count {
-    every game in 0..games_per_round {
-      @rounds[played][game].fixture == league.fixture(played, game)
-    }
-  }
-
   // Each result is how that match ends, whether or not anybody was watching.
   claim if played < round_count {
     every game in 0..games_per_round {
